@@ -1,0 +1,26 @@
+// The tables, and the rules that the database keeps.
+import server/db
+import server/idempotency_sql
+
+pub type Migrations {}
+
+// At startup the server runs any of these that it hasn't run before. To change a table, add a step
+// at the end, and never edit one that has run.
+pub Migrations is db.Schema {
+  steps = [
+    db.app_id("fcf1a7eb3d3c956a"),
+    idempotency_sql.create_table,
+    db.step(
+      "create_object",
+      """
+        create table object (
+          id bigserial primary key,
+          kind text not null,
+          namespace text not null,
+          name text not null,
+          is_protected boolean not null);
+        create unique index object_by_name on object (kind, namespace, name)
+        """,
+    ),
+  ]
+}

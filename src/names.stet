@@ -1,0 +1,8 @@
+// The names that callers choose. 253 is the longest name that Kubernetes gives an object.
+
+pub type Name = Text where 1 <= it.char_count() <= 253
+
+// It's empty for an object that belongs to the whole cluster.
+pub type Namespace = Text where it.char_count() <= 63
+
+pub type Kind = Text where 1 <= it.char_count() <= 253
