@@ -1,26 +1,59 @@
 // Who is calling, and which rows they may reach. A statement takes each table from here.
 
+import json { Json }
 import keys
-import sql
+import sql { Row }
 import server/auth
-import server/http
+import server/http { Staff }
 import server/row_ids
 import server/tables
+import server/verbs
 
 // ## Callers
 
+// In order of rank, since the library knows a role by its number.
+pub type Role = agent | operator | admin
+pub Role is Json
+pub Role is Row
+
+// An operator or an admin.
+pub type Operator = verbs.HasRole<Text, 1>
+expect Int(Role.operator) == 1
+
+pub type Admin = Staff<Text>
+
+// A migration adds this account.
 const admin_id: Str = "1"
 
+data TokenOwner is Row { id: Int, role: Role }
+
+// The first admin's token is a setting. Every other is stored, as its hash.
 pub fn sign_in(request: http.SignInRequest, admin_token: keys.Key) -> auth.SignIn<Text> {
   proof = auth.verify_key("ADMIN_TOKEN", request.bearer(), admin_token) catch e {
     return auth.key_unavailable(e)
   }
 
-  auth.by_proof_lookup(proof, _ => :found(copy admin_id, 0))
+  if proof is not none {
+    return auth.by_proof_lookup(proof, _ => :found(copy admin_id, Int(Role.admin)))
+  }
+
+  auth.by_hash(request.bearer(), hash => {
+    owner = Accounts.whole().find_by_token<TokenOwner>("token_hash", hash) else return :unknown
+    :found("{owner.id}", Int(owner.role))
+  })
 }
 
-// ## Tables
-// The inventory describes one cluster, and all of its operators share it.
+// ## Accounts
+
+pub type Accounts {}
+Accounts is tables.Shared { name = "account" }
+
+pub fn accounts(_: Operator) -> sql.Rows<Accounts> { Accounts.rows().read_only() }
+
+pub fn accounts_for_admin(_: Admin) -> sql.Writable<Accounts, sql.Everyone> { Accounts.rows() }
+
+// ## The inventory
+// It describes one cluster, and all of its operators share it.
 
 pub type Objects {}
 Objects is tables.Shared { name = "object" }

@@ -22,5 +22,16 @@ pub Migrations is db.Schema {
         create unique index object_by_name on object (kind, namespace, name)
         """,
     ),
+    db.step(
+      "create_account",
+      """
+        create table account (
+          id bigserial primary key,
+          name text not null unique,
+          role text not null check (role in ('agent', 'operator', 'admin')),
+          token_hash bytea unique);
+        insert into account (name, role) values ('admin', 'admin')
+        """,
+    ),
   ]
 }

@@ -3,11 +3,11 @@ import error
 import json { Json }
 import sql { Row }
 import server/db { Tx }
-import server/http { Created, SignedIn }
+import server/http { Created }
 import server/row_ids { Id }
 import server/verbs { Verbs }
-import ./access { Objects }
-import ./names { Kind, Name, Namespace }
+import ./access { Objects, Operator }
+import ./inputs { Kind, Name, Namespace }
 
 pub fn add_routes(edit router: http.Router<Text>) { router.change("POST /objects", register) }
 
@@ -26,7 +26,7 @@ data NewObject is Json {
   is_protected: Bool = false,
 }
 
-fn register(_: SignedIn<Text>, edit tx: Tx, new: NewObject) -> Created<Object> {
+fn register(_: Operator, edit tx: Tx, new: NewObject) -> Created<Object> {
   object = tx.execute_one<Object>("""
     insert into {access.objects()} (kind, namespace, name, is_protected)
     values ({new.kind}, {new.namespace}, {new.name}, {new.is_protected})

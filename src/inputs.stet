@@ -1,8 +1,13 @@
-// The names that callers choose. 253 is the longest name that Kubernetes gives an object.
+// What callers may send, and its limits.
+import server/owned
 
+// 253 is the longest name that Kubernetes gives an object.
 pub type Name = Text where 1 <= it.char_count() <= 253
 
 // It's empty for an object that belongs to the whole cluster.
 pub type Namespace = Text where it.char_count() <= 63
 
 pub type Kind = Text where 1 <= it.char_count() <= 253
+
+// A list's `after` and `limit`, from the query string.
+pub type Paging = owned.Wanted<500>

@@ -1,0 +1,45 @@
+// Admins add the accounts of operators and agents, and hand out their tokens.
+import error
+import json { Json }
+import sql { Row }
+import server/auth
+import server/db { Page, Tx }
+import server/http { Created }
+import server/verbs { Verbs }
+import ./access { Admin, Operator, Role }
+import ./inputs { Name, Paging }
+
+pub fn add_routes(edit router: http.Router<Text>) {
+  router.read("GET /accounts", list)
+  router.change("POST /accounts", add)
+
+  // A token is never stored, so a retry can't be sent the same one. It gets a new one.
+  router.change("POST /accounts/:id/token", replace_token, key: :ignored)
+}
+
+data Account is Json, Row { id: Int, name: Text, role: Role }
+
+fn list(operator: Operator, paging: Paging) -> Page<Account> {
+  db.page<Account>(access.accounts(operator), "id", paging.page())
+}
+
+data NewAccount is Json { name: Name, role: Role }
+data Added is Json, Row { id: Int }
+
+fn add(admin: Admin, edit tx: Tx, new: NewAccount) -> Created<Added> {
+  added = tx.execute_one<Added>("""
+    insert into {access.accounts_for_admin(admin)} (name, role) values ({new.name}, {new.role})
+    on conflict (name) do nothing returning id
+    """)
+    else fail error.conflict("an account has that name", code: "name_taken")
+  Created(added)
+}
+
+// The account's last token stops working.
+fn replace_token(admin: Admin, edit tx: Tx, id: Int) -> http.Response {
+  token = auth.new_token()
+  tx.must_change(
+    "update {access.accounts_for_admin(admin)} set token_hash = {token.hash} where id = {id}"
+  )
+  http.json_with_token(201, "token", token)
+}
