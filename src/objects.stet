@@ -2,14 +2,20 @@
 import error
 import json { Json }
 import sql { Row }
-import server/db { Tx }
+import server/db { Page, Tx }
 import server/http { Created }
 import server/row_ids { Id }
 import server/verbs { Verbs }
 import ./access { Objects, Operator }
-import ./inputs { Kind, Name, Namespace }
+import ./inputs { Kind, Name, Namespace, Paging }
 
-pub fn add_routes(edit router: http.Router<Text>) { router.change("POST /objects", register) }
+pub fn add_routes(edit router: http.Router<Text>) {
+  router.change("POST /objects", register)
+  router.read("GET /objects", list)
+  router.query("GET /objects/:id", show)
+  router.change("PUT /objects/:id/protection", protect)
+  router.change("DELETE /objects/:id/protection", unprotect)
+}
 
 data Object is Json, Row {
   id: Id<Objects>,
@@ -34,4 +40,28 @@ fn register(_: Operator, edit tx: Tx, new: NewObject) -> Created<Object> {
     """)
     else fail error.conflict("an object of that kind has that name", code: "name_taken")
   Created(object)
+}
+
+// An empty `namespace` is a filter too, for the objects that have none.
+data Filter { kind: Kind? = none, namespace: Namespace? = none, name: Name? = none }
+Filter is http.Query { null_is_none = false }
+
+fn list(_: Operator, filter: Filter, paging: Paging) -> Page<Object> {
+  var rows = access.objects().read_only()
+  if filter.kind is some(kind) { rows = rows.where("kind = {kind}") }
+  if filter.namespace is some(namespace) { rows = rows.where("namespace = {namespace}") }
+  if filter.name is some(name) { rows = rows.where("name = {name}") }
+  db.page<Object>(rows, "id", paging.page())
+}
+
+fn show(_: Operator, edit tx: Tx, id: Int) -> Object {
+  error.found(tx.find<Object>(access.objects(), id))
+}
+
+fn protect(_: Operator, edit tx: Tx, id: Int) { set_protection(edit tx, id, true) }
+
+fn unprotect(_: Operator, edit tx: Tx, id: Int) { set_protection(edit tx, id, false) }
+
+fn set_protection(edit tx: Tx, id: Int, is_protected: Bool) {
+  tx.must_change("update {access.objects()} set is_protected = {is_protected} where id = {id}")
 }

@@ -1,6 +1,6 @@
 import keys
 import server/scenarios { anonymous }
-import ./scenes { admin, with_server }
+import ./scenes { admin, names_at, with_server }
 
 with scenarios, Keys, keys.KeyChecks = scenes.test_keys()
 
@@ -13,5 +13,31 @@ test "a name is taken once for each kind and namespace" {
     expect admin().post("/objects", web.replace("App", "Service")).status() == 201
     expect admin().post("/objects", web.replace("shop", "blog")).status() == 201
     expect admin().post("/objects", web.replace("web", "")).status() == 400
+  })
+}
+
+test "objects are listed by kind, namespace and name, a page at a time" {
+  with_server(() => {
+    _ = admin().post("/objects", `{"kind":"App","namespace":"shop","name":"web"}`)
+    _ = admin().post("/objects", `{"kind":"Pod","namespace":"shop","name":"web-1"}`)
+    _ = admin().post("/objects", `{"kind":"Volume","name":"disk"}`)
+    expect names_at(admin().get("/objects?kind=Pod"), "items") == "web-1"
+    expect names_at(admin().get("/objects?namespace=shop"), "items") == "web web-1"
+    expect names_at(admin().get("/objects?namespace="), "items") == "disk"
+    expect names_at(admin().get("/objects?name=web"), "items") == "web"
+
+    next = admin().get("/objects?limit=2").text_at("next")
+    expect names_at(admin().get("/objects?after={next}"), "items") == "disk"
+  })
+}
+
+test "a protection mark is set and lifted" {
+  with_server(() => {
+    id = admin().post("/objects", `{"kind":"Volume","name":"disk"}`).int_at("id")
+    expect admin().put("/objects/{id}/protection", "").status() == 204
+    expect admin().get("/objects/{id}").json_at("is_protected") == "true"
+    expect admin().delete("/objects/{id}/protection").status() == 204
+    expect admin().get("/objects/{id}").json_at("is_protected") == "false"
+    expect admin().put("/objects/99/protection", "").status() == 404
   })
 }

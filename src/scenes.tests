@@ -3,7 +3,7 @@
 import json
 import keys { FakeKeys }
 import server/db { Schema }
-import server/scenarios { TestClient, as_user }
+import server/scenarios { Reply, TestClient, as_user }
 import server/test_db
 import ./access { Role }
 import ./database
@@ -28,4 +28,9 @@ pub fn add_account(name: Str, role: Role) -> TestClient {
   body = json.object().put("name", name).put("role", role).finish()
   id = admin().post("/accounts", body).int_at("id")
   with_token(name, admin().post("/accounts/{id}/token", "").text_at("token"))
+}
+
+// The names of the objects or steps in one of a reply's lists, as in "web db".
+pub fn names_at(reply: Reply, path: Str) -> Text {
+  List.filled_by(reply.int_at("{path}.size"), at => reply.text_at("{path}.{at}.name")).join(" ")
 }
