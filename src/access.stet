@@ -64,3 +64,9 @@ pub Objects is row_ids.Table {
 }
 
 pub fn objects() -> sql.Writable<Objects, sql.Everyone> { Objects.rows() }
+
+// Each says that one object owns another.
+pub type Links {}
+Links is tables.Shared { name = "link" }
+
+pub fn links() -> sql.Writable<Links, sql.Everyone> { Links.rows() }

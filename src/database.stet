@@ -33,5 +33,16 @@ pub Migrations is db.Schema {
         insert into account (name, role) values ('admin', 'admin')
         """,
     ),
+    db.step(
+      "create_link",
+      """
+        create table link (
+          owner_id bigint not null references object,
+          dependent_id bigint not null references object,
+          primary key (owner_id, dependent_id),
+          check (owner_id <> dependent_id));
+        create index link_by_dependent on link (dependent_id, owner_id)
+        """,
+    ),
   ]
 }

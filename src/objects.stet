@@ -1,5 +1,6 @@
 // The routes by which operators keep the inventory.
 import error
+import format
 import json { Json }
 import sql { Row }
 import server/db { Page, Tx }
@@ -8,6 +9,7 @@ import server/row_ids { Id }
 import server/verbs { Verbs }
 import ./access { Objects, Operator }
 import ./inputs { Kind, Name, Namespace, Paging }
+import ./ownership
 
 pub fn add_routes(edit router: http.Router<Text>) {
   router.change("POST /objects", register)
@@ -25,25 +27,42 @@ data Object is Json, Row {
   is_protected: Bool,
 }
 
+data Detail is Json { object: format.Flat<Object>, owner_ids: List<Int> }
+
+fn detail(edit tx: Tx, take object: Object) -> Detail {
+  owner_ids = ownership.owner_ids(edit tx, object.id.value)
+  Detail { object: format.Flat(object), owner_ids }
+}
+
 data NewObject is Json {
   kind: Kind,
   namespace: Namespace = "",
   name: Name,
   is_protected: Bool = false,
+  owner_ids: Set<Int> = Set(),
 }
 
-fn register(_: Operator, edit tx: Tx, new: NewObject) -> Created<Object> {
+fn register(_: Operator, edit tx: Tx, new: NewObject) -> Created<Detail> {
   object = tx.execute_one<Object>("""
     insert into {access.objects()} (kind, namespace, name, is_protected)
     values ({new.kind}, {new.namespace}, {new.name}, {new.is_protected})
     on conflict do nothing returning *
     """)
     else fail error.conflict("an object of that kind has that name", code: "name_taken")
-  Created(object)
+
+  // A new object owns nothing, so its links can't close a cycle.
+  ownership.add_owners(edit tx, object.id.value, new.owner_ids)
+  Created(detail(edit tx, object))
 }
 
 // An empty `namespace` is a filter too, for the objects that have none.
-data Filter { kind: Kind? = none, namespace: Namespace? = none, name: Name? = none }
+data Filter {
+  kind: Kind? = none,
+  namespace: Namespace? = none,
+  name: Name? = none,
+  owner_id: Int? = none,
+}
+
 Filter is http.Query { null_is_none = false }
 
 fn list(_: Operator, filter: Filter, paging: Paging) -> Page<Object> {
@@ -51,11 +70,18 @@ fn list(_: Operator, filter: Filter, paging: Paging) -> Page<Object> {
   if filter.kind is some(kind) { rows = rows.where("kind = {kind}") }
   if filter.namespace is some(namespace) { rows = rows.where("namespace = {namespace}") }
   if filter.name is some(name) { rows = rows.where("name = {name}") }
+  if filter.owner_id is some(owner_id) {
+    rows = rows.where(
+      "id in (select link.dependent_id from {access.links()} where link.owner_id = {owner_id})"
+    )
+  }
+
   db.page<Object>(rows, "id", paging.page())
 }
 
-fn show(_: Operator, edit tx: Tx, id: Int) -> Object {
-  error.found(tx.find<Object>(access.objects(), id))
+fn show(_: Operator, edit tx: Tx, id: Int) -> Detail {
+  object = error.found(tx.find<Object>(access.objects(), id))
+  detail(edit tx, object)
 }
 
 fn protect(_: Operator, edit tx: Tx, id: Int) { set_protection(edit tx, id, true) }

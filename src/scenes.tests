@@ -34,3 +34,13 @@ pub fn add_account(name: Str, role: Role) -> TestClient {
 pub fn names_at(reply: Reply, path: Str) -> Text {
   List.filled_by(reply.int_at("{path}.size"), at => reply.text_at("{path}.{at}.name")).join(" ")
 }
+
+// Registers an object, and returns its id.
+pub fn add(name: Str, owner_ids: [Int] = []) -> Int {
+  body = json.object().put("kind", "App").put("name", name).put("owner_ids", owner_ids).finish()
+  admin().post("/objects", body).int_at("id")
+}
+
+pub fn link(id: Int, owner_id: Int) -> Reply { admin().put("/objects/{id}/owners/{owner_id}", "") }
+
+pub fn unlink(id: Int, owner_id: Int) -> Reply { admin().delete("/objects/{id}/owners/{owner_id}") }
