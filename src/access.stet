@@ -50,6 +50,8 @@ Accounts is tables.Shared { name = "account" }
 
 pub fn accounts(_: Operator) -> sql.Rows<Accounts> { Accounts.rows().read_only() }
 
+pub fn agents() -> sql.Rows<Accounts> { Accounts.rows().where("role = 'agent'").read_only() }
+
 pub fn accounts_for_admin(_: Admin) -> sql.Writable<Accounts, sql.Everyone> { Accounts.rows() }
 
 // ## The inventory
@@ -70,3 +72,14 @@ pub type Links {}
 Links is tables.Shared { name = "link" }
 
 pub fn links() -> sql.Writable<Links, sql.Everyone> { Links.rows() }
+
+// Each is a piece of cleanup that an agent has to confirm before its object is removed.
+pub type Steps {}
+Steps is tables.Shared { name = "step" }
+
+pub Steps is row_ids.Table {
+  Key = Int
+  fn column() -> row_ids.Column { Steps.whole().ids_in("id") }
+}
+
+pub fn steps() -> sql.Writable<Steps, sql.Everyone> { Steps.rows() }

@@ -44,5 +44,17 @@ pub Migrations is db.Schema {
         create index link_by_dependent on link (dependent_id, owner_id)
         """,
     ),
+    db.step(
+      "create_step",
+      """
+        create table step (
+          id bigserial primary key,
+          object_id bigint not null references object,
+          name text not null,
+          agent_id bigint not null references account,
+          confirmed_at timestamptz,
+          unique (object_id, name))
+        """,
+    ),
   ]
 }

@@ -9,5 +9,7 @@ pub type Namespace = Text where it.char_count() <= 63
 
 pub type Kind = Text where 1 <= it.char_count() <= 253
 
+pub const max_steps_per_object = 100
+
 // A list's `after` and `limit`, from the query string.
 pub type Paging = owned.Wanted<500>

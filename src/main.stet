@@ -13,11 +13,13 @@ import ./accounts
 import ./database
 import ./objects
 import ./ownership
+import ./steps
 
 fn add_routes(edit router: http.Router<Text>) {
   accounts.add_routes(edit router)
   objects.add_routes(edit router)
   ownership.add_routes(edit router)
+  steps.add_routes(edit router)
   router.health("/healthz", () => true)
 }
 

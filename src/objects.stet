@@ -10,6 +10,7 @@ import server/verbs { Verbs }
 import ./access { Objects, Operator }
 import ./inputs { Kind, Name, Namespace, Paging }
 import ./ownership
+import ./steps { NewStep, Step }
 
 pub fn add_routes(edit router: http.Router<Text>) {
   router.change("POST /objects", register)
@@ -27,11 +28,15 @@ data Object is Json, Row {
   is_protected: Bool,
 }
 
-data Detail is Json { object: format.Flat<Object>, owner_ids: List<Int> }
+data Detail is Json { object: format.Flat<Object>, owner_ids: List<Int>, steps: List<Step> }
 
 fn detail(edit tx: Tx, take object: Object) -> Detail {
-  owner_ids = ownership.owner_ids(edit tx, object.id.value)
-  Detail { object: format.Flat(object), owner_ids }
+  id = object.id.value
+  Detail {
+    object: format.Flat(object),
+    owner_ids: ownership.owner_ids(edit tx, id),
+    steps: steps.of_object(edit tx, id),
+  }
 }
 
 data NewObject is Json {
@@ -40,6 +45,7 @@ data NewObject is Json {
   name: Name,
   is_protected: Bool = false,
   owner_ids: Set<Int> = Set(),
+  steps: List<NewStep> = [],
 }
 
 fn register(_: Operator, edit tx: Tx, new: NewObject) -> Created<Detail> {
@@ -52,6 +58,7 @@ fn register(_: Operator, edit tx: Tx, new: NewObject) -> Created<Detail> {
 
   // A new object owns nothing, so its links can't close a cycle.
   ownership.add_owners(edit tx, object.id.value, new.owner_ids)
+  for step in new.steps { _ = steps.add(edit tx, object.id.value, step) }
   Created(detail(edit tx, object))
 }
 

@@ -44,3 +44,8 @@ pub fn add(name: Str, owner_ids: [Int] = []) -> Int {
 pub fn link(id: Int, owner_id: Int) -> Reply { admin().put("/objects/{id}/owners/{owner_id}", "") }
 
 pub fn unlink(id: Int, owner_id: Int) -> Reply { admin().delete("/objects/{id}/owners/{owner_id}") }
+
+pub fn add_step(object_id: Int, name: Str, agent: Str) -> Reply {
+  body = json.object().put("name", name).put("agent", agent).finish()
+  admin().post("/objects/{object_id}/steps", body)
+}

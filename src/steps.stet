@@ -1,0 +1,57 @@
+// The cleanup steps that operators give an object. Each names the agent that has to confirm it.
+import error
+import json { Json }
+import sql { Row }
+import server/db { Tx }
+import server/http { Created }
+import server/row
+import server/row_ids { Id }
+import server/verbs { Verbs }
+import ./access { Operator, Steps }
+import ./inputs { Name, max_steps_per_object }
+
+pub fn add_routes(edit router: http.Router<Text>) {
+  router.change("POST /objects/:id/steps", add_to_object)
+  router.change("DELETE /objects/:id/steps/:step_id", remove)
+}
+
+pub data NewStep is Json { name: Name, agent: Name }
+pub data Step is Json, Row { id: Id<Steps>, name: Text, agent: Text, confirmed_at: Moment? }
+
+pub fn of_object(edit tx: Tx, object_id: Int) -> List<Step> {
+  tx.all<Step>("""
+    select step.id, step.name, account.name as agent, step.confirmed_at
+    from {access.steps()} join {access.agents()} on account.id = step.agent_id
+    where step.object_id = {object_id} order by step.id
+    """)
+}
+
+pub fn add(edit tx: Tx, object_id: Int, new: NewStep) -> Step {
+  agent_id = tx.one<Int>("select id from {access.agents()} where name = {new.agent}")
+    else fail error.new(422, "no agent has that name", code: "unknown_agent")
+  count = tx.one<Int>("select count(*) from {access.steps()} where object_id = {object_id}")
+  if row.required(count) >= max_steps_per_object {
+    fail error.new(
+      422,
+      "an object has {max_steps_per_object} steps at most",
+      code: "too_many_steps",
+    )
+  }
+
+  id = tx.execute_one<Id<Steps>>("""
+    insert into {access.steps()} (object_id, name, agent_id)
+    values ({object_id}, {new.name}, {agent_id})
+    on conflict (object_id, name) do nothing returning id
+    """)
+    else fail error.conflict("the object has a step of that name", code: "name_taken")
+  Step { id, name: new.name, agent: new.agent, confirmed_at: none }
+}
+
+fn add_to_object(_: Operator, edit tx: Tx, id: Int, new: NewStep) -> Created<Step> {
+  _ = error.found(tx.one<Int>("select id from {access.objects()} where id = {id}"))
+  Created(add(edit tx, id, new))
+}
+
+fn remove(_: Operator, edit tx: Tx, id: Int, step_id: Int) {
+  tx.must_change("delete from {access.steps()} where id = {step_id} and object_id = {id}")
+}
