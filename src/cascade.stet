@@ -1,0 +1,74 @@
+// What deleting an object would take with it, what it would spare, and what stands in its way.
+import ./family { Family, Member }
+
+// An object that the operator wants to delete, and everything below it. An owner that another
+// deletion has doomed keeps nothing alive, so it's left out of each member's `owner_ids`.
+pub data Cascade { root_id: Int, family: Family, protected_ids: Set<Int> }
+
+// The root, and each object whose owners are all doomed. Protection marks don't count here, so that
+// a preview can show all that blocks a deletion at once.
+pub fn Cascade.doomed_ids(self) -> Set<Int> {
+  claim every member in @family.members {
+    result.has(member.id) == (member.id == @root_id or is_orphaned(member, result))
+  }
+
+  claim every id in result {
+    any member in @family.members { member.id == id }
+  }
+
+  var doomed = Set<Int>()
+  for at, member in @family.members {
+    invariant every done in @family.members[..at] {
+      doomed.has(done.id) == (done.id == @root_id or is_orphaned(done, doomed))
+    }
+
+    invariant every id in doomed {
+      any done in @family.members[..at] { done.id == id }
+    }
+
+    has_lost_all = not member.owner_ids.is_empty() and member.owner_ids.all(id => doomed.has(id))
+    if member.id == @root_id or has_lost_all { doomed.add(member.id) }
+  }
+
+  doomed
+}
+
+pub spec fn is_orphaned(member: Member, doomed: Set<Int>) -> Bool {
+  member.owner_ids.size > 0 and every id in member.owner_ids { doomed.has(id) }
+}
+
+pub type Fate =
+  | doomed
+  // It would lose an owner, and these others would keep it.
+  | spared(List<Int>)
+  | untouched
+
+pub fn fate(member: Member, doomed: Set<Int>) -> Fate {
+  claim (result is :doomed) == doomed.has(member.id)
+  claim (result is :spared(_))
+    == (not doomed.has(member.id) and any id in member.owner_ids { doomed.has(id) })
+  claim if result is :spared(keepers) {
+    every id: Int {
+      keepers.has(id) == (member.owner_ids.has(id) and not doomed.has(id))
+    }
+  }
+
+  if doomed.has(member.id) { return :doomed }
+  if not member.owner_ids.any(id => doomed.has(id)) { return :untouched }
+  :spared(member.owner_ids.filter(id => not doomed.has(id)))
+}
+
+// Only the root can be doomed and still have a surviving owner.
+pub type Obstacle = protected | surviving_owner
+
+pub fn Cascade.obstacles(self, member: Member, doomed: Set<Int>) -> List<Obstacle> {
+  claim result.has(:protected) == (doomed.has(member.id) and @protected_ids.has(member.id))
+  claim result.has(:surviving_owner)
+    == (doomed.has(member.id) and any id in member.owner_ids { not doomed.has(id) })
+
+  var found = List<Obstacle>()
+  if not doomed.has(member.id) { return found }
+  if @protected_ids.has(member.id) { found.push(:protected) }
+  if member.owner_ids.any(id => not doomed.has(id)) { found.push(:surviving_owner) }
+  found
+}

@@ -1,0 +1,36 @@
+// Each row is an object's id and its owners'.
+fn cascade(root_id: Int, rows: List<(Int, List<Int>)>, protected_ids: [Int] = []) -> Cascade {
+  family = Family.of(rows.map(((id, owner_ids)) => Member { id, owner_ids }))
+  Cascade { root_id, family, protected_ids: Set.of(protected_ids) }
+}
+
+fn Cascade.member(self, id: Int) -> Member {
+  @family.members.first_where(member => member.id == id) else panic("the test names a member")
+}
+
+fn Cascade.fate_of(self, id: Int) -> Fate { fate(@member(id), @doomed_ids()) }
+
+fn Cascade.obstacles_at(self, id: Int) -> List<Obstacle> { @obstacles(@member(id), @doomed_ids()) }
+
+test "an object goes when all of its owners do, however long the way to each" {
+  diamond = cascade(9, [(1, [9, 2]), (2, [3]), (3, [9]), (9, [])])
+  expect diamond.doomed_ids() == Set.of([1, 2, 3, 9])
+}
+
+test "another owner keeps an object alive, and all that it owns" {
+  shared = cascade(1, [(1, []), (2, [1, 99]), (3, [2]), (4, [1, 2])])
+  expect shared.doomed_ids() == Set.of([1])
+  expect shared.fate_of(2) == :spared([99]) and shared.fate_of(4) == :spared([2])
+  expect shared.fate_of(3) == :untouched
+}
+
+test "a mark only blocks a cascade that would take its object" {
+  marked = cascade(1, [(1, []), (2, [1]), (3, [2]), (4, [1, 99])], protected_ids: [2, 3, 4])
+  expect marked.obstacles_at(2) == [:protected] and marked.obstacles_at(3) == [:protected]
+  expect marked.obstacles_at(1).is_empty() and marked.obstacles_at(4).is_empty()
+}
+
+test "a root is blocked by its own owner and its own mark" {
+  expect cascade(1, [(1, [99])], protected_ids: [1]).obstacles_at(1)
+    == [:protected, :surviving_owner]
+}
