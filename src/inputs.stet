@@ -11,5 +11,8 @@ pub type Kind = Text where 1 <= it.char_count() <= 253
 
 pub const max_steps_per_object = 100
 
+// How many objects, links and steps there may be in all, at and below the root of a cascade.
+pub const max_cascade_size = 50_000
+
 // A list's `after` and `limit`, from the query string.
 pub type Paging = owned.Wanted<500>

@@ -13,6 +13,7 @@ import ./accounts
 import ./database
 import ./objects
 import ./ownership
+import ./previews
 import ./steps
 
 fn add_routes(edit router: http.Router<Text>) {
@@ -20,6 +21,7 @@ fn add_routes(edit router: http.Router<Text>) {
   objects.add_routes(edit router)
   ownership.add_routes(edit router)
   steps.add_routes(edit router)
+  previews.add_routes(edit router)
   router.health("/healthz", () => true)
 }
 

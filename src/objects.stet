@@ -20,7 +20,7 @@ pub fn add_routes(edit router: http.Router<Text>) {
   router.change("DELETE /objects/:id/protection", unprotect)
 }
 
-data Object is Json, Row {
+pub data Object is Json, Row {
   id: Id<Objects>,
   kind: Text,
   namespace: Text,
@@ -35,7 +35,7 @@ fn detail(edit tx: Tx, take object: Object) -> Detail {
   Detail {
     object: format.Flat(object),
     owner_ids: ownership.owner_ids(edit tx, id),
-    steps: steps.of_object(edit tx, id),
+    steps: steps.by_object(edit tx, [id]).get(id) else [],
   }
 }
 

@@ -27,6 +27,18 @@ pub fn at_or_above(id: Int) -> sql.Rows<Relative> {
     """
 }
 
+// An object, its dependents, their dependents and so on.
+pub fn at_or_below(id: Int) -> sql.Rows<Relative> {
+  """
+    with recursive below (id) as (
+      select {id}::bigint
+      union
+      select unnest(array(select dependent_id from {access.links()} where owner_id = below.id))
+      from below)
+    select id from below
+    """
+}
+
 pub fn owner_ids(edit tx: Tx, id: Int) -> List<Int> {
   tx.all<Int>("select owner_id from {access.links()} where dependent_id = {id} order by owner_id")
 }

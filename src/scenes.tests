@@ -49,3 +49,7 @@ pub fn add_step(object_id: Int, name: Str, agent: Str) -> Reply {
   body = json.object().put("name", name).put("agent", agent).finish()
   admin().post("/objects/{object_id}/steps", body)
 }
+
+pub fn protect(id: Int) -> Reply { admin().put("/objects/{id}/protection", "") }
+
+pub fn preview(id: Int) -> Reply { admin().get("/objects/{id}/preview") }

@@ -18,12 +18,18 @@ pub fn add_routes(edit router: http.Router<Text>) {
 pub data NewStep is Json { name: Name, agent: Name }
 pub data Step is Json, Row { id: Id<Steps>, name: Text, agent: Text, confirmed_at: Moment? }
 
-pub fn of_object(edit tx: Tx, object_id: Int) -> List<Step> {
-  tx.all<Step>("""
-    select step.id, step.name, account.name as agent, step.confirmed_at
+data Placed is Row { object_id: Int, step: Step }
+
+// The steps of each of these objects that has any, oldest first.
+pub fn by_object(edit tx: Tx, object_ids: [Int]) -> Map<Int, List<Step>> {
+  rows = tx.all<Placed>("""
+    select step.object_id, step.id, step.name, account.name as agent, step.confirmed_at
     from {access.steps()} join {access.agents()} on account.id = step.agent_id
-    where step.object_id = {object_id} order by step.id
+    where step.object_id = any({object_ids}) order by step.id
     """)
+  var found = Map<Int, List<Step>>()
+  for placed in take rows { found.get_or_insert(placed.object_id, []).push(placed.step) }
+  found
 }
 
 pub fn add(edit tx: Tx, object_id: Int, new: NewStep) -> Step {

@@ -1,0 +1,89 @@
+// Shows what deleting an object would do. A preview saves nothing, and reserves nothing.
+import error
+import format { Flat }
+import json { Json }
+import sql { Row }
+import server/db { Tx }
+import server/http
+import server/row
+import server/verbs { Verbs }
+import ./access { Operator }
+import ./cascade { Cascade, Obstacle }
+import ./family { Family, Member }
+import ./inputs { max_cascade_size }
+import ./objects { Object }
+import ./ownership
+import ./steps { Step }
+
+pub fn add_routes(edit router: http.Router<Text>) {
+  router.query("GET /objects/:id/preview", preview)
+}
+
+data Loaded is Row { id: Int, is_protected: Bool, owner_ids: List<Int> }
+
+pub fn load_cascade(edit tx: Tx, root_id: Int) -> Cascade {
+  _ = error.found(tx.find<Object>(access.objects(), root_id))
+  ids = tx.all<Int>("select id from {ownership.at_or_below(root_id)} limit {max_cascade_size + 1}")
+  check_size(edit tx, ids)
+
+  rows = tx.all<Loaded>("""
+    select id, is_protected,
+      array(select owner_id from {access.links()} where dependent_id = object.id order by owner_id)
+        as owner_ids
+    from {access.objects()} where id = any({ids}) order by id
+    """)
+  Cascade {
+    root_id,
+    family: Family.of(rows.map(loaded => Member { id: loaded.id, owner_ids: loaded.owner_ids })),
+    protected_ids: Set.of(rows.filter(loaded => loaded.is_protected).map(loaded => loaded.id)),
+  }
+}
+
+fn check_size(edit tx: Tx, ids: [Int]) {
+  links_and_steps = row.required(tx.one<Int>("""
+    select (select count(*) from {access.links()} where dependent_id = any({ids}))
+      + (select count(*) from {access.steps()} where object_id = any({ids}))
+    """))
+  if ids.size + links_and_steps > max_cascade_size {
+    fail error.new(
+      422,
+      "there are over {max_cascade_size} objects, links and steps here, so unlink a part first",
+      code: "cascade_too_large",
+    )
+  }
+}
+
+data Doomed is Json { object: Flat<Object>, steps: List<Step> }
+data Spared is Json { object: Flat<Object>, kept_by: List<Int> }
+data Blocker is Json { object: Flat<Object>, reasons: List<Obstacle> }
+
+// Each list is in an order in which its objects could be removed, from the bottom up.
+data Preview is Json {
+  doomed: List<Doomed> = [],
+  spared: List<Spared> = [],
+  blockers: List<Blocker> = [],
+}
+
+fn preview(_: Operator, edit tx: Tx, id: Int) -> Preview {
+  found = load_cascade(edit tx, id)
+  doomed = found.doomed_ids()
+  member_ids = found.family.members.map(member => member.id)
+  rows = tx.all<Object>("select * from {access.objects()} where id = any({member_ids})")
+  objects_by_id = Map.of(rows, object => (object.id.value, object))
+  steps_by_id = steps.by_object(edit tx, doomed.keys())
+
+  var shown = Preview {}
+  for member in reverse found.family.members {
+    object = Flat(objects_by_id.get(member.id) else panic("both reads see one snapshot"))
+    reasons = found.obstacles(member, doomed)
+    if not reasons.is_empty() { shown.blockers.push(Blocker { object, reasons }) }
+
+    match cascade.fate(member, doomed) {
+      :doomed => shown.doomed.push(Doomed { object, steps: steps_by_id.get(member.id) else [] })
+      :spared(kept_by) => shown.spared.push(Spared { object, kept_by })
+      :untouched => {}
+    }
+  }
+
+  shown
+}
