@@ -72,3 +72,39 @@ pub fn Cascade.obstacles(self, member: Member, doomed: Set<Int>) -> List<Obstacl
   if member.owner_ids.any(id => not doomed.has(id)) { found.push(:surviving_owner) }
   found
 }
+
+pub type Refusal = blocked | preview_changed
+
+// The objects that a deletion may doom. Only `Cascade.approve` makes one.
+pub type Approved { pub readonly root_id: Int, pub readonly ids: Set<Int> }
+
+pub fn Cascade.approve(self, previewed_ids: Set<Int>) -> Approved {
+  // It's refused just when a new preview would show a blocker, or another set of objects.
+  claim succeeds
+    == (previewed_ids == @doomed_ids()
+      and every member in @family.members { @obstacles(member, @doomed_ids()).is_empty() })
+  claim if succeeds { result.root_id == @root_id and result.ids == previewed_ids }
+
+  // The harm: nothing goes that's protected, that has a surviving owner, or that wasn't looked at.
+  claim if succeeds {
+    every id in result.ids {
+      not @protected_ids.has(id) and any member in @family.members { member.id == id }
+    }
+  }
+
+  claim if succeeds {
+    every member in @family.members {
+      if result.ids.has(member.id) {
+        every id in member.owner_ids { result.ids.has(id) }
+      }
+    }
+  }
+
+  doomed = @doomed_ids()
+  if @family.members.any(member => not @obstacles(member, doomed).is_empty()) {
+    fail Refusal.blocked
+  }
+
+  if previewed_ids != doomed { fail Refusal.preview_changed }
+  Approved { root_id: @root_id, ids: doomed }
+}

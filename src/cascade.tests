@@ -34,3 +34,14 @@ test "a root is blocked by its own owner and its own mark" {
   expect cascade(1, [(1, [99])], protected_ids: [1]).obstacles_at(1)
     == [:protected, :surviving_owner]
 }
+
+test "only the exact set is approved, and only if nothing blocks it" {
+  shared = cascade(1, [(1, []), (2, [1]), (3, [1, 99])])
+  expect shared.approve(Set.of([2, 1])).ids == Set.of([1, 2])
+  expect shared.approve(Set.of([1])) fails :preview_changed
+  expect shared.approve(Set.of([1, 3])) fails :preview_changed
+  expect shared.approve(Set.of([1, 2, 3])) fails :preview_changed
+  expect shared.approve(Set()) fails :preview_changed
+  expect cascade(1, [(1, []), (2, [1])], protected_ids: [2]).approve(Set.of([1, 2])) fails :blocked
+  expect cascade(1, [(1, [99])]).approve(Set.of([1])) fails :blocked
+}
