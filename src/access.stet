@@ -65,7 +65,12 @@ pub Objects is row_ids.Table {
   fn column() -> row_ids.Column { Objects.whole().ids_in("id") }
 }
 
-pub fn objects() -> sql.Writable<Objects, sql.Everyone> { Objects.rows() }
+// Those that are live or doomed.
+pub fn objects() -> sql.Writable<Objects, sql.Everyone> {
+  Objects.rows().where("state <> 'removed'")
+}
+
+pub fn objects_with_removed() -> sql.Rows<Objects> { Objects.rows().read_only() }
 
 // Each says that one object owns another.
 pub type Links {}
@@ -83,3 +88,8 @@ pub Steps is row_ids.Table {
 }
 
 pub fn steps() -> sql.Writable<Steps, sql.Everyone> { Steps.rows() }
+
+pub type Deletions {}
+Deletions is tables.Shared { name = "deletion" }
+
+pub fn deletions() -> sql.Writable<Deletions, sql.Everyone> { Deletions.rows() }

@@ -56,5 +56,30 @@ pub Migrations is db.Schema {
           unique (object_id, name))
         """,
     ),
+    // A removed object keeps its row and its steps, as the record of its deletion. It loses its
+    // links, and frees its name.
+    db.step(
+      "create_deletion",
+      """
+        create table deletion (
+          id bigserial primary key,
+          root_id bigint not null unique references object,
+          object_count bigint not null,
+          confirmed_by bigint not null references account,
+          confirmed_at timestamptz not null default now());
+        alter table object
+          add deletion_id bigint references deletion,
+          add removed_at timestamptz,
+          add state text not null generated always as (case
+            when deletion_id is null then 'live'
+            when removed_at is null then 'doomed'
+            else 'removed' end) stored,
+          add constraint only_deletions_remove check (removed_at is null or deletion_id is not null),
+          add constraint protected_is_never_doomed check (deletion_id is null or not is_protected);
+        create index object_by_deletion on object (deletion_id, id) where deletion_id is not null;
+        drop index object_by_name;
+        create unique index object_by_name on object (kind, namespace, name) where state <> 'removed'
+        """,
+    ),
   ]
 }

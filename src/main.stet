@@ -11,6 +11,7 @@ import server/http
 import ./access { Role }
 import ./accounts
 import ./database
+import ./deletions
 import ./objects
 import ./ownership
 import ./previews
@@ -22,6 +23,7 @@ fn add_routes(edit router: http.Router<Text>) {
   ownership.add_routes(edit router)
   steps.add_routes(edit router)
   previews.add_routes(edit router)
+  deletions.add_routes(edit router)
   router.health("/healthz", () => true)
 }
 

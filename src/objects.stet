@@ -9,6 +9,7 @@ import server/row_ids { Id }
 import server/verbs { Verbs }
 import ./access { Objects, Operator }
 import ./inputs { Kind, Name, Namespace, Paging }
+import ./lifecycle { State }
 import ./ownership
 import ./steps { NewStep, Step }
 
@@ -26,6 +27,9 @@ pub data Object is Json, Row {
   namespace: Text,
   name: Text,
   is_protected: Bool,
+  state: State,
+  deletion_id: Int?,
+  removed_at: Moment?,
 }
 
 data Detail is Json { object: format.Flat<Object>, owner_ids: List<Int>, steps: List<Step> }
@@ -96,5 +100,6 @@ fn protect(_: Operator, edit tx: Tx, id: Int) { set_protection(edit tx, id, true
 fn unprotect(_: Operator, edit tx: Tx, id: Int) { set_protection(edit tx, id, false) }
 
 fn set_protection(edit tx: Tx, id: Int, is_protected: Bool) {
+  lifecycle.check_is_live(edit tx, id)
   tx.must_change("update {access.objects()} set is_protected = {is_protected} where id = {id}")
 }

@@ -6,6 +6,7 @@ import server/db { Tx }
 import server/http
 import server/verbs { Verbs }
 import ./access { Operator }
+import ./lifecycle { State }
 
 pub fn add_routes(edit router: http.Router<Text>) {
   router.change("PUT /objects/:id/owners/:owner_id", link)
@@ -48,19 +49,24 @@ pub fn add_owners(edit tx: Tx, id: Int, new_ids: Set<Int>) {
   if new_ids.is_empty() { return }
 
   // An object that's being registered has a row already, and could guess its own id.
-  found = tx.all<Int>("select id from {access.objects()} where id = any({new_ids}) and id <> {id}")
-  if found.size < new_ids.size {
+  states =
+    tx.all<State>("select state from {access.objects()} where id = any({new_ids}) and id <> {id}")
+  if states.size < new_ids.size {
     fail error.new(422, "an owner isn't in the inventory", code: "unknown_owner")
+  }
+
+  if states.has(:doomed) {
+    fail error.conflict("an owner is being deleted", code: "owner_doomed")
   }
 
   tx.execute("""
     insert into {access.links()} (owner_id, dependent_id)
-    select unnest({found}::bigint[]), {id} on conflict do nothing
+    select unnest({new_ids}::bigint[]), {id} on conflict do nothing
     """)
 }
 
 fn link(_: Operator, edit tx: Tx, id: Int, owner_id: Int) {
-  _ = error.found(tx.find<Relative>(access.objects(), id))
+  lifecycle.check_is_live(edit tx, id)
   if tx.find<Relative>(at_or_above(owner_id), id) is not none {
     fail error.conflict("object {id} would own itself", code: "cycle")
   }
@@ -70,5 +76,6 @@ fn link(_: Operator, edit tx: Tx, id: Int, owner_id: Int) {
 
 // An object that loses its last owner stays, as the root of its own dependents.
 fn unlink(_: Operator, edit tx: Tx, id: Int, owner_id: Int) {
+  lifecycle.check_is_live(edit tx, id)
   tx.must_change("delete from {access.links()} where dependent_id = {id} and owner_id = {owner_id}")
 }

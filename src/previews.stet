@@ -11,6 +11,7 @@ import ./access { Operator }
 import ./cascade { Cascade, Obstacle }
 import ./family { Family, Member }
 import ./inputs { max_cascade_size }
+import ./lifecycle
 import ./objects { Object }
 import ./ownership
 import ./steps { Step }
@@ -21,15 +22,16 @@ pub fn add_routes(edit router: http.Router<Text>) {
 
 data Loaded is Row { id: Int, is_protected: Bool, owner_ids: List<Int> }
 
+// A doomed object has no live owner, so all that's below a live root is live too.
 pub fn load_cascade(edit tx: Tx, root_id: Int) -> Cascade {
-  _ = error.found(tx.find<Object>(access.objects(), root_id))
+  lifecycle.check_is_live(edit tx, root_id)
   ids = tx.all<Int>("select id from {ownership.at_or_below(root_id)} limit {max_cascade_size + 1}")
   check_size(edit tx, ids)
 
   rows = tx.all<Loaded>("""
-    select id, is_protected,
-      array(select owner_id from {access.links()} where dependent_id = object.id order by owner_id)
-        as owner_ids
+    select id, is_protected, array(
+      select owner.id from {access.links()} join {access.objects()} owner on owner.id = link.owner_id
+      where link.dependent_id = object.id and owner.state = 'live' order by owner.id) as owner_ids
     from {access.objects()} where id = any({ids}) order by id
     """)
   Cascade {
@@ -57,11 +59,15 @@ data Doomed is Json { object: Flat<Object>, steps: List<Step> }
 data Spared is Json { object: Flat<Object>, kept_by: List<Int> }
 data Blocker is Json { object: Flat<Object>, reasons: List<Obstacle> }
 
+// What `POST /deletions` takes, to carry a preview out.
+pub data Confirmation is Json { root_id: Int, object_ids: Set<Int> }
+
 // Each list is in an order in which its objects could be removed, from the bottom up.
 data Preview is Json {
   doomed: List<Doomed> = [],
   spared: List<Spared> = [],
   blockers: List<Blocker> = [],
+  confirmation: Confirmation,
 }
 
 fn preview(_: Operator, edit tx: Tx, id: Int) -> Preview {
@@ -72,7 +78,7 @@ fn preview(_: Operator, edit tx: Tx, id: Int) -> Preview {
   objects_by_id = Map.of(rows, object => (object.id.value, object))
   steps_by_id = steps.by_object(edit tx, doomed.keys())
 
-  var shown = Preview {}
+  var shown = Preview { confirmation: Confirmation { root_id: id, object_ids: doomed } }
   for member in reverse found.family.members {
     object = Flat(objects_by_id.get(member.id) else panic("both reads see one snapshot"))
     reasons = found.obstacles(member, doomed)

@@ -53,3 +53,10 @@ pub fn add_step(object_id: Int, name: Str, agent: Str) -> Reply {
 pub fn protect(id: Int) -> Reply { admin().put("/objects/{id}/protection", "") }
 
 pub fn preview(id: Int) -> Reply { admin().get("/objects/{id}/preview") }
+
+pub fn confirm(shown: Reply) -> Reply { admin().post("/deletions", shown.json_at("confirmation")) }
+
+pub fn delete(id: Int) -> Reply { confirm(preview(id)) }
+
+// The names of the objects that haven't been removed, oldest first.
+pub fn inventory() -> Text { names_at(admin().get("/objects"), "items") }

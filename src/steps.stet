@@ -9,6 +9,7 @@ import server/row_ids { Id }
 import server/verbs { Verbs }
 import ./access { Operator, Steps }
 import ./inputs { Name, max_steps_per_object }
+import ./lifecycle
 
 pub fn add_routes(edit router: http.Router<Text>) {
   router.change("POST /objects/:id/steps", add_to_object)
@@ -54,10 +55,11 @@ pub fn add(edit tx: Tx, object_id: Int, new: NewStep) -> Step {
 }
 
 fn add_to_object(_: Operator, edit tx: Tx, id: Int, new: NewStep) -> Created<Step> {
-  _ = error.found(tx.one<Int>("select id from {access.objects()} where id = {id}"))
+  lifecycle.check_is_live(edit tx, id)
   Created(add(edit tx, id, new))
 }
 
 fn remove(_: Operator, edit tx: Tx, id: Int, step_id: Int) {
+  lifecycle.check_is_live(edit tx, id)
   tx.must_change("delete from {access.steps()} where id = {step_id} and object_id = {id}")
 }
