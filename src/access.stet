@@ -4,7 +4,7 @@ import json { Json }
 import keys
 import sql { Row }
 import server/auth
-import server/http { Staff }
+import server/http { SignedIn, Staff }
 import server/row_ids
 import server/tables
 import server/verbs
@@ -88,6 +88,11 @@ pub Steps is row_ids.Table {
 }
 
 pub fn steps() -> sql.Writable<Steps, sql.Everyone> { Steps.rows() }
+
+// Only an agent has any, so nobody can confirm a step in an agent's place.
+pub fn own_steps(agent: SignedIn<Text>) -> sql.Writable<Steps, sql.Everyone> {
+  Steps.rows().where("step.agent_id = {agent.id}::text::bigint")
+}
 
 pub type Deletions {}
 Deletions is tables.Shared { name = "deletion" }

@@ -81,5 +81,12 @@ pub Migrations is db.Schema {
         create unique index object_by_name on object (kind, namespace, name) where state <> 'removed'
         """,
     ),
+    db.step(
+      "index_unfinished_work",
+      """
+        create index doomed_objects on object (deletion_id, id) where state = 'doomed';
+        create index unfinished_steps on step (agent_id, id) where confirmed_at is null
+        """,
+    ),
   ]
 }

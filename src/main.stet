@@ -10,6 +10,7 @@ import server/db { Db, Tx }
 import server/http
 import ./access { Role }
 import ./accounts
+import ./cleanup
 import ./database
 import ./deletions
 import ./objects
@@ -24,6 +25,7 @@ fn add_routes(edit router: http.Router<Text>) {
   steps.add_routes(edit router)
   previews.add_routes(edit router)
   deletions.add_routes(edit router)
+  cleanup.add_routes(edit router)
   router.health("/healthz", () => true)
 }
 

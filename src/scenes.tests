@@ -60,3 +60,7 @@ pub fn delete(id: Int) -> Reply { confirm(preview(id)) }
 
 // The names of the objects that haven't been removed, oldest first.
 pub fn inventory() -> Text { names_at(admin().get("/objects"), "items") }
+
+pub fn finish(agent: TestClient, step_id: Int) -> Reply {
+  agent.put("/steps/{step_id}/confirmation", "")
+}
