@@ -2,15 +2,22 @@
 import error
 import json { Json }
 import sql { Row }
-import server/db { Tx }
+import server/db { Page, Tx }
 import server/http { Created }
 import server/row
 import server/verbs { Verbs }
 import ./access { Operator }
+import ./inputs { Paging }
 import ./lifecycle
+import ./objects { Object }
 import ./previews { Confirmation }
 
-pub fn add_routes(edit router: http.Router<Text>) { router.change("POST /deletions", confirm) }
+pub fn add_routes(edit router: http.Router<Text>) {
+  router.change("POST /deletions", confirm)
+  router.read("GET /deletions", list)
+  router.read("GET /deletions/:id", show)
+  router.query("GET /deletions/:id/objects", list_objects)
+}
 
 type Status = running | finished
 Status is Json
@@ -54,4 +61,24 @@ fn confirm(operator: Operator, edit tx: Tx, previewed: Confirmation) -> Created<
 
   id = lifecycle.doom(edit tx, operator, approved)
   Created(row.required(tx.find<Deletion>(all(), id)))
+}
+
+data Filter is http.Query { status: Status? = none }
+
+fn list(_: Operator, filter: Filter, paging: Paging) -> Page<Deletion> {
+  var rows = all()
+  if filter.status is some(status) { rows = rows.where("status = {status}") }
+  db.page<Deletion>(rows, "id", paging.page())
+}
+
+fn show(_: Operator, id: Int) -> Deletion { error.found(db.find<Deletion>(all(), id)) }
+
+pub fn root_id(edit tx: Tx, id: Int) -> Int {
+  error.found(tx.one<Int>("select root_id from {access.deletions()} where id = {id}"))
+}
+
+// All that a deletion covers, whether or not it has been removed yet.
+fn list_objects(_: Operator, edit tx: Tx, id: Int, paging: Paging) -> Page<Object> {
+  _ = root_id(edit tx, id)
+  tx.page<Object>(access.objects_with_removed().where("deletion_id = {id}"), "id", paging.page())
 }

@@ -1,6 +1,6 @@
 import keys
-import server/scenarios
-import ./scenes { add, add_account, add_step, admin, inventory, with_server }
+import server/scenarios { wait }
+import ./scenes { add, add_account, add_step, admin, inventory, names_at, with_server }
 
 with scenarios, Keys, keys.KeyChecks = scenes.test_keys()
 
@@ -85,5 +85,31 @@ test "a doomed object can't be changed, or given dependents" {
     }
 
     expect scenes.link(api, pod).text_at("code") == "owner_doomed"
+  })
+}
+
+test "a deletion is followed to its end, and keeps a record of what it covered" {
+  with_server(() => {
+    (ann, dns, web) = (add_account("ann", :operator), add_account("dns", :agent), add("web"))
+    (_, step) = (add("pod", [web]), add_step(web, "record", "dns").int_at("id"))
+    id = ann.post("/deletions", scenes.preview(web).json_at("confirmation")).int_at("id")
+    _ = scenes.delete(add("api"))
+
+    running = ann.get("/deletions?status=running")
+    expect running.int_at("items.size") == 1 and running.int_at("items.0.root_id") == web
+    expect running.int_at("items.0.confirmed_by") == 2 and not running.contains("finished_at")
+    covered = ann.get("/deletions/{id}/objects")
+    expect names_at(covered, "items") == "web pod"
+    expect covered.text_at("items.0.state") == "doomed"
+    expect covered.text_at("items.1.state") == "removed"
+
+    wait(1h)
+    _ = scenes.finish(dns, step)
+    ended = ann.get("/deletions/{id}")
+    expect ended.text_at("status") == "finished" and ended.int_at("remaining_count") == 0
+    expect ended.is_time_near("finished_at", 0s)
+    expect ann.get("/deletions").int_at("items.size") == 2
+    expect ann.get("/deletions/99").status() == 404
+    expect ann.get("/deletions/99/objects").status() == 404
   })
 }
