@@ -16,6 +16,7 @@ import ./deletions
 import ./objects
 import ./ownership
 import ./previews
+import ./stalls
 import ./steps
 
 fn add_routes(edit router: http.Router<Text>) {
@@ -26,6 +27,7 @@ fn add_routes(edit router: http.Router<Text>) {
   previews.add_routes(edit router)
   deletions.add_routes(edit router)
   cleanup.add_routes(edit router)
+  stalls.add_routes(edit router)
   router.health("/healthz", () => true)
 }
 

@@ -1,0 +1,33 @@
+// Explains why a doomed object is still there, by naming the unfinished steps at and below it.
+import error
+import server/db { Page, Tx }
+import server/http
+import server/verbs { Verbs }
+import ./access { Operator }
+import ./cleanup { Unfinished }
+import ./deletions
+import ./inputs { Paging }
+import ./ownership { Relative }
+
+pub fn add_routes(edit router: http.Router<Text>) {
+  router.query("GET /objects/:id/stall", explain_object)
+  router.query("GET /deletions/:id/stall", explain_deletion)
+}
+
+fn explain_object(_: Operator, edit tx: Tx, id: Int, paging: Paging) -> Page<Unfinished> {
+  _ = error.found(tx.find<Relative>(access.objects(), id))
+  steps_below(edit tx, id, paging)
+}
+
+fn explain_deletion(_: Operator, edit tx: Tx, id: Int, paging: Paging) -> Page<Unfinished> {
+  root_id = deletions.root_id(edit tx, id)
+  steps_below(edit tx, root_id, paging)
+}
+
+// This follows the links and not the deletion's id, since a step of a later deletion can hold an
+// object too. The due steps come first, because the rest are only waiting for those.
+fn steps_below(edit tx: Tx, id: Int, paging: Paging) -> Page<Unfinished> {
+  ids = tx.all<Int>("select id from {ownership.at_or_below(id)}")
+  steps = access.steps().where("step.object_id = any({ids})").read_only()
+  tx.page<Unfinished>(cleanup.unfinished(steps), "is_due desc, id desc", paging.page())
+}
