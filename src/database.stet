@@ -1,5 +1,6 @@
 // The tables, and the rules that the database keeps.
 import server/db
+import server/db_rules
 import server/idempotency_sql
 
 pub type Migrations {}
@@ -87,6 +88,41 @@ pub Migrations is db.Schema {
         create index doomed_objects on object (deletion_id, id) where state = 'doomed';
         create index unfinished_steps on step (agent_id, id) where confirmed_at is null
         """,
+    ),
+
+    // No request should be able to break these. They refuse the commit of one that has a bug.
+    db_rules.always(
+      "doomed_has_no_surviving_owner",
+      "link",
+      """
+        not exists (select from object where object.id = link.owner_id and object.state = 'live')
+        or exists (select from object where object.id = link.dependent_id and object.state = 'live')
+        """,
+    ),
+
+    // An owner can't go while it has a link, and a doomed dependent keeps its links until it goes.
+    db_rules.always(
+      "removed_owns_nothing",
+      "link",
+      "not exists (select from object where object.id = link.owner_id and object.state = 'removed')",
+    ),
+    db_rules.on_delete(
+      "doomed_keeps_its_owners",
+      "link",
+      "not exists (select from object where object.id = old.dependent_id and object.state = 'doomed')",
+    ),
+    db_rules.always(
+      "removed_is_cleaned_up",
+      "step",
+      """
+        confirmed_at is not null
+        or not exists (select from object where object.id = step.object_id and object.state = 'removed')
+        """,
+    ),
+    db_rules.on_update(
+      "doom_is_final",
+      "object",
+      "old.deletion_id is null or new.deletion_id = old.deletion_id",
     ),
   ]
 }
