@@ -8,6 +8,7 @@ import server/http { Created }
 import server/verbs { Verbs }
 import ./access { Admin, Operator, Role }
 import ./inputs { Name, Paging }
+import ./turns
 
 pub fn add_routes(edit router: http.Router<Text>) {
   router.read("GET /accounts", list)
@@ -27,6 +28,7 @@ data NewAccount is Json { name: Name, role: Role }
 data Added is Json, Row { id: Int }
 
 fn add(admin: Admin, edit tx: Tx, new: NewAccount) -> Created<Added> {
+  turns.wait(edit tx)
   added = tx.execute_one<Added>("""
     insert into {access.accounts_for_admin(admin)} (name, role) values ({new.name}, {new.role})
     on conflict (name) do nothing returning id
@@ -37,6 +39,7 @@ fn add(admin: Admin, edit tx: Tx, new: NewAccount) -> Created<Added> {
 
 // The account's last token stops working.
 fn replace_token(admin: Admin, edit tx: Tx, id: Int) -> http.Response {
+  turns.wait(edit tx)
   token = auth.new_token()
   tx.must_change(
     "update {access.accounts_for_admin(admin)} set token_hash = {token.hash} where id = {id}"

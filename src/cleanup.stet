@@ -9,6 +9,7 @@ import ./access { Steps }
 import ./inputs { Paging }
 import ./lifecycle
 import ./ownership
+import ./turns
 
 pub fn add_routes(edit router: http.Router<Text>) {
   router.read("GET /steps/due", list_due)
@@ -50,6 +51,7 @@ fn list_due(agent: SignedIn<Text>, paging: Paging) -> Page<Unfinished> {
 
 // An agent that isn't sure whether it was heard can confirm again, even once the object has gone.
 fn confirm(agent: SignedIn<Text>, edit tx: Tx, id: Int) {
+  turns.wait(edit tx)
   own = access.own_steps(agent)
   is_done = error.found(tx.one<Bool>("select confirmed_at is not null from {own} where id = {id}"))
   if is_done { return }

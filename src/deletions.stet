@@ -11,6 +11,7 @@ import ./inputs { Paging }
 import ./lifecycle
 import ./objects { Object }
 import ./previews { Confirmation }
+import ./turns
 
 pub fn add_routes(edit router: http.Router<Text>) {
   router.change("POST /deletions", confirm)
@@ -45,9 +46,10 @@ fn all() -> sql.Rows<Deletion> {
     """
 }
 
-// The cascade is worked out again in this transaction, so nothing can change between the comparison
+// The cascade is worked out again during this turn, so nothing can change between the comparison
 // and the start of the deletion.
 fn confirm(operator: Operator, edit tx: Tx, previewed: Confirmation) -> Created<Deletion> {
+  turns.wait(edit tx)
   found = previews.load_cascade(edit tx, previewed.root_id)
   approved = found.approve(previewed.object_ids) catch refusal {
     fail match refusal {

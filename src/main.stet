@@ -18,6 +18,12 @@ import ./ownership
 import ./previews
 import ./stalls
 import ./steps
+import ./turns
+
+// A change writes only once it has its turn.
+claim before Tx.execute(_, _) inside db.change { turns.wait returned _ }
+claim before Tx.execute_one(_, _) inside db.change { turns.wait returned _ }
+claim before Tx.must_change(_, _) inside db.change { turns.wait returned _ }
 
 fn add_routes(edit router: http.Router<Text>) {
   accounts.add_routes(edit router)
@@ -46,9 +52,9 @@ fn main() {
   // Check the settings first, since a migration can't be undone.
   http_config.validate(host)
 
-  // Transactions behave as if they ran one at a time, across all copies of the server. So what a
-  // handler has checked is still true when it commits.
-  var opened = db.open_from_settings(db.all_serializable())
+  // Changes take turns by a lock. At serializable, a stream of small changes could
+  // keep rolling a large deletion back.
+  var opened = db.open_from_settings(db.all_read_committed())
   opened.migrate<database.Migrations>()
 
   // Up to four cores serve requests. They share what's created above, and the database's

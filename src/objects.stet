@@ -12,6 +12,7 @@ import ./inputs { Kind, Name, Namespace, Paging }
 import ./lifecycle { State }
 import ./ownership
 import ./steps { NewStep, Step }
+import ./turns
 
 pub fn add_routes(edit router: http.Router<Text>) {
   router.change("POST /objects", register)
@@ -53,6 +54,7 @@ data NewObject is Json {
 }
 
 fn register(_: Operator, edit tx: Tx, new: NewObject) -> Created<Detail> {
+  turns.wait(edit tx)
   object = tx.execute_one<Object>("""
     insert into {access.objects()} (kind, namespace, name, is_protected)
     values ({new.kind}, {new.namespace}, {new.name}, {new.is_protected})
@@ -100,6 +102,7 @@ fn protect(_: Operator, edit tx: Tx, id: Int) { set_protection(edit tx, id, true
 fn unprotect(_: Operator, edit tx: Tx, id: Int) { set_protection(edit tx, id, false) }
 
 fn set_protection(edit tx: Tx, id: Int, is_protected: Bool) {
+  turns.wait(edit tx)
   lifecycle.check_is_live(edit tx, id)
   tx.must_change("update {access.objects()} set is_protected = {is_protected} where id = {id}")
 }

@@ -7,6 +7,7 @@ import server/http
 import server/verbs { Verbs }
 import ./access { Operator }
 import ./lifecycle { State }
+import ./turns
 
 pub fn add_routes(edit router: http.Router<Text>) {
   router.change("PUT /objects/:id/owners/:owner_id", link)
@@ -66,6 +67,7 @@ pub fn add_owners(edit tx: Tx, id: Int, new_ids: Set<Int>) {
 }
 
 fn link(_: Operator, edit tx: Tx, id: Int, owner_id: Int) {
+  turns.wait(edit tx)
   lifecycle.check_is_live(edit tx, id)
   if tx.find<Relative>(at_or_above(owner_id), id) is not none {
     fail error.conflict("object {id} would own itself", code: "cycle")
@@ -76,6 +78,7 @@ fn link(_: Operator, edit tx: Tx, id: Int, owner_id: Int) {
 
 // An object that loses its last owner stays, as the root of its own dependents.
 fn unlink(_: Operator, edit tx: Tx, id: Int, owner_id: Int) {
+  turns.wait(edit tx)
   lifecycle.check_is_live(edit tx, id)
   tx.must_change("delete from {access.links()} where dependent_id = {id} and owner_id = {owner_id}")
 }

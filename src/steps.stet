@@ -10,6 +10,7 @@ import server/verbs { Verbs }
 import ./access { Operator, Steps }
 import ./inputs { Name, max_steps_per_object }
 import ./lifecycle
+import ./turns
 
 pub fn add_routes(edit router: http.Router<Text>) {
   router.change("POST /objects/:id/steps", add_to_object)
@@ -55,11 +56,13 @@ pub fn add(edit tx: Tx, object_id: Int, new: NewStep) -> Step {
 }
 
 fn add_to_object(_: Operator, edit tx: Tx, id: Int, new: NewStep) -> Created<Step> {
+  turns.wait(edit tx)
   lifecycle.check_is_live(edit tx, id)
   Created(add(edit tx, id, new))
 }
 
 fn remove(_: Operator, edit tx: Tx, id: Int, step_id: Int) {
+  turns.wait(edit tx)
   lifecycle.check_is_live(edit tx, id)
   tx.must_change("delete from {access.steps()} where id = {step_id} and object_id = {id}")
 }
