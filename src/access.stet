@@ -78,6 +78,20 @@ Links is tables.Shared { name = "link" }
 
 pub fn links() -> sql.Writable<Links, sql.Everyone> { Links.rows() }
 
+// These two look each link's object up by its id. With a join, Postgres may scan all of the doomed
+// objects for each link, since its statistics don't know of those that were only just doomed.
+pub fn links_to_doomed_dependents() -> sql.Rows<Links> {
+  links().read_only().where("""
+    (select below.state from {Objects.rows()} below where below.id = link.dependent_id) = 'doomed'
+    """)
+}
+
+pub fn links_to_live_owners() -> sql.Rows<Links> {
+  links().read_only().where("""
+    (select above.state from {Objects.rows()} above where above.id = link.owner_id) = 'live'
+    """)
+}
+
 // Each is a piece of cleanup that an agent has to confirm before its object is removed.
 pub type Steps {}
 Steps is tables.Shared { name = "step" }

@@ -5,7 +5,7 @@ import sql { Row }
 import server/db { Page, Tx }
 import server/http { SignedIn }
 import server/verbs { Verbs }
-import ./access { Steps }
+import ./access { Objects, Steps }
 import ./inputs { Paging }
 import ./lifecycle
 import ./ownership
@@ -30,33 +30,37 @@ pub data Unfinished is Json, Row {
 }
 
 // Cleanup goes from the bottom up, so a step is due once its object's doomed dependents have gone.
-pub fn unfinished(steps: sql.Rows<Steps>) -> sql.Rows<Unfinished> {
+// The `offset 0` makes Postgres look up each object's steps, and not pair every step with it.
+pub fn unfinished(objects: sql.Rows<Objects>, steps: sql.Rows<Steps>) -> sql.Rows<Unfinished> {
   """
-    select step.id, step.name, account.name as agent, object.deletion_id, object.id as object_id,
-      object.kind as object_kind, object.namespace as object_namespace, object.name as object_name,
-      not exists (
-        select from {access.links()} join {access.objects()} below on below.id = link.dependent_id
-        where link.owner_id = object.id and below.state = 'doomed') as is_due
-    from {steps}
-      join {access.objects()} on object.id = step.object_id
-      join {access.agents()} on account.id = step.agent_id
-    where step.confirmed_at is null and object.state = 'doomed'
+    select open.*, object.deletion_id, object.id as object_id, object.kind as object_kind,
+      object.namespace as object_namespace, object.name as object_name,
+      not exists (select from {access.links_to_doomed_dependents()} where owner_id = object.id)
+        as is_due
+    from {objects}, lateral (
+      select step.id, step.name, account.name as agent
+      from {steps} join {access.agents()} on account.id = step.agent_id
+      where step.object_id = object.id and step.confirmed_at is null offset 0) open
+    where object.state = 'doomed'
     """
 }
 
 fn list_due(agent: SignedIn<Text>, paging: Paging) -> Page<Unfinished> {
-  due = unfinished(access.own_steps(agent).read_only()).where("is_due")
-  db.page<Unfinished>(due, "id", paging.page())
+  own = unfinished(access.objects().read_only(), access.own_steps(agent).read_only())
+  db.page<Unfinished>(own.where("is_due"), "id", paging.page())
 }
+
+data Assigned is Row { id: Int, object_id: Int, confirmed_at: Moment? }
 
 // An agent that isn't sure whether it was heard can confirm again, even once the object has gone.
 fn confirm(agent: SignedIn<Text>, edit tx: Tx, id: Int) {
   turns.wait(edit tx)
   own = access.own_steps(agent)
-  is_done = error.found(tx.one<Bool>("select confirmed_at is not null from {own} where id = {id}"))
-  if is_done { return }
+  assigned = error.found(tx.find<Assigned>(own, id))
+  if assigned.confirmed_at is not none { return }
 
-  step = tx.find<Unfinished>(unfinished(own.read_only()), id)
+  object = access.objects().where("object.id = {assigned.object_id}")
+  step = tx.find<Unfinished>(unfinished(object.read_only(), own.read_only()), id)
     else fail error.conflict("the step's object isn't being deleted", code: "not_due")
   if not step.is_due {
     fail error.conflict("object {step.object_id} is waiting for its dependents", code: "not_due")

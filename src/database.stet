@@ -83,10 +83,17 @@ pub Migrations is db.Schema {
         """,
     ),
     db.step(
-      "index_unfinished_work",
+      "index_doomed_objects",
+      "create index doomed_objects on object (id) where state = 'doomed'",
+    ),
+
+    // Where one owner has most of the links, Postgres would expect as many of every object, and so
+    // scan the whole table for each. These have it expect a few, and use the indexes.
+    db.step(
+      "expect_few_rows_for_an_object",
       """
-        create index doomed_objects on object (deletion_id, id) where state = 'doomed';
-        create index unfinished_steps on step (agent_id, id) where confirmed_at is null
+        alter table link alter owner_id set (n_distinct = -1), alter dependent_id set (n_distinct = -1);
+        alter table step alter object_id set (n_distinct = -1)
         """,
     ),
 

@@ -1,13 +1,13 @@
 // What callers may send, and its limits.
 import server/owned
 
-// 253 is the longest name that Kubernetes gives an object.
-pub type Name = Text where 1 <= it.char_count() <= 253
+// The sizes are the largest that Kubernetes allows. An object that belongs to the whole cluster has
+// an empty namespace.
+pub type Name = Text where 1 <= it.size <= 253 and has_no_controls(it)
+pub type Namespace = Text where it.size <= 63 and has_no_controls(it)
+pub type Kind = Name
 
-// It's empty for an object that belongs to the whole cluster.
-pub type Namespace = Text where it.char_count() <= 63
-
-pub type Kind = Text where 1 <= it.char_count() <= 253
+fn has_no_controls(text: Str) -> Bool { text.bytes.all(byte => byte >= ' ') }
 
 pub const max_steps_per_object = 100
 

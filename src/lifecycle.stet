@@ -42,10 +42,10 @@ pub fn advance(edit tx: Tx, ids: [Int]) {
     select id, array(select owner_id from {access.links()} where dependent_id = object.id) as owner_ids,
       exists (select from {access.steps()} where object_id = object.id and confirmed_at is null)
       or exists (
-        select from {access.links()} join {access.objects()} below on below.id = link.dependent_id
-        where link.owner_id = object.id and below.state = 'doomed'
-          and below.id not in (select unnest({ids}::bigint[]))) as is_held
-    from {access.objects()} where id = any({ids}) and state = 'doomed'
+        select from {access.links_to_doomed_dependents()}
+        where owner_id = object.id and dependent_id not in (select unnest({ids}::bigint[])))
+      as is_held
+    from {access.objects()} where id = any({ids})
     """)
   doomed = Family.of(rows.map(each => Member { id: each.id, owner_ids: each.owner_ids }))
   held_ids = Set.of(rows.filter(each => each.is_held).map(each => each.id))

@@ -30,10 +30,15 @@ fn add_routes(edit router: http.Router<Text>) {
   objects.add_routes(edit router)
   ownership.add_routes(edit router)
   steps.add_routes(edit router)
-  previews.add_routes(edit router)
-  deletions.add_routes(edit router)
-  cleanup.add_routes(edit router)
-  stalls.add_routes(edit router)
+
+  // These may go through a whole cascade.
+  router.with(http.Options { cpu: 2s, memory: 512 << 20, time_limit: 120s }, group => {
+    previews.add_routes(edit group)
+    deletions.add_routes(edit group)
+    cleanup.add_routes(edit group)
+    stalls.add_routes(edit group)
+  })
+
   router.health("/healthz", () => true)
 }
 

@@ -13,6 +13,8 @@ test "a name is taken once for each kind and namespace" {
     expect admin().post("/objects", web.replace("App", "Service")).status() == 201
     expect admin().post("/objects", web.replace("shop", "blog")).status() == 201
     expect admin().post("/objects", web.replace("web", "")).status() == 400
+    expect admin().post("/objects", web.replace("web", `a\nb`)).status() == 400
+    expect admin().post("/objects", web.replace("web", "é".repeat(127))).status() == 400
   })
 }
 

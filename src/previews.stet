@@ -30,8 +30,8 @@ pub fn load_cascade(edit tx: Tx, root_id: Int) -> Cascade {
 
   rows = tx.all<Loaded>("""
     select id, is_protected, array(
-      select owner.id from {access.links()} join {access.objects()} owner on owner.id = link.owner_id
-      where link.dependent_id = object.id and owner.state = 'live' order by owner.id) as owner_ids
+      select owner_id from {access.links_to_live_owners()}
+      where dependent_id = object.id order by owner_id) as owner_ids
     from {access.objects()} where id = any({ids}) order by id
     """)
   Cascade {

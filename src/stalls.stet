@@ -28,6 +28,7 @@ fn explain_deletion(_: Operator, edit tx: Tx, id: Int, paging: Paging) -> Page<U
 // object too. The due steps come first, because the rest are only waiting for those.
 fn steps_below(edit tx: Tx, id: Int, paging: Paging) -> Page<Unfinished> {
   ids = tx.all<Int>("select id from {ownership.at_or_below(id)}")
-  steps = access.steps().where("step.object_id = any({ids})").read_only()
-  tx.page<Unfinished>(cleanup.unfinished(steps), "is_due desc, id desc", paging.page())
+  below = access.objects().where("object.id = any({ids})").read_only()
+  steps = cleanup.unfinished(below, access.steps().read_only())
+  tx.page<Unfinished>(steps, "is_due desc, id desc", paging.page())
 }
