@@ -35,11 +35,13 @@ pub fn names_at(reply: Reply, path: Str) -> Text {
   List.filled_by(reply.int_at("{path}.size"), at => reply.text_at("{path}.{at}.name")).join(" ")
 }
 
-// Registers an object, and returns its id.
-pub fn add(name: Str, owner_ids: [Int] = []) -> Int {
+pub fn register(name: Str, owner_ids: [Int]) -> Reply {
   body = json.object().put("kind", "App").put("name", name).put("owner_ids", owner_ids).finish()
-  admin().post("/objects", body).int_at("id")
+  admin().post("/objects", body)
 }
+
+// Registers an object, and returns its id.
+pub fn add(name: Str, owner_ids: [Int] = []) -> Int { register(name, owner_ids).int_at("id") }
 
 pub fn link(id: Int, owner_id: Int) -> Reply { admin().put("/objects/{id}/owners/{owner_id}", "") }
 

@@ -1,0 +1,106 @@
+// Races, failures and access, across the routes.
+import keys
+import tasks
+import server/access_test { Customer }
+import server/scenarios { Reply }
+import ./scenes { add, add_account, add_step, admin, inventory, with_server }
+
+with scenarios, Keys, keys.KeyChecks = scenes.test_keys()
+
+// Confirms the deletion of `web` and its `disk` while another operator does something else, in many
+// orders. `check` is told whether each of the two got its way.
+fn race(other: concurrent fn(Int, Int) -> Reply, check: fn(Bool, Bool)) {
+  with_server(() => {
+    web = add("web")
+    (disk, _) = (add("disk", [web]), add("api"))
+    shown = scenes.preview(web)
+    statuses = simulate(only: [], () => {
+      tasks.all(() => scenes.confirm(shown).status(), () => other(web, disk).status())
+    })
+
+    expect statuses.0 is 201 | 409 and statuses.1 < 500
+    check(statuses.0 == 201, statuses.1 < 300)
+  })
+}
+
+test "a mark that races a deletion either blocks it or is refused" {
+  race(
+    (_, disk) => scenes.protect(disk),
+    (is_deleted, is_marked) => {
+      expect is_deleted != is_marked
+      expect inventory() == if is_marked { "web disk api" } else { "api" }
+    },
+  )
+}
+
+test "a new owner that races a deletion either stops it or is refused" {
+  race(
+    (_, disk) => scenes.link(disk, 3),
+    (is_deleted, is_linked) => {
+      expect is_deleted != is_linked
+      expect inventory() == if is_linked { "web disk api" } else { "api" }
+    },
+  )
+}
+
+test "a new dependent that races a deletion is never removed unseen" {
+  race(
+    (web, _) => scenes.register("pod", [web]),
+    (is_deleted, is_added) => {
+      expect is_deleted != is_added
+      expect inventory() == if is_added { "web disk api pod" } else { "api" }
+    },
+  )
+}
+
+test "two owners that are deleted at once don't both spare what they share" {
+  with_server(() => {
+    owners = [add("web"), add("api")]
+    _ = add("config", owners)
+    previews = owners.map(id => scenes.preview(id))
+    statuses =
+      simulate(only: [], () => tasks.map(previews, shown => scenes.confirm(shown).status()))
+    expect statuses.sorted() == [201, 409] and inventory().ends_with(" config")
+  })
+}
+
+test "whatever fails, retries carry one deletion to its end" {
+  set_time_limit(5m)
+  with_server(() => {
+    (dns, web) = (add_account("dns", :agent), add("web"))
+    step = add_step(add("pod", [web]), "drain", "dns").int_at("id")
+    operator = admin().with_header("idempotency-key", "delete web")
+    confirmation = scenes.preview(web).json_at("confirmation")
+    simulate(() => {
+      _ = (operator.post("/deletions", confirmation), scenes.finish(dns, step))
+    })
+
+    expect operator.post("/deletions", confirmation).status() == 201
+    expect scenes.finish(dns, step).status() == 204 and inventory() == ""
+    expect admin().get("/deletions").int_at("items.size") == 1
+  })
+}
+
+fn set_up_team(name: Str) -> Customer {
+  (operator, agent) = (add_account("{name} operator", :operator), add_account(name, :agent))
+  (web, api, old) = (add("{name} web"), add("{name} api"), add("{name} old"))
+  config = add("{name} config", [web])
+  _ = (scenes.link(config, api), scenes.protect(api), add_step(config, "revoke", name))
+  _ = (add_step(old, "drain", name), add_step(old, "archive", name), scenes.delete(old))
+  _ = scenes.finish(agent, agent.get("/steps/due").int_at("items.0.id"))
+  Customer {
+    people: [operator, agent],
+    refused: [(agent, "/* except /steps/* /healthz"), (operator, "POST /accounts/*")],
+  }
+}
+
+// This finds each route by itself, including any that are added later. Operators share the whole
+// inventory, so only agents are kept apart.
+test "each route keeps to its roles, and an agent to its own steps" {
+  set_time_limit(5m)
+  access_test.run(with_server, set_up_team, [
+    :shared("/objects/*"),
+    :shared("/deletions/*"),
+    :shared("/accounts/*"),
+  ])
+}
