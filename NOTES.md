@@ -12,3 +12,15 @@
 4. A confirmed deletion covers exactly the previewed set, or it is refused.
 5. A deletion never stalls without a reason: what can go is gone, and whatever stays names the unfinished steps at or below it.
 6. Only the agent that a step names can confirm it, and only operators change the inventory.
+
+## Other rules
+- An owner that's already doomed keeps nothing alive. If a second deletion takes a shared object's last live owner, it covers that object, and the first deletion's owner waits for it too if it's still there. That owner's steps stop being due until the object has gone.
+- A step is due once its object is doomed and has no doomed dependents left. It can't be confirmed earlier. One object's steps are done in any order.
+- A step never times out, and can't be skipped. If its agent is lost, an admin can give that account a new token.
+- A preview reserves nothing, and doesn't expire. Only a change to the set of objects makes it stale, and not one to their steps.
+- A blocked preview lists as `doomed` what would go once its blockers were cleared, so that includes the marked objects. Its `confirmation` is refused until then.
+- An object that loses its last owner by an operator's unlinking stays, with all that it owns.
+- Nothing may own itself, however indirectly, and a doomed object can't gain dependents.
+- An object's kind, namespace and name never change, and are unique together. Removing it frees the name, but never the id. The record of a deletion is kept for good.
+- A kind or a name has up to 253 bytes, and a namespace 63, with no byte below a space. An object has up to 100 steps. A request's body has up to 1 MiB.
+- A cascade has up to 50,000 objects, links and steps in all, counting what it spares. A larger one has to be split by unlinking. The largest takes about ten seconds to confirm, and other changes wait meanwhile.

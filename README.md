@@ -1,3 +1,74 @@
 # Cascading Cleanup Planner
 
-A cluster inventory service on Postgres, which previews and carries out deletions through shared ownership links. SPEC.md describes it.
+A cluster inventory on Postgres that previews and carries out deletions through shared ownership links. Operators register objects with their owners, protection marks and cleanup steps. A deletion takes an object and all that would lose its last owner, and removes them from the bottom up as agents confirm their steps. NOTES.md has the rules, and the choices made where SPEC.md is silent.
+
+## Running it
+Postgres 14 or later has to be installed.
+
+    export ADMIN_TOKEN=$(openssl rand -hex 16)
+    stet run        # serves http://127.0.0.1:8080, on a development database
+    stet release    # builds out/, which runs on the database that DATABASE_URL names
+
+HOST and PORT say where it listens, and HOSTS lists the names that it answers to. Any number of copies can share a database.
+
+In another shell with the same ADMIN_TOKEN, and with an empty database:
+
+```sh
+call() { curl -s "127.0.0.1:8080$3" -X "$2" -H "Authorization: Bearer $1" ${4:+--json "$4"}; echo; }
+
+# An agent, and two applications. One has a disk, and they share a config.
+call $ADMIN_TOKEN POST /accounts '{"name": "storage", "role": "agent"}'
+AGENT=$(call $ADMIN_TOKEN POST /accounts/2/token | cut -d '"' -f 4)
+call $ADMIN_TOKEN POST /objects '{"kind": "App", "name": "web"}'
+call $ADMIN_TOKEN POST /objects '{"kind": "App", "name": "api"}'
+call $ADMIN_TOKEN POST /objects '{"kind": "Config", "name": "tls", "owner_ids": [1, 2]}'
+call $ADMIN_TOKEN POST /objects '{"kind": "Volume", "name": "disk", "owner_ids": [1],
+  "steps": [{"name": "snapshot", "agent": "storage"}]}'
+
+call $ADMIN_TOKEN GET /objects/1/preview     # disk and web are doomed, and api keeps tls
+call $ADMIN_TOKEN POST /deletions '{"root_id": 1, "object_ids": [1, 4]}'
+call $ADMIN_TOKEN GET /deletions/1/stall     # it's waiting for the snapshot
+
+call $AGENT GET /steps/due
+call $AGENT PUT /steps/1/confirmation
+call $ADMIN_TOKEN GET /deletions/1           # it has finished
+```
+
+## Routes
+Each takes a bearer token, apart from `GET /healthz`. An admin may also do all that an operator may.
+
+| Who | Route | What it does |
+|-|-|-|
+| Admin | `POST /accounts` | Adds an account from a `name` and a `role`: `agent`, `operator` or `admin` |
+| | `POST /accounts/:id/token` | Gives it a new token, and ends the last one |
+| Operator | `GET /accounts` | Lists the accounts |
+| | `POST /objects` | Registers a `kind` and a `name`, with an optional `namespace`, `is_protected`, `owner_ids` and `steps` |
+| | `GET /objects` | Lists objects, by `kind`, `namespace`, `name` or `owner_id` |
+| | `GET /objects/:id` | Shows one with its owners, its steps and its `state`, `live` or `doomed` |
+| | `PUT` or `DELETE /objects/:id/protection` | Sets or lifts its mark |
+| | `PUT` or `DELETE /objects/:id/owners/:owner_id` | Adds or removes an owner |
+| | `POST /objects/:id/steps` | Adds a step from a `name` and an `agent`, which is an account's name |
+| | `DELETE /objects/:id/steps/:step_id` | Removes a step |
+| | `GET /objects/:id/preview` | Shows the `doomed` with their `steps`, the `spared` with the owners that they're `kept_by`, the `blockers` with their `reasons`, and a `confirmation` |
+| | `POST /deletions` | Starts a deletion. The body is a preview's `confirmation` |
+| | `GET /deletions`, `GET /deletions/:id` | Shows progress. The list takes a `status`, `running` or `finished` |
+| | `GET /deletions/:id/objects` | Lists all that it covers, including what's been removed |
+| | `GET /deletions/:id/stall`, `GET /objects/:id/stall` | Names the unfinished steps at and below it, with their agents and objects. Those that are due come first |
+| Agent | `GET /steps/due` | Lists the agent's steps that can be done now |
+| | `PUT /steps/:id/confirmation` | Confirms one, and removes all that was only waiting for it. It's safe to repeat |
+
+A list has `items`, and a `next` to pass as `after` if there's more. Its `limit` is 500 at most. A change that's sent again with the same `Idempotency-Key` header isn't made twice, apart from a new token.
+
+A refusal is JSON, with an `error` and often a `code`. With 409 that's `blocked`, `preview_changed`, `doomed`, `owner_doomed`, `not_due`, `cycle` or `name_taken`. With 422 it's `unknown_owner`, `unknown_agent`, `too_many_steps` or `cascade_too_large`.
+
+## What's proved, checked and tested
+**Proved,** for whatever objects and links were loaded:
+- A cascade dooms its root and each object whose live owners are all doomed, and nothing else. An object is spared just when it loses an owner and isn't doomed, and is kept by exactly its other live owners.
+- A confirmation is approved just when it names exactly the doomed objects, and none of them has a protection mark or a surviving owner.
+- A doomed object is chosen for removal just when nothing holds it and all of its loaded dependents are chosen too.
+
+It's also proved that no route sends its writes before it has taken the lock by which changes take turns.
+
+**Checked at run time.** Loaded objects are checked to be in order, with owners first. Postgres refuses any commit that dooms an object with a mark or a live owner, takes an object out of its deletion, or removes one that has an unfinished step or a doomed dependent.
+
+**Only tested:** the SQL that loads a cascade, finds what holds an object and saves the outcome; the replies, including stalls and due steps; that links form no cycle; the lock itself; and who may call what. Tests compare the server with a plain model, race changes against deletions, and inject crashes and lost replies. The scripts in test/ need Python 3 and psql. They race two copies of the built server, and run the largest cascades through it.

@@ -20,7 +20,8 @@ import ./stalls
 import ./steps
 import ./turns
 
-// A change writes only once it has its turn.
+// A change writes only once it has its turn. These are the calls by which the routes write, so add
+// any other that they come to use.
 claim before Tx.execute(_, _) inside db.change { turns.wait returned _ }
 claim before Tx.execute_one(_, _) inside db.change { turns.wait returned _ }
 claim before Tx.must_change(_, _) inside db.change { turns.wait returned _ }
