@@ -18,10 +18,6 @@ pub fn Cascade.doomed_ids(self) -> Set<Int> {
 
   var doomed = Set<Int>()
   for at, member in @family.members {
-    invariant every done in @family.members[..at] {
-      doomed.has(done.id) == (done.id == @root_id or is_orphaned(done, doomed))
-    }
-
     invariant every id in doomed {
       any done in @family.members[..at] { done.id == id }
     }

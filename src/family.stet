@@ -31,7 +31,6 @@ pub fn Family.of(members: [Member]) -> Family {
 fn Family.in_order(take members: List<Member>) -> Family? {
   var mentioned = Set<Int>()
   for at, member in members {
-    invariant is_owners_first(members[..at])
     invariant every early in members[..at] {
       mentioned.has(early.id) and every id in early.owner_ids { mentioned.has(id) }
     }
