@@ -20,11 +20,24 @@ import ./stalls
 import ./steps
 import ./turns
 
-// A change writes only once it has its turn. These are the calls by which the routes write, so add
-// any other that they come to use.
+// A change writes only once it has its turn.
 claim before Tx.execute(_, _) inside db.change { turns.wait returned _ }
 claim before Tx.execute_one(_, _) inside db.change { turns.wait returned _ }
 claim before Tx.must_change(_, _) inside db.change { turns.wait returned _ }
+
+// Nor does it read first, since what it saw could change while it waits. `db.change` may run a
+// handler again after a conflict, so an earlier try's reads don't count.
+claim before turns.wait(_) inside db.change {
+  turns.wait called
+    or (Tx.one never called
+      and Tx.all never called
+      and Tx.find never called
+      and Tx.page never called)
+}
+
+// There's no way round those claims. `db.page` and `db.find` can't be called in a change.
+claim never uses Db.write except [Tx.execute, Tx.execute_one, Tx.must_change, turns.wait]
+claim never uses Db.read except [Tx.one, Tx.all, Tx.find, Tx.page, db.page, db.find, access.sign_in]
 
 fn add_routes(edit router: http.Router<Text>) {
   accounts.add_routes(edit router)

@@ -53,6 +53,50 @@ test "a new dependent that races a deletion is never removed unseen" {
   )
 }
 
+test "an unlinking that races a deletion either stops it or is refused" {
+  race(
+    (web, disk) => scenes.unlink(disk, web),
+    (is_deleted, is_unlinked) => {
+      expect is_deleted != is_unlinked
+      expect inventory() == if is_unlinked { "web disk api" } else { "api" }
+    },
+  )
+}
+
+// Like `race`, for a change to the steps of `web`, which starts with one. That doesn't make the
+// preview stale, so the deletion always starts. `check` is given the change's status, and the names
+// of the steps that the deletion then waits for.
+fn race_steps(other: concurrent fn(Int, Int) -> Reply, check: fn(Int, Text)) {
+  with_server(() => {
+    (_, web) = (add_account("dns", :agent), add("web"))
+    step = add_step(web, "drain", "dns").int_at("id")
+    shown = scenes.preview(web)
+    (deletion, change) =
+      simulate(only: [], () => tasks.all(() => scenes.confirm(shown), () => other(web, step)))
+    expect deletion.status() == 201
+
+    open = scenes.names_at(admin().get("/deletions/{deletion.int_at("id")}/stall"), "items")
+    expect inventory() == if open == "" { "" } else { "web" }
+    check(change.status(), open)
+  })
+}
+
+test "a new step that races a deletion is either waited for or refused" {
+  race_steps(
+    (web, _) => add_step(web, "archive", "dns"),
+    (status, open) => {
+      expect (status, open) is (201, "archive drain") | (409, "drain")
+    },
+  )
+}
+
+test "a step's removal that races a deletion either lets it finish or is refused" {
+  race_steps(
+    (web, step) => admin().delete("/objects/{web}/steps/{step}"),
+    (status, open) => { expect (status, open) is (204, "") | (409, "drain") },
+  )
+}
+
 test "two owners that are deleted at once don't both spare what they share" {
   with_server(() => {
     owners = [add("web"), add("api")]
