@@ -131,5 +131,48 @@ pub Migrations is db.Schema {
       "object",
       "old.deletion_id is null or new.deletion_id = old.deletion_id",
     ),
+
+    // A doomed object's steps and links stay as its deletion found them. These are plain triggers,
+    // since db_rules would also run each for every object that a cascade dooms, which adds about a
+    // second to the largest. They raise the code that its rules do, so a caller gets the same 500.
+    // `for share` waits for a deletion that's dooming the object.
+    db.step(
+      "freeze_doomed_objects",
+      """
+        create function refuse() returns trigger language plpgsql as $$
+          begin raise using errcode = '23R01', constraint = tg_name; end $$;
+        create function is_live(bigint) returns boolean language sql as $$
+          select state = 'live' from object where id = $1 for share $$;
+        create trigger doomed_keeps_its_steps before delete on step for each row
+          when (not is_live(old.object_id)) execute function refuse();
+        create trigger doomed_gains_no_steps before insert on step for each row
+          when (not is_live(new.object_id)) execute function refuse();
+        create trigger doomed_gains_no_dependents before insert on link for each row
+          when (not is_live(new.owner_id)) execute function refuse()
+        """,
+    ),
+    db_rules.on_update("link_never_moves", "link", "false"),
+
+    // A step starts unfinished, and its only change is to be confirmed, once, when it's due.
+    db_rules.on_insert("step_starts_unfinished", "step", "new.confirmed_at is null"),
+    db_rules.on_update(
+      "step_is_only_confirmed",
+      "step",
+      """
+        old.confirmed_at is null and new.id = old.id and new.object_id = old.object_id
+        and new.name = old.name and new.agent_id = old.agent_id
+        """,
+    ),
+    db.step(
+      "confirm_only_due_steps",
+      """
+        create function has_doomed_dependent(bigint) returns boolean language sql as $$
+          select exists (select from link where owner_id = $1
+            and (select state from object where object.id = link.dependent_id) = 'doomed') $$;
+        create trigger only_due_steps_are_confirmed before update of confirmed_at on step for each row
+          when (is_live(old.object_id) or has_doomed_dependent(old.object_id))
+          execute function refuse()
+        """,
+    ),
   ]
 }

@@ -9,10 +9,11 @@ import ./scenes { add, with_server }
 
 with scenarios, Keys, keys.KeyChecks = scenes.test_keys()
 
-fn expect_refusal(rule: Str, write: sql.Statement) {
+// A broken rule is the server's fault. A check constraint is taken for the caller's, and gives 400.
+fn expect_refusal(rule: Str, write: sql.Statement, status: Int = 500) {
   with db.Pool = db.new_pool(), Db = test_db.of_scene() {
     db.transaction(tx => tx.execute(write)) catch e {
-      expect e.operator_message().contains(rule)
+      expect e.operator_message().contains(rule) and e.status == status
       return
     }
   }
@@ -40,10 +41,12 @@ test "the database refuses a write that would break a rule" {
     expect_refusal(
       "protected_is_never_doomed",
       "update {objects} set deletion_id = {id} where id = {disk}",
+      status: 400,
     )
     expect_refusal(
       "only_deletions_remove",
       "update {objects} set removed_at = now() where id = {disk}",
+      status: 400,
     )
     expect_refusal(
       "removed_owns_nothing",
@@ -55,5 +58,72 @@ test "the database refuses a write that would break a rule" {
       "update {objects} set removed_at = now() where id = {pod}",
     )
     expect_refusal("doom_is_final", "update {objects} set deletion_id = null where id = {pod}")
+  })
+}
+
+test "the database keeps a doomed object's steps and links as they were" {
+  with_server(() => {
+    _ = (scenes.add_account("dns", :agent), scenes.add_account("storage", :agent))
+    (web, api) = (add("web"), add("api"))
+    (pod, disk) = (add("pod", [web]), add("disk", [web]))
+    _ = (scenes.add_step(pod, "drain", "dns"), scenes.add_step(disk, "detach", "dns"))
+    _ = scenes.delete(web)
+
+    (steps, links) = (access.steps(), access.links())
+    expect_refusal("doomed_keeps_its_steps", "delete from {steps} where object_id = {pod}")
+    expect_refusal(
+      "doomed_gains_no_steps",
+      "insert into {steps} (object_id, name, agent_id) values ({pod}, 'more', 2)",
+    )
+    expect_refusal(
+      "step_is_only_confirmed",
+      "update {steps} set object_id = {api} where object_id = {pod}",
+    )
+    expect_refusal(
+      "step_is_only_confirmed",
+      "update {steps} set agent_id = 3 where object_id = {pod}",
+    )
+    expect_refusal(
+      "doomed_gains_no_dependents",
+      "insert into {links} (owner_id, dependent_id) values ({web}, {api})",
+    )
+    expect_refusal(
+      "doomed_gains_no_dependents",
+      "insert into {links} (owner_id, dependent_id) values ({disk}, {pod})",
+    )
+    expect_refusal(
+      "link_never_moves",
+      "update {links} set dependent_id = {api} where dependent_id = {pod}",
+    )
+  })
+}
+
+test "the database lets a step be confirmed only when it's due, and only once" {
+  with_server(() => {
+    dns = scenes.add_account("dns", :agent)
+    (web, api) = (add("web"), add("api"))
+    pod = add("pod", [web])
+    waiting = scenes.add_step(web, "record", "dns").int_at("id")
+    live = scenes.add_step(api, "record", "dns").int_at("id")
+    done = scenes.add_step(pod, "drain", "dns").int_at("id")
+    _ = scenes.add_step(pod, "archive", "dns")
+    expect scenes.delete(web).status() == 201 and scenes.finish(dns, done).status() == 204
+
+    steps = access.steps()
+    for id in [waiting, live] {
+      expect_refusal(
+        "only_due_steps_are_confirmed",
+        "update {steps} set confirmed_at = now() where id = {id}",
+      )
+    }
+
+    expect_refusal(
+      "step_is_only_confirmed",
+      "update {steps} set confirmed_at = null where id = {done}",
+    )
+    expect_refusal(
+      "step_starts_unfinished",
+      "insert into {steps} (object_id, name, agent_id, confirmed_at) values ({api}, 'x', 2, now())",
+    )
   })
 }
