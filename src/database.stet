@@ -174,5 +174,24 @@ pub Migrations is db.Schema {
           execute function refuse()
         """,
     ),
+
+    // A deletion records the ids that were confirmed, in order, and covers those for good. One that
+    // an older build made has none, and is held to its count.
+    db.step("add_deletion_object_ids", "alter table deletion add object_ids bigint[]"),
+    db_rules.always(
+      "deletion_covers_what_was_confirmed",
+      "deletion",
+      """
+        (select count(*) = deletion.object_count and bool_or(object.id = deletion.root_id)
+          and (deletion.object_ids is null
+            or array_agg(object.id order by object.id) = deletion.object_ids)
+        from object where object.deletion_id = deletion.id)
+        """,
+    ),
+    db_rules.on_update("deletion_never_changes", "deletion", "false"),
+
+    // Only a deletion's cascade takes an object away, and it never comes back.
+    db_rules.on_delete("object_keeps_its_row", "object", "false"),
+    db_rules.on_update("removal_is_final", "object", "old.removed_at is null"),
   ]
 }

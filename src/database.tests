@@ -1,4 +1,5 @@
 // These send the writes that a route with a bug might, straight to the database.
+import error
 import keys
 import sql
 import server/db { Db }
@@ -9,16 +10,19 @@ import ./scenes { add, with_server }
 
 with scenarios, Keys, keys.KeyChecks = scenes.test_keys()
 
-// A broken rule is the server's fault. A check constraint is taken for the caller's, and gives 400.
-fn expect_refusal(rule: Str, write: sql.Statement, status: Int = 500) {
+// Sends some writes as one transaction, and returns its failure if it isn't saved.
+fn refusal_of(writes: [sql.Statement]) -> error.Error? {
   with db.Pool = db.new_pool(), Db = test_db.of_scene() {
-    db.transaction(tx => tx.execute(write)) catch e {
-      expect e.operator_message().contains(rule) and e.status == status
-      return
-    }
+    db.transaction(tx => for write in writes { tx.execute(write) }) catch e { return e }
   }
 
-  panic("the write was saved")
+  none
+}
+
+// A broken rule is the server's fault. A check constraint is taken for the caller's, and gives 400.
+fn expect_refusal(rule: Str, write: sql.Statement, status: Int = 500) {
+  refusal = refusal_of([write]) else panic("the write was saved")
+  expect refusal.operator_message().contains(rule) and refusal.status == status
 }
 
 test "the database refuses a write that would break a rule" {
@@ -125,5 +129,55 @@ test "the database lets a step be confirmed only when it's due, and only once" {
       "step_starts_unfinished",
       "insert into {steps} (object_id, name, agent_id, confirmed_at) values ({api}, 'x', 2, now())",
     )
+  })
+}
+
+// Records a deletion of object 1 that names some objects, and dooms some. An older build names
+// none.
+fn deletion_is_saved(recorded_ids: [Int], count: Int, doomed_ids: [Int]) -> Bool {
+  record: sql.Statement = """
+    insert into {access.deletions()} (id, root_id, object_count, object_ids, confirmed_by)
+    values (1, 1, {count}, nullif({recorded_ids}::bigint[], array[]::bigint[]), 1)
+    """
+  doom: sql.Statement = "update {access.objects()} set deletion_id = 1 where id = any({doomed_ids})"
+  refusal = refusal_of([record, doom]) else return true
+  expect refusal.operator_message().contains("deletion_covers_what_was_confirmed")
+  false
+}
+
+test "the database refuses a deletion that doesn't cover exactly what it records" {
+  recorded_ids: List<Int> = if each(true, false) { [1, 2] } else { [] }
+  with_server(() => {
+    _ = (add("web"), add("pod"), add("api"))
+    expect not deletion_is_saved(recorded_ids, 2, [])
+    expect not deletion_is_saved(recorded_ids, 2, [1])
+    expect not deletion_is_saved(recorded_ids, 2, [1, 2, 3])
+    expect not deletion_is_saved(recorded_ids, 3, [1, 2])
+    expect not deletion_is_saved([], 2, [2, 3])
+    expect not deletion_is_saved([1, 2], 2, [1, 3])
+    expect deletion_is_saved(recorded_ids, 2, [1, 2])
+  })
+}
+
+test "a deletion records what was confirmed, and nothing joins it or comes back later" {
+  with_server(() => {
+    _ = scenes.add_account("dns", :agent)
+    (pod, web, api) = (add("pod"), add("web"), add("api"))
+    _ = (scenes.link(pod, web), scenes.add_step(web, "record", "dns"))
+    id = scenes.delete(web).int_at("id")
+    expect test_db.rows("select object_ids from deletion") == [[some("\{{pod},{web}}")]]
+
+    objects = access.objects()
+    expect_refusal(
+      "deletion_covers_what_was_confirmed",
+      "update {objects} set deletion_id = {id} where id = {api}",
+    )
+    expect_refusal(
+      "deletion_covers_what_was_confirmed",
+      "update {objects} set deletion_id = {id}, removed_at = now() where id = {api}",
+    )
+    expect_refusal("deletion_never_changes", "update {access.deletions()} set object_ids = null")
+    expect_refusal("object_keeps_its_row", "delete from {objects} where id = {api}")
+    expect_refusal("removal_is_final", "update object set removed_at = null where id = {pod}")
   })
 }

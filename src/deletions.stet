@@ -49,6 +49,19 @@ fn all() -> sql.Rows<Deletion> {
 // The cascade is worked out again during this turn, so nothing can change between the comparison
 // and the start of the deletion.
 fn confirm(operator: Operator, edit tx: Tx, previewed: Confirmation) -> Created<Deletion> {
+  // It starts one deletion, of just the objects that the caller named, or else it's refused.
+  claim before lifecycle.doom(_, _, approved) {
+    approved.root_id == previewed.root_id and approved.ids == previewed.object_ids
+  }
+
+  claim lifecycle.doom.calls.size <= 1
+  claim if succeeds { lifecycle.doom returned _ }
+
+  // Those are what the cascade dooms, as it was loaded during this call.
+  claim before lifecycle.doom(_, _, approved) {
+    any previews.load_cascade(_, _) returned loaded { approved.ids == loaded.doomed_ids() }
+  }
+
   turns.wait(edit tx)
   found = previews.load_cascade(edit tx, previewed.root_id)
   approved = found.approve(previewed.object_ids) catch refusal {

@@ -22,14 +22,17 @@ pub fn check_is_live(edit tx: Tx, id: Int) {
   }
 }
 
-// Starts a deletion, and returns its id.
+// Starts a deletion, and returns its id. The database compares the objects that it dooms with the
+// ids that it records.
 pub fn doom(edit tx: Tx, operator: Operator, approved: Approved) -> Int {
+  ids = approved.ids.keys().sorted()
   id = row.required(tx.execute_one<Int>("""
-    insert into {access.deletions()} (root_id, object_count, confirmed_by)
-    values ({approved.root_id}, {approved.ids.size}, {operator.caller.id}::text::bigint) returning id
+    insert into {access.deletions()} (root_id, object_count, object_ids, confirmed_by)
+    values ({approved.root_id}, {ids.size}, {ids}::bigint[], {operator.caller.id}::text::bigint)
+    returning id
     """))
-  tx.must_change("update {access.objects()} set deletion_id = {id} where id = any({approved.ids})")
-  advance(edit tx, approved.ids.keys())
+  tx.must_change("update {access.objects()} set deletion_id = {id} where id = any({ids})")
+  advance(edit tx, ids)
   id
 }
 

@@ -13,6 +13,7 @@ import ./accounts
 import ./cleanup
 import ./database
 import ./deletions
+import ./lifecycle
 import ./objects
 import ./ownership
 import ./previews
@@ -38,6 +39,9 @@ claim before turns.wait(_) inside db.change {
 // There's no way round those claims. `db.page` and `db.find` can't be called in a change.
 claim never uses Db.write except [Tx.execute, Tx.execute_one, Tx.must_change, turns.wait]
 claim never uses Db.read except [Tx.one, Tx.all, Tx.find, Tx.page, db.page, db.find, access.sign_in]
+
+// So the claims of `deletions.confirm` cover every deletion.
+claim never uses lifecycle.doom except [deletions.confirm]
 
 fn add_routes(edit router: http.Router<Text>) {
   accounts.add_routes(edit router)
