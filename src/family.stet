@@ -17,6 +17,10 @@ pub spec fn is_owners_first(members: [Member]) -> Bool {
 
 // The members may be in any order. Each has to be there once, and their links can't form a cycle.
 pub fn Family.of(members: [Member]) -> Family {
+  // No member is lost, changed or made up.
+  claim every member in members { result.members.has(member) }
+  claim every member in result.members { members.has(member) }
+
   var positions = Map<Int, Int>()
   for at, member in members { positions[member.id] = at }
 
@@ -29,6 +33,8 @@ pub fn Family.of(members: [Member]) -> Family {
 }
 
 fn Family.in_order(take members: List<Member>) -> Family? {
+  claim if result is some(family) { identical(family.members, old members) }
+
   var mentioned = Set<Int>()
   for at, member in members {
     invariant every early in members[..at] {

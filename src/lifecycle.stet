@@ -50,13 +50,40 @@ pub fn advance(edit tx: Tx, ids: [Int]) {
       as is_held
     from {access.objects()} where id = any({ids})
     """)
-  doomed = Family.of(rows.map(each => Member { id: each.id, owner_ids: each.owner_ids }))
-  held_ids = Set.of(rows.filter(each => each.is_held).map(each => each.id))
-  removable = removal.removable_ids(doomed, held_ids)
+  removable = removable_among(rows)
   if removable.is_empty() { return }
 
   tx.execute("""
     delete from {access.links()} where owner_id = any({removable}) or dependent_id = any({removable})
     """)
   tx.must_change("update {access.objects()} set removed_at = now() where id = any({removable})")
+}
+
+fn removable_among(rows: [Candidate]) -> Set<Int> {
+  claim every id in result {
+    any each in rows { each.id == id }
+  }
+
+  // Nothing goes too soon: not while it's held, and not before a dependent.
+  claim every each in rows {
+    if each.is_held { not result.has(each.id) }
+  }
+
+  claim every each in rows {
+    if not result.has(each.id) {
+      every id in each.owner_ids { not result.has(id) }
+    }
+  }
+
+  // Nothing stays without a reason.
+  claim every owner in rows {
+    result.has(owner.id) or any each in rows {
+      (each.id == owner.id and each.is_held)
+        or (each.owner_ids.has(owner.id) and not result.has(each.id))
+    }
+  }
+
+  doomed = Family.of(rows.map(each => Member { id: each.id, owner_ids: each.owner_ids }))
+  held_ids = Set.of(rows.filter(each => each.is_held).map(each => each.id))
+  removal.removable_ids(doomed, held_ids)
 }

@@ -34,11 +34,33 @@ pub fn load_cascade(edit tx: Tx, root_id: Int) -> Cascade {
       where dependent_id = object.id order by owner_id) as owner_ids
     from {access.objects()} where id = any({ids}) order by id
     """)
+  cascade_of(root_id, rows)
+}
+
+fn cascade_of(root_id: Int, rows: [Loaded]) -> Cascade {
+  // The decisions are given every row's owners and mark, and nothing else.
+  claim result.root_id == root_id
+  claim every loaded in rows {
+    any member in result.family.members { is_same(member, loaded) }
+  }
+
+  claim every member in result.family.members {
+    any loaded in rows { is_same(member, loaded) }
+  }
+
+  claim every id: Int {
+    result.protected_ids.has(id) == any loaded in rows { loaded.id == id and loaded.is_protected }
+  }
+
   Cascade {
     root_id,
     family: Family.of(rows.map(loaded => Member { id: loaded.id, owner_ids: loaded.owner_ids })),
     protected_ids: Set.of(rows.filter(loaded => loaded.is_protected).map(loaded => loaded.id)),
   }
+}
+
+spec fn is_same(member: Member, loaded: Loaded) -> Bool {
+  member.id == loaded.id and member.owner_ids == loaded.owner_ids
 }
 
 fn check_size(edit tx: Tx, ids: [Int]) {
