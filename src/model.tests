@@ -1,5 +1,6 @@
 // Compares the server with a slow, plain inventory that's written from SPEC.md and NOTES.md, and
 // shares no code with it.
+import json
 import keys
 import random
 import server/scenarios { Reply, TestClient }
@@ -21,7 +22,10 @@ data Item {
   phase: Phase = :live,
 }
 
-type Model { items: List<Item> }
+// A deletion's place in the model is also one less than its id.
+data Deletion { root: Int, slots: List<Int> }
+
+type Model { items: List<Item>, deletions: List<Deletion> = [] }
 
 fn Model.slots(self, is_wanted: fn(Int) -> Bool) -> List<Int> {
   List.filled_by(@items.size, slot => slot).filter(slot => is_wanted(slot))
@@ -31,8 +35,16 @@ fn Model.is_at_or_below(self, slot: Int, top: Int) -> Bool {
   slot == top or @items[slot].owners.any(owner => @is_at_or_below(owner, top))
 }
 
+fn Model.surviving_owners(self, slot: Int, root: Int) -> List<Int> {
+  @slots(owner => {
+    @items[slot].owners.has(owner)
+      and @items[owner].phase == :live
+      and not @would_vanish(owner, root)
+  })
+}
+
 fn Model.has_surviving_owner(self, slot: Int, root: Int) -> Bool {
-  @items[slot].owners.any(owner => @items[owner].phase == :live and not @would_vanish(owner, root))
+  not @surviving_owners(slot, root).is_empty()
 }
 
 fn Model.loses_an_owner(self, slot: Int, root: Int) -> Bool {
@@ -77,9 +89,13 @@ fn Model.status_for(self, slot: Int, success: Int) -> Int {
   }
 }
 
-fn ids_at(reply: Reply, path: Str) -> List<Int> {
-  List.filled_by(reply.int_at("{path}.size"), at => reply.int_at("{path}.{at}.id")).sorted()
+fn ids_in_order(reply: Reply, path: Str) -> List<Int> {
+  List.filled_by(reply.int_at("{path}.size"), at => reply.int_at("{path}.{at}.id"))
 }
+
+fn ids_at(reply: Reply, path: Str) -> List<Int> { ids_in_order(reply, path).sorted() }
+
+fn ids_json(slots: [Int]) -> Text { json.encode(slots.map(slot => slot + 1).sorted()) }
 
 fn slots_at(reply: Reply, path: Str) -> List<Int> { ids_at(reply, path).map(id => id - 1) }
 
@@ -120,36 +136,92 @@ fn Model.finish_step(edit self, agent: TestClient, slot: Int) {
   if is_due { _ = @items[slot].open_step_ids.pop() }
 }
 
+fn Model.compare_preview(self, shown: Reply, root: Int) {
+  doomed = @slots(slot => @would_vanish(slot, root))
+  expect slots_at(shown, "doomed") == doomed
+  order = ids_in_order(shown, "doomed").map(id => id - 1)
+  for at, slot in order {
+    expect ids_at(shown, "doomed.{at}.steps") == @items[slot].open_step_ids
+    expect not order[..at].any(earlier => @items[slot].owners.has(earlier))  // from the bottom up
+  }
+
+  expect slots_at(shown, "spared")
+    == @slots(slot => @loses_an_owner(slot, root) and not doomed.has(slot))
+  for at, id in ids_in_order(shown, "spared") {
+    expect shown.json_at("spared.{at}.kept_by") == ids_json(@surviving_owners(id - 1, root))
+  }
+
+  expect slots_at(shown, "blockers") == @slots(slot => @blocks(slot, root))
+  for at, id in ids_in_order(shown, "blockers") {
+    var reasons = List<Text>()
+    if @items[id - 1].is_protected { reasons.push("protected") }
+    if @has_surviving_owner(id - 1, root) { reasons.push("surviving_owner") }
+    expect shown.json_at("blockers.{at}.reasons") == json.encode(reasons)
+  }
+}
+
 fn Model.delete(edit self, root: Int) {
   shown = scenes.preview(root + 1)
   expect shown.status() == @status_for(root, 200)
   if shown.status() != 200 { return }
+  @compare_preview(shown, root)
 
-  doomed = @slots(slot => @would_vanish(slot, root))
-  spared = @slots(slot => @loses_an_owner(slot, root) and not doomed.has(slot))
-  blockers = @slots(slot => @blocks(slot, root))
-  expect slots_at(shown, "doomed") == doomed and slots_at(shown, "spared") == spared
-  expect slots_at(shown, "blockers") == blockers
+  is_blocked = not @slots(slot => @blocks(slot, root)).is_empty()
+  expect scenes.confirm(shown).status() == if is_blocked { 409 } else { 201 }
+  if is_blocked { return }
 
-  expect scenes.confirm(shown).status() == if blockers.is_empty() { 201 } else { 409 }
-  if blockers.is_empty() {
-    for slot in doomed { @items[slot].phase = :doomed }
+  slots = @slots(slot => @would_vanish(slot, root))
+  for slot in slots { @items[slot].phase = :doomed }
+  @deletions.push(Deletion { root, slots })
+}
+
+// A stall has the unfinished steps at and below an object, with the due ones first.
+fn Model.compare_stall(self, stall: Reply, top: Int) {
+  ids = ids_in_order(stall, "items")
+  expect ids.sorted() == @step_ids(slot => @is_at_or_below(slot, top))
+
+  due_ids = @step_ids(slot => @is_at_or_below(slot, top) and @is_at_the_bottom(slot))
+  expect ids[..due_ids.size].sorted() == due_ids
+  for at, id in ids {
+    expect stall.json_at("items.{at}.is_due") == "{due_ids.has(id)}"
+    expect @items[stall.int_at("items.{at}.object_id") - 1].open_step_ids.has(id)
+  }
+
+  // Some agent can always move it on.
+  if @items[top].phase == :doomed { expect stall.json_at("items.0.is_due") == "true" }
+}
+
+fn Model.compare_objects(self) {
+  present = @slots(slot => @items[slot].phase != :removed)
+  expect slots_at(admin().get("/objects"), "items") == present
+  for slot in present {
+    (item, shown) = (@items[slot], admin().get("/objects/{slot + 1}"))
+    expect shown.text_at("state") == item.phase.name
+    expect shown.json_at("is_protected") == "{item.is_protected}"
+    expect shown.json_at("owner_ids") == ids_json(item.owners.keys())
+    if item.phase == :doomed {
+      @compare_stall(admin().get("/objects/{slot + 1}/stall"), slot)
+    }
+  }
+}
+
+fn Model.compare_deletions(self) {
+  listed = admin().get("/deletions")
+  expect listed.int_at("items.size") == @deletions.size
+  for at, deletion in @deletions {
+    left = deletion.slots.count(slot => @items[slot].phase != :removed)
+    expect listed.int_at("items.{at}.root_id") == deletion.root + 1
+    expect listed.int_at("items.{at}.object_count") == deletion.slots.size
+    expect listed.int_at("items.{at}.remaining_count") == left
+    expect listed.text_at("items.{at}.status") == if left == 0 { "finished" } else { "running" }
+    expect slots_at(admin().get("/deletions/{at + 1}/objects"), "items") == deletion.slots
+    @compare_stall(admin().get("/deletions/{at + 1}/stall"), deletion.root)
   }
 }
 
 fn Model.compare(self, agent: TestClient) {
-  listed = admin().get("/objects")
-  present = @slots(slot => @items[slot].phase != :removed)
-  expect slots_at(listed, "items") == present
-  for at, slot in present {
-    expect listed.text_at("items.{at}.state") == @items[slot].phase.name
-    if @items[slot].phase != :doomed { continue }
-
-    stall = admin().get("/objects/{slot + 1}/stall")
-    expect ids_at(stall, "items") == @step_ids(other => @is_at_or_below(other, slot))
-    expect stall.json_at("items.0.is_due") == "true"  // Some agent can always move it on.
-  }
-
+  @compare_objects()
+  @compare_deletions()
   expect ids_at(agent.get("/steps/due"), "items") == @step_ids(slot => @is_at_the_bottom(slot))
 }
 
