@@ -15,6 +15,8 @@ type Slot = Int where 0 <= it < slot_count
 
 type Phase = live | doomed | removed
 
+type Agent = dns | storage
+
 data Item {
   owners: Set<Int> = Set(),
   is_protected: Bool = false,
@@ -25,7 +27,18 @@ data Item {
 // A deletion's place in the model is also one less than its id.
 data Deletion { root: Int, slots: List<Int> }
 
-type Model { items: List<Item>, deletions: List<Deletion> = [] }
+// What a preview would have doomed at the time, and the body that confirms it.
+data Preview { slots: List<Int>, confirmation: Text }
+
+data Step { slot: Int, agent: Agent }
+
+type Model {
+  items: List<Item>,
+  agents: List<TestClient>,
+  steps: Map<Int, Step> = Map(),        // by id, including the confirmed ones
+  previews: Map<Int, Preview> = Map(),  // each root's latest
+  deletions: List<Deletion> = [],
+}
 
 fn Model.slots(self, is_wanted: fn(Int) -> Bool) -> List<Int> {
   List.filled_by(@items.size, slot => slot).filter(slot => is_wanted(slot))
@@ -123,17 +136,40 @@ fn Model.toggle_mark(edit self, slot: Int) {
   if status == 204 { @items[slot].is_protected = method == "PUT" }
 }
 
-fn Model.add_step(edit self, slot: Int, name: Str) {
-  reply = scenes.add_step(slot + 1, name, "agent")
+fn Model.add_step(edit self, slot: Int, name: Str, agent: Agent) {
+  reply = scenes.add_step(slot + 1, name, agent.name)
   expect reply.status() == @status_for(slot, 201)
-  if reply.status() == 201 { @items[slot].open_step_ids.push(reply.int_at("id")) }
+  if reply.status() != 201 { return }
+  @items[slot].open_step_ids.push(reply.int_at("id"))
+  @steps[reply.int_at("id")] = Step { slot, agent }
 }
 
-fn Model.finish_step(edit self, agent: TestClient, slot: Int) {
-  id = @items[slot].open_step_ids.last() else return
-  is_due = @is_at_the_bottom(slot)
-  expect scenes.finish(agent, id).status() == if is_due { 204 } else { 409 }
-  if is_due { _ = @items[slot].open_step_ids.pop() }
+// Picks any step that there is, whether it's open or confirmed.
+fn Model.pick_step(self, pick: u8) -> (Int, Step)? {
+  entry = try @steps.entry_list().get(Int(pick) % max(@steps.size, 1))
+  (entry.key, entry.value)
+}
+
+fn Model.remove_step(edit self, pick: u8) {
+  (id, step) = @pick_step(pick) else return
+  status = admin().delete("/objects/{step.slot + 1}/steps/{id}").status()
+  expect status == @status_for(step.slot, 204)
+  if status != 204 { return }
+  @items[step.slot].open_step_ids.retain(other => other != id)
+  _ = @steps.swap_remove(id)
+}
+
+fn Model.finish_step(edit self, agent: Agent, id: Int) {
+  step = @steps.get(id) else panic("the model made it")
+  is_open = @items[step.slot].open_step_ids.has(id)
+  is_early = is_open and not @is_at_the_bottom(step.slot)
+  status = if agent != step.agent { 404 } else if is_early { 409 } else { 204 }
+  expect scenes.finish(@agents[Int(agent)], id).status() == status
+  if status == 204 { @items[step.slot].open_step_ids.retain(other => other != id) }
+}
+
+fn Model.due_ids(self, agent: Agent) -> List<Int> {
+  @step_ids(slot => @is_at_the_bottom(slot)).filter(id => @steps.get(id)?.agent == some(agent))
 }
 
 fn Model.compare_preview(self, shown: Reply, root: Int) {
@@ -160,19 +196,41 @@ fn Model.compare_preview(self, shown: Reply, root: Int) {
   }
 }
 
-fn Model.delete(edit self, root: Int) {
+fn Model.preview(edit self, root: Int) {
   shown = scenes.preview(root + 1)
   expect shown.status() == @status_for(root, 200)
   if shown.status() != 200 { return }
   @compare_preview(shown, root)
+  @previews[root] = Preview {
+    slots: @slots(slot => @would_vanish(slot, root)),
+    confirmation: shown.json_at("confirmation"),
+  }
+}
 
-  is_blocked = not @slots(slot => @blocks(slot, root)).is_empty()
-  expect scenes.confirm(shown).status() == if is_blocked { 409 } else { 201 }
-  if is_blocked { return }
+// Confirms the root's latest preview, whatever has happened since.
+fn Model.confirm(edit self, root: Int) {
+  previewed = @previews.get(root) else panic("each object starts with a preview")
+  reply = admin().post("/deletions", previewed.confirmation)
+  if @items[root].phase != :live {
+    expect reply.status() == @status_for(root, 201)
+    return
+  }
 
   slots = @slots(slot => @would_vanish(slot, root))
-  for slot in slots { @items[slot].phase = :doomed }
-  @deletions.push(Deletion { root, slots })
+  if slots.any(slot => @blocks(slot, root)) {
+    expect reply.status() == 409 and reply.text_at("code") == "blocked"
+  } else if slots != previewed.slots {
+    expect reply.status() == 409 and reply.text_at("code") == "preview_changed"
+  } else {
+    expect reply.status() == 201
+    for slot in slots { @items[slot].phase = :doomed }
+    @deletions.push(Deletion { root, slots })
+  }
+}
+
+fn Model.delete(edit self, root: Int) {
+  @preview(root)
+  @confirm(root)
 }
 
 // A stall has the unfinished steps at and below an object, with the due ones first.
@@ -219,73 +277,90 @@ fn Model.compare_deletions(self) {
   }
 }
 
-fn Model.compare(self, agent: TestClient) {
+// Removes what has finished, as the server should have, and compares the two.
+fn Model.settle(edit self) {
+  @remove_finished()
   @compare_objects()
   @compare_deletions()
-  expect ids_at(agent.get("/steps/due"), "items") == @step_ids(slot => @is_at_the_bottom(slot))
+  for agent in Agent.all {
+    expect ids_at(@agents[Int(agent)].get("/steps/due"), "items") == @due_ids(agent)
+  }
 }
 
 type Action =
   | link(Slot, Slot)
   | unlink(Slot, Slot)
   | toggle_mark(Slot)
-  | add_step(Slot)
-  | finish_step(Slot)
+  | add_step(Slot, Agent)
+  | remove_step(u8)
+  | finish_any_step(Agent, u8)
+  | finish_due_step(Agent)
+  | preview(Slot)
+  | confirm(Slot)
   | delete(Slot)
   | delete_first_root
 
 type Actions = List<Action> where it.size <= 12
 
 // Two roots, and objects that are each owned by one or two earlier ones. Most have a step, so even
-// a short run has deletions that overlap.
+// a short run has deletions that overlap. Each has a preview, which the run can make stale.
 fn Model.drawn(seed: u64) -> Model {
-  var model = Model { items: List.filled(slot_count, Item {}) }, rng = random.new(seed)
+  agents = Agent.all.map(agent => scenes.add_account(agent.name, :agent))
+  var model = Model { items: List.filled(slot_count, Item {}), agents }, rng = random.new(seed)
   for slot in 0..slot_count {
     expect scenes.add("object {slot}") == slot + 1
-    if rng.below(3) > 0 { model.add_step(slot, "first") }
+    if rng.below(3) > 0 { model.add_step(slot, "first", Agent.all[rng.below(2)]) }
     if slot < 2 { continue }
     for _ in 0..2 { model.link(slot, rng.below(slot)) }
   }
 
+  for slot in 0..slot_count { model.preview(slot) }
   model
 }
 
+// It tries the preview that it has first, and asks for a new one if that's refused.
 fn Model.delete_first_root(edit self) {
   roots = @slots(slot => @items[slot].phase == :live and not @has_surviving_owner(slot, slot))
-  if roots.first() is some(root) { @delete(root) }
+  root = roots.first() else return
+  @confirm(root)
+  if @items[root].phase == :live { @delete(root) }
 }
 
 test "the server agrees with a plain inventory" (seed: u64, actions: Actions) {
   set_time_limit(5m)
   with_server(() => {
-    agent = scenes.add_account("agent", :agent)
     var model = Model.drawn(seed)
     for count, action in actions {
       match action {
         :link(slot, owner) => model.link(slot, owner)
         :unlink(slot, owner) => model.unlink(slot, owner)
         :toggle_mark(slot) => model.toggle_mark(slot)
-        :add_step(slot) => model.add_step(slot, "step {count}")
-        :finish_step(slot) => model.finish_step(agent, slot)
+        :add_step(slot, agent) => model.add_step(slot, "step {count}", agent)
+        :remove_step(pick) => model.remove_step(pick)
+        :finish_any_step(agent, pick) => if model.pick_step(pick) is some((id, _)) {
+          model.finish_step(agent, id)
+        }
+        :finish_due_step(agent) => if model.due_ids(agent).last() is some(id) {
+          model.finish_step(agent, id)
+        }
+        :preview(slot) => model.preview(slot)
+        :confirm(slot) => model.confirm(slot)
         :delete(slot) => model.delete(slot)
         :delete_first_root => model.delete_first_root()
       }
 
-      model.remove_finished()
-      model.compare(agent)
+      model.settle()
     }
 
-    // Every deletion ends if its agent does what's due, even two that share their dependents.
+    // Every deletion ends if its agents do what's due, even two that share their dependents.
     for _ in 0..2 {
       model.delete_first_root()
-      model.remove_finished()
-      model.compare(agent)
+      model.settle()
     }
 
-    while model.slots(slot => model.is_at_the_bottom(slot)).first() is some(slot) {
-      model.finish_step(agent, slot)
-      model.remove_finished()
-      model.compare(agent)
+    while model.step_ids(slot => model.is_at_the_bottom(slot)).first() is some(id) {
+      for agent in Agent.all { model.finish_step(agent, id) }
+      model.settle()
     }
 
     expect admin().get("/deletions?status=running").int_at("items.size") == 0
