@@ -1,5 +1,7 @@
 import keys
 import server/scenarios
+import server/test_db
+import server/two_worlds
 import ./scenes { add_account, admin, with_server }
 
 with scenarios, Keys, keys.KeyChecks = scenes.test_keys()
@@ -22,5 +24,27 @@ test "an operator registers objects, and an agent doesn't" {
     web = `{"kind":"App","name":"web"}`
     expect add_account("dns", :agent).post("/objects", web).status() == 403
     expect add_account("ann", :operator).post("/objects", web).status() == 201
+  })
+}
+
+test "a token is in one reply, and isn't stored" {
+  with_server(() => {
+    id = admin().post("/accounts", `{"name":"dns","role":"agent"}`).int_at("id")
+    keyed = admin().with_header("idempotency-key", "a token for dns")
+    token = keyed.post("/accounts/{id}/token", "").text_at("token")
+    expect not admin().get("/accounts").contains(token)
+    expect not test_db.read_rows().any(row => row.value.contains(token))
+    expect keyed.post("/accounts/{id}/token", "").text_at("token") != token
+  })
+}
+
+test "no reply to anyone else depends on an account's token" {
+  set_time_limit(5m)
+  two_worlds.run(with_server, worlds => {
+    storage = add_account("storage", :agent)
+    (ann, dns) = (add_account("ann", :operator), add_account("dns", :agent))
+    confirmation = scenes.preview(scenes.add("web")).json_at("confirmation")
+    _ = worlds.secretly(storage, [ann, dns], () => admin().post("/accounts/2/token", ""))
+    for outsider in [ann, dns] { _ = outsider.post("/deletions", confirmation) }
   })
 }
