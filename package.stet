@@ -8,3 +8,7 @@ limits src/main.stet
   // One file says which rows a statement can reach. Plain SQL can reach any.
   only src/access may use server/tables
   nobody may use db.unchecked
+
+  // Only an agent's routes may take a caller of any role.
+  only src/cleanup may use http.SignedIn.admit
+  nobody may use http.Anyone.admit
