@@ -359,7 +359,11 @@ test "the server agrees with a plain inventory" (seed: u64, actions: Actions) {
     }
 
     while model.step_ids(slot => model.is_at_the_bottom(slot)).first() is some(id) {
-      for agent in Agent.all { model.finish_step(agent, id) }
+      // Each agent tries it twice, and only one of the four calls does anything.
+      for _ in 0..2 {
+        for agent in Agent.all { model.finish_step(agent, id) }
+      }
+
       model.settle()
     }
 
