@@ -181,3 +181,25 @@ test "a deletion records what was confirmed, and nothing joins it or comes back 
     expect_refusal("removal_is_final", "update object set removed_at = null where id = {pod}")
   })
 }
+
+test "a deletion that began before ids were recorded keeps to its count, and finishes" {
+  rows: Sql = """
+    insert into account (name, role) values ('dns', 'agent');
+    insert into object (kind, namespace, name, is_protected)
+    values ('App', '', 'web', false), ('App', '', 'pod', false), ('App', '', 'api', false);
+    insert into link (owner_id, dependent_id) values (1, 2);
+    insert into step (object_id, name, agent_id) values (2, 'drain', 2);
+    insert into deletion (root_id, object_count, confirmed_by) values (1, 2, 1);
+    update object set deletion_id = 1 where id in (1, 2)
+    """
+  scenes.with_upgraded_server(14, rows, () => {
+    expect_refusal(
+      "deletion_covers_what_was_confirmed",
+      "update {access.objects()} set deletion_id = 1 where id = 3",
+    )
+
+    token = scenes.admin().post("/accounts/2/token", "").text_at("token")
+    expect scenes.finish(scenes.with_token("dns", token), 1).status() == 204
+    expect scenes.inventory() == "api"
+  })
+}

@@ -2,6 +2,7 @@
 // network and clock.
 import json
 import keys { FakeKeys }
+import sql
 import server/db { Schema }
 import server/scenarios { Reply, TestClient, as_user }
 import server/test_db
@@ -18,7 +19,12 @@ pub fn test_keys() -> FakeKeys {
 
 pub fn with_server(scene: fn()) { test_db.run(main.main, database.Migrations.steps, scene) }
 
-fn with_token(name: Str, token: Str) -> TestClient {
+// Starts on a database that an older build left, with only its first migrations and these rows.
+pub fn with_upgraded_server(migration_count: Int, rows: Sql, scene: fn()) {
+  test_db.run(main.main, database.Migrations.steps[..migration_count], inserts: [rows], scene)
+}
+
+pub fn with_token(name: Str, token: Str) -> TestClient {
   as_user(name).with_header("authorization", "Bearer {token}")
 }
 
