@@ -193,5 +193,15 @@ pub Migrations is db.Schema {
     // Only a deletion's cascade takes an object away, and it never comes back.
     db_rules.on_delete("object_keeps_its_row", "object", "false"),
     db_rules.on_update("removal_is_final", "object", "old.removed_at is null"),
+
+    // An object that's doomed and removed in one commit has lost its links by then, which hides its
+    // owners from `doomed_has_no_surviving_owner`. So this looks at each link as it goes.
+    db.step(
+      "check_links_as_they_go",
+      """
+        create trigger removed_had_no_surviving_owner before delete on link for each row
+          when (is_live(old.owner_id) and not is_live(old.dependent_id)) execute function refuse()
+        """,
+    ),
   ]
 }

@@ -159,6 +159,25 @@ test "the database refuses a deletion that doesn't cover exactly what it records
   })
 }
 
+// An object with no steps is doomed, unlinked and removed in one commit, so by then no link is left
+// to show that it had an owner.
+test "the database refuses to remove an object at once if it has a surviving owner" {
+  with_server(() => {
+    pod = add("pod", [add("web")])
+    objects = access.objects()
+    refusal = refusal_of([
+      """
+        insert into {access.deletions()} (id, root_id, object_count, confirmed_by)
+        values (1, {pod}, 1, 1)
+        """,
+      "update {objects} set deletion_id = 1 where id = {pod}",
+      "delete from {access.links()} where dependent_id = {pod}",
+      "update {objects} set removed_at = now() where id = {pod}",
+    ]) else panic("the writes were saved")
+    expect refusal.operator_message().contains("removed_had_no_surviving_owner")
+  })
+}
+
 test "a deletion records what was confirmed, and nothing joins it or comes back later" {
   with_server(() => {
     _ = scenes.add_account("dns", :agent)
