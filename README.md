@@ -63,12 +63,29 @@ A refusal is JSON, with an `error` and often a `code`. With 409 that's `blocked`
 
 ## What's proved, checked and tested
 **Proved,** for whatever objects and links were loaded:
+- Putting the loaded rows in order loses, changes and adds no object, owner or mark.
 - A cascade dooms its root and each object whose live owners are all doomed, and nothing else. An object is spared just when it loses an owner and isn't doomed, and is kept by exactly its other live owners.
 - A confirmation is approved just when it names exactly the doomed objects, and none of them has a protection mark or a surviving owner.
+- A confirmation that succeeds asks for one deletion to be saved, with exactly the root and the objects that its caller named. No other route calls the code that saves one.
 - A doomed object is chosen for removal just when nothing holds it and all of its loaded dependents are chosen too.
 
-It's also proved that no route sends its writes before it has taken the lock by which changes take turns.
+It's also proved that a change takes the lock by which changes take turns before it writes, and reads nothing before it takes it. That leaves out the library's own work, such as finding the caller.
 
-**Checked at run time.** Loaded objects are checked to be in order, with owners first. Postgres refuses any commit that dooms an object with a mark or a live owner, takes an object out of its deletion, or removes one that has an unfinished step or a doomed dependent.
+These proofs stop at the SQL. They know which calls are made, and not which rows a statement reads or changes.
 
-**Only tested:** the SQL that loads a cascade, finds what holds an object and saves the outcome; the replies, including stalls and due steps; that links form no cycle; the lock itself; and who may call what. Tests compare the server with a plain model, race changes against deletions, and inject crashes and lost replies. The scripts in test/ need Python 3 and psql. They race two copies of the built server, and run the largest cascades through it.
+**Checked at run time.** Loaded objects are checked to be in order, with owners first. Whichever route sends it, Postgres refuses a change that:
+- dooms an object that has a mark or a live owner, even if it removes it at once
+- removes an object outside a deletion, or while it has an unfinished step or a doomed dependent, or brings one back
+- leaves a deletion covering anything but the set that it recorded when it was confirmed, or alters that record. A deletion from before those sets were recorded is held to its root and its count
+- adds, removes or reassigns a doomed object's step, gives it a dependent, or takes away one of its owners
+- confirms a step that isn't due, or undoes a confirmation
+
+**Only tested:**
+- the SQL that loads a cascade, finds what holds an object, and saves the approved set and the outcome
+- that all that can go is gone, so a deletion never stalls without a step to name
+- the replies, including previews, stalls, due steps and a deletion's counts
+- that links form no cycle, and the lock itself
+- who may call what and confirm which step, though the compiler keeps a route from taking a caller of any role unless it's in src/cleanup.stet
+- that a token isn't stored, and that no reply to another operator or agent depends on it
+
+Tests compare the server with a plain model, on inventories of six objects with two agents and stale previews. Others race each kind of edit against a deletion, inject crashes and lost replies, and send bad writes straight to the database. The simulations try only some of the orders and faults. The scripts in test/ need Python 3 and psql. They race two copies of the built server, queue edits behind a deletion, and run the largest cascades.
