@@ -1,4 +1,5 @@
 import keys
+import tasks
 import server/scenarios
 import server/test_db
 import server/two_worlds
@@ -46,5 +47,23 @@ test "no reply to anyone else depends on an account's token" {
     confirmation = scenes.preview(scenes.add("web")).json_at("confirmation")
     _ = worlds.secretly(storage, [ann, dns], () => admin().post("/accounts/2/token", ""))
     for outsider in [ann, dns] { _ = outsider.post("/deletions", confirmation) }
+  })
+}
+
+test "someone whose token is being replaced can't race that to keep their access" {
+  with_server(() => {
+    thief = add_account("ann", :admin)
+    (replaced, stolen) = simulate(only: [], () => {
+      tasks.all(
+        () => admin().post("/accounts/2/token", ""),
+        () => thief.post("/accounts/2/token", ""),
+      )
+    })
+
+    expect scenes.with_token("ann", replaced.text_at("token")).get("/accounts").status() == 200
+    expect stolen.status() is 201 | 401
+    if stolen.status() == 201 {
+      expect scenes.with_token("thief", stolen.text_at("token")).get("/accounts").status() == 401
+    }
   })
 }
