@@ -3,20 +3,13 @@
 
 They're written straight into the database, since registering them one by one takes minutes.
 """
-import os
-import subprocess
 import sys
 import time
 
 sys.dont_write_bytecode = True
-from service import Client, server
+from service import Client, server, sql
 
 LIMIT = 50_000  # objects, links and steps
-
-
-def sql(statements):
-    command = ["psql", "-q", "-v", "ON_ERROR_STOP=1", os.environ["DATABASE_URL"], "-c", statements]
-    subprocess.run(command, check=True)
 
 
 def seed(first_id, count, links, steps="select 0, '' where false"):

@@ -4,42 +4,11 @@
 The object is still live when the edit arrives, so the edit is only refused if it looks after it has
 had its turn. This holds the lock itself until both are waiting, so the order is never left to luck.
 """
-import contextlib
-import os
-import subprocess
 import sys
-import time
 from concurrent.futures import ThreadPoolExecutor
 
 sys.dont_write_bytecode = True
-from service import Client, server
-
-LOCK_KEY = 1  # as in src/turns.stet
-COUNT_WAITING = """
-    select count(*) from pg_locks where not granted and pg_backend_pid() = any(pg_blocking_pids(pid))
-    """
-
-
-@contextlib.contextmanager
-def lock_held():
-    """Holds up all changes until the block ends. Yields a function that waits for them to queue."""
-    command = ["psql", "-qAt", "-v", "ON_ERROR_STOP=1", os.environ["DATABASE_URL"]]
-    with subprocess.Popen(command, stdin=subprocess.PIPE, stdout=subprocess.PIPE, text=True) as psql:
-
-        def ask(query):
-            print(query + ";", file=psql.stdin, flush=True)
-            return psql.stdout.readline()
-
-        def wait_for_queue(size):
-            deadline = time.monotonic() + 20
-            while int(ask(COUNT_WAITING)) != size:
-                assert time.monotonic() < deadline, "a change didn't wait for its turn"
-                time.sleep(0.02)
-
-        ask(f"select pg_advisory_lock({LOCK_KEY})")
-        yield wait_for_queue
-        ask(f"select pg_advisory_unlock({LOCK_KEY})")
-
+from service import Client, lock_held, server
 
 with server(0) as first, server(1) as second, ThreadPoolExecutor(2) as pool:
     admin = Client(first)

@@ -1,4 +1,4 @@
-"""What the scripts share: a running copy of the built server, and a client for it."""
+"""What the scripts share: a running copy of the built server, a client for it, and its database."""
 import contextlib
 import http.client
 import json
@@ -7,6 +7,10 @@ import subprocess
 import time
 
 ADMIN_TOKEN = "the-admin-token-for-scripts"
+LOCK_KEY = 1  # as in src/turns.stet
+COUNT_WAITING = """
+    select count(*) from pg_locks where not granted and pg_backend_pid() = any(pg_blocking_pids(pid))
+    """
 
 
 class Client:
@@ -64,3 +68,32 @@ def wait_until_listening(port, process):
         except ConnectionError:
             assert process.poll() is None and time.monotonic() < deadline, "it didn't start"
             time.sleep(0.1)
+
+
+def psql():
+    return ["psql", "-qAt", "-v", "ON_ERROR_STOP=1", os.environ["DATABASE_URL"]]
+
+
+def sql(statements):
+    """Returns what they print."""
+    return subprocess.check_output([*psql(), "-c", statements], text=True).strip()
+
+
+@contextlib.contextmanager
+def lock_held():
+    """Holds up all changes until the block ends. Yields a function that waits for them to queue."""
+    with subprocess.Popen(psql(), stdin=subprocess.PIPE, stdout=subprocess.PIPE, text=True) as holder:
+
+        def ask(query):
+            print(query + ";", file=holder.stdin, flush=True)
+            return holder.stdout.readline()
+
+        def wait_for_queue(size):
+            deadline = time.monotonic() + 20
+            while int(ask(COUNT_WAITING)) != size:
+                assert time.monotonic() < deadline, "a change didn't wait for its turn"
+                time.sleep(0.02)
+
+        ask(f"select pg_advisory_lock({LOCK_KEY})")
+        yield wait_for_queue
+        ask(f"select pg_advisory_unlock({LOCK_KEY})")
