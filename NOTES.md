@@ -12,6 +12,7 @@
 4. A confirmed deletion covers exactly the previewed set, or it is refused.
 5. A deletion never stalls without a reason: what can go is gone, and whatever stays names the unfinished steps at or below it.
 6. Only the agent that a step names can confirm it, and only operators change the inventory.
+7. Once a token has been replaced, nothing more is saved with it, even by a request that was already waiting.
 
 ## Other rules
 - An owner that's already doomed keeps nothing alive. If a second deletion takes a shared object's last live owner, it covers that object, and the first deletion's owner waits for it too if it's still there. That owner's steps stop being due until the object has gone.

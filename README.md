@@ -69,7 +69,7 @@ A refusal is JSON, with an `error` and often a `code`. With 409 that's `blocked`
 - A confirmation that succeeds asks for one deletion to be saved, with exactly the root and the objects that its caller named. No other route calls the code that saves one.
 - A doomed object is chosen for removal just when nothing holds it and all of its loaded dependents are chosen too.
 
-It's also proved that a change takes the lock by which changes take turns before it writes, and reads nothing before it takes it. That leaves out the library's own work, such as finding the caller.
+It's also proved that a change takes the lock by which changes take turns before it writes, and reads nothing before it takes it, apart from finding its caller. It calls the check of its caller's token again after it has the lock, and goes no further if that fails.
 
 These proofs stop at the SQL. They know which calls are made, and not which rows a statement reads or changes.
 
@@ -86,6 +86,7 @@ These proofs stop at the SQL. They know which calls are made, and not which rows
 - the replies, including previews, stalls, due steps and a deletion's counts
 - that links form no cycle, and the lock itself
 - who may call what and confirm which step, though the compiler keeps a route from taking a caller of any role unless it's in src/cleanup.stet
+- that the second check of a token refuses one that was replaced
 - that a token isn't stored, and that no reply to another operator or agent depends on it
 
-Tests compare the server with a plain model, on inventories of six objects with two agents and stale previews. Others race each kind of edit against a deletion, inject crashes and lost replies, and send bad writes straight to the database. The simulations try only some of the orders and faults. The scripts in test/ need Python 3 and psql. They race two copies of the built server, queue edits behind a deletion, and run the largest cascades.
+Tests compare the server with a plain model, on inventories of six objects with two agents and stale previews. Others race each kind of edit against a deletion, inject crashes and lost replies, and send bad writes straight to the database. The simulations try only some of the orders and faults. The scripts in test/ need Python 3 and psql. They race two copies of the built server, queue edits behind a deletion and changes behind their token's replacement, and run the largest cascades.

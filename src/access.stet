@@ -1,9 +1,11 @@
 // Who is calling, and which rows they may reach. A statement takes each table from here.
 
+import error
 import json { Json }
 import keys
 import sql { Row }
 import server/auth
+import server/db { Tx }
 import server/http { SignedIn, Staff }
 import server/row_ids
 import server/tables
@@ -16,31 +18,45 @@ pub type Role = agent | operator | admin
 pub Role is Json
 pub Role is Row
 
+// An account, and the stored token that it signed in with. The token in ADMIN_TOKEN isn't stored.
+pub type Caller { pub readonly account_id: Int, token_hash: [u8; 32]? }
+
 // An operator or an admin.
-pub type Operator = verbs.HasRole<Text, 1>
+pub type Operator = verbs.HasRole<Caller, 1>
 expect Int(Role.operator) == 1
 
-pub type Admin = Staff<Text>
+pub type Admin = Staff<Caller>
 
 // A migration adds this account.
-const admin_id: Str = "1"
+const admin_id = 1
 
 data TokenOwner is Row { id: Int, role: Role }
 
 // The first admin's token is a setting. Every other is stored, as its hash.
-pub fn sign_in(request: http.SignInRequest, admin_token: keys.Key) -> auth.SignIn<Text> {
+pub fn sign_in(request: http.SignInRequest, admin_token: keys.Key) -> auth.SignIn<Caller> {
   proof = auth.verify_key("ADMIN_TOKEN", request.bearer(), admin_token) catch e {
     return auth.key_unavailable(e)
   }
 
   if proof is not none {
-    return auth.by_proof_lookup(proof, _ => :found(copy admin_id, Int(Role.admin)))
+    admin = Caller { account_id: admin_id, token_hash: none }
+    return auth.by_proof_lookup_with_id(proof, _ => :found(admin, Int(Role.admin)), id_of)
   }
 
-  auth.by_hash(request.bearer(), hash => {
+  auth.by_hash_with_id(request.bearer(), hash => {
     owner = Accounts.whole().find_by_token<TokenOwner>("token_hash", hash) else return :unknown
-    :found("{owner.id}", Int(owner.role))
-  })
+    :found(Caller { account_id: owner.id, token_hash: hash }, Int(owner.role))
+  }, id_of)
+}
+
+fn id_of(caller: Caller) -> Text { "{caller.account_id}" }
+
+// Fails if the caller's token has been replaced since they signed in.
+pub fn check_token(edit tx: Tx, caller: Caller) {
+  hash = caller.token_hash else return
+  if tx.one<Int>("select id from {Accounts.rows()} where token_hash = {hash}") is none {
+    fail error.new(401, "that token has been replaced")
+  }
 }
 
 // ## Accounts
@@ -104,8 +120,8 @@ pub Steps is row_ids.Table {
 pub fn steps() -> sql.Writable<Steps, sql.Everyone> { Steps.rows() }
 
 // Only an agent has any, so nobody can confirm a step in an agent's place.
-pub fn own_steps(agent: SignedIn<Text>) -> sql.Writable<Steps, sql.Everyone> {
-  Steps.rows().where("step.agent_id = {agent.id}::text::bigint")
+pub fn own_steps(agent: SignedIn<Caller>) -> sql.Writable<Steps, sql.Everyone> {
+  Steps.rows().where("step.agent_id = {agent.id.account_id}")
 }
 
 pub type Deletions {}

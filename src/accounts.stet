@@ -6,11 +6,11 @@ import server/auth
 import server/db { Page, Tx }
 import server/http { Created }
 import server/verbs { Verbs }
-import ./access { Admin, Operator, Role }
+import ./access { Admin, Caller, Operator, Role }
 import ./inputs { Name, Paging }
 import ./turns
 
-pub fn add_routes(edit router: http.Router<Text>) {
+pub fn add_routes(edit router: http.Router<Caller>) {
   router.read("GET /accounts", list)
   router.change("POST /accounts", add)
 
@@ -28,7 +28,7 @@ data NewAccount is Json { name: Name, role: Role }
 data Added is Json, Row { id: Int }
 
 fn add(admin: Admin, edit tx: Tx, new: NewAccount) -> Created<Added> {
-  turns.wait(edit tx)
+  turns.wait(edit tx, admin.id)
   added = tx.execute_one<Added>("""
     insert into {access.accounts_for_admin(admin)} (name, role) values ({new.name}, {new.role})
     on conflict (name) do nothing returning id
@@ -39,7 +39,7 @@ fn add(admin: Admin, edit tx: Tx, new: NewAccount) -> Created<Added> {
 
 // The account's last token stops working.
 fn replace_token(admin: Admin, edit tx: Tx, id: Int) -> http.Response {
-  turns.wait(edit tx)
+  turns.wait(edit tx, admin.id)
   token = auth.new_token()
   tx.must_change(
     "update {access.accounts_for_admin(admin)} set token_hash = {token.hash} where id = {id}"

@@ -5,13 +5,13 @@ import sql { Row }
 import server/db { Page, Tx }
 import server/http { SignedIn }
 import server/verbs { Verbs }
-import ./access { Objects, Steps }
+import ./access { Caller, Objects, Steps }
 import ./inputs { Paging }
 import ./lifecycle
 import ./ownership
 import ./turns
 
-pub fn add_routes(edit router: http.Router<Text>) {
+pub fn add_routes(edit router: http.Router<Caller>) {
   router.read("GET /steps/due", list_due)
   router.change("PUT /steps/:id/confirmation", confirm)
 }
@@ -45,7 +45,7 @@ pub fn unfinished(objects: sql.Rows<Objects>, steps: sql.Rows<Steps>) -> sql.Row
     """
 }
 
-fn list_due(agent: SignedIn<Text>, paging: Paging) -> Page<Unfinished> {
+fn list_due(agent: SignedIn<Caller>, paging: Paging) -> Page<Unfinished> {
   own = unfinished(access.objects().read_only(), access.own_steps(agent).read_only())
   db.page<Unfinished>(own.where("is_due"), "id", paging.page())
 }
@@ -53,8 +53,8 @@ fn list_due(agent: SignedIn<Text>, paging: Paging) -> Page<Unfinished> {
 data Assigned is Row { id: Int, object_id: Int, confirmed_at: Moment? }
 
 // An agent that isn't sure whether it was heard can confirm again, even once the object has gone.
-fn confirm(agent: SignedIn<Text>, edit tx: Tx, id: Int) {
-  turns.wait(edit tx)
+fn confirm(agent: SignedIn<Caller>, edit tx: Tx, id: Int) {
+  turns.wait(edit tx, agent.id)
   own = access.own_steps(agent)
   assigned = error.found(tx.find<Assigned>(own, id))
   if assigned.confirmed_at is not none { return }

@@ -6,14 +6,14 @@ import server/db { Page, Tx }
 import server/http { Created }
 import server/row
 import server/verbs { Verbs }
-import ./access { Operator }
+import ./access { Caller, Operator }
 import ./inputs { Paging }
 import ./lifecycle
 import ./objects { Object }
 import ./previews { Confirmation }
 import ./turns
 
-pub fn add_routes(edit router: http.Router<Text>) {
+pub fn add_routes(edit router: http.Router<Caller>) {
   router.change("POST /deletions", confirm)
   router.read("GET /deletions", list)
   router.read("GET /deletions/:id", show)
@@ -62,7 +62,7 @@ fn confirm(operator: Operator, edit tx: Tx, previewed: Confirmation) -> Created<
     any previews.load_cascade(_, _) returned loaded { approved.ids == loaded.doomed_ids() }
   }
 
-  turns.wait(edit tx)
+  turns.wait(edit tx, operator.caller.id)
   found = previews.load_cascade(edit tx, previewed.root_id)
   approved = found.approve(previewed.object_ids) catch refusal {
     fail match refusal {

@@ -28,7 +28,7 @@ pub fn doom(edit tx: Tx, operator: Operator, approved: Approved) -> Int {
   ids = approved.ids.keys().sorted()
   id = row.required(tx.execute_one<Int>("""
     insert into {access.deletions()} (root_id, object_count, object_ids, confirmed_by)
-    values ({approved.root_id}, {ids.size}, {ids}::bigint[], {operator.caller.id}::text::bigint)
+    values ({approved.root_id}, {ids.size}, {ids}::bigint[], {operator.caller.id.account_id})
     returning id
     """))
   tx.must_change("update {access.objects()} set deletion_id = {id} where id = any({ids})")

@@ -8,7 +8,7 @@ import system
 import server/config
 import server/db { Db, Tx }
 import server/http
-import ./access { Role }
+import ./access { Caller, Role }
 import ./accounts
 import ./cleanup
 import ./database
@@ -28,7 +28,7 @@ claim before Tx.must_change(_, _) inside db.change { turns.wait returned _ }
 
 // Nor does it read first, since what it saw could change while it waits. `db.change` may run a
 // handler again after a conflict, so an earlier try's reads don't count.
-claim before turns.wait(_) inside db.change {
+claim before turns.wait(_, _) inside db.change {
   turns.wait called
     or (Tx.one never called
       and Tx.all never called
@@ -43,7 +43,7 @@ claim never uses Db.read except [Tx.one, Tx.all, Tx.find, Tx.page, db.page, db.f
 // So the claims of `deletions.confirm` cover every deletion.
 claim never uses lifecycle.doom except [deletions.confirm]
 
-fn add_routes(edit router: http.Router<Text>) {
+fn add_routes(edit router: http.Router<Caller>) {
   accounts.add_routes(edit router)
   objects.add_routes(edit router)
   ownership.add_routes(edit router)

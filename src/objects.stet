@@ -7,14 +7,14 @@ import server/db { Page, Tx }
 import server/http { Created }
 import server/row_ids { Id }
 import server/verbs { Verbs }
-import ./access { Objects, Operator }
+import ./access { Caller, Objects, Operator }
 import ./inputs { Kind, Name, Namespace, Paging }
 import ./lifecycle { State }
 import ./ownership
 import ./steps { NewStep, Step }
 import ./turns
 
-pub fn add_routes(edit router: http.Router<Text>) {
+pub fn add_routes(edit router: http.Router<Caller>) {
   router.change("POST /objects", register)
   router.read("GET /objects", list)
   router.query("GET /objects/:id", show)
@@ -53,8 +53,8 @@ data NewObject is Json {
   steps: List<NewStep> = [],
 }
 
-fn register(_: Operator, edit tx: Tx, new: NewObject) -> Created<Detail> {
-  turns.wait(edit tx)
+fn register(operator: Operator, edit tx: Tx, new: NewObject) -> Created<Detail> {
+  turns.wait(edit tx, operator.caller.id)
   object = tx.execute_one<Object>("""
     insert into {access.objects()} (kind, namespace, name, is_protected)
     values ({new.kind}, {new.namespace}, {new.name}, {new.is_protected})
@@ -97,12 +97,14 @@ fn show(_: Operator, edit tx: Tx, id: Int) -> Detail {
   detail(edit tx, object)
 }
 
-fn protect(_: Operator, edit tx: Tx, id: Int) { set_protection(edit tx, id, true) }
+fn protect(operator: Operator, edit tx: Tx, id: Int) { set_protection(operator, edit tx, id, true) }
 
-fn unprotect(_: Operator, edit tx: Tx, id: Int) { set_protection(edit tx, id, false) }
+fn unprotect(operator: Operator, edit tx: Tx, id: Int) {
+  set_protection(operator, edit tx, id, false)
+}
 
-fn set_protection(edit tx: Tx, id: Int, is_protected: Bool) {
-  turns.wait(edit tx)
+fn set_protection(operator: Operator, edit tx: Tx, id: Int, is_protected: Bool) {
+  turns.wait(edit tx, operator.caller.id)
   lifecycle.check_is_live(edit tx, id)
   tx.must_change("update {access.objects()} set is_protected = {is_protected} where id = {id}")
 }

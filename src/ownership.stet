@@ -5,11 +5,11 @@ import sql { Row }
 import server/db { Tx }
 import server/http
 import server/verbs { Verbs }
-import ./access { Operator }
+import ./access { Caller, Operator }
 import ./lifecycle { State }
 import ./turns
 
-pub fn add_routes(edit router: http.Router<Text>) {
+pub fn add_routes(edit router: http.Router<Caller>) {
   router.change("PUT /objects/:id/owners/:owner_id", link)
   router.change("DELETE /objects/:id/owners/:owner_id", unlink)
 }
@@ -66,8 +66,8 @@ pub fn add_owners(edit tx: Tx, id: Int, new_ids: Set<Int>) {
     """)
 }
 
-fn link(_: Operator, edit tx: Tx, id: Int, owner_id: Int) {
-  turns.wait(edit tx)
+fn link(operator: Operator, edit tx: Tx, id: Int, owner_id: Int) {
+  turns.wait(edit tx, operator.caller.id)
   lifecycle.check_is_live(edit tx, id)
   if tx.find<Relative>(at_or_above(owner_id), id) is not none {
     fail error.conflict("object {id} would own itself", code: "cycle")
@@ -77,8 +77,8 @@ fn link(_: Operator, edit tx: Tx, id: Int, owner_id: Int) {
 }
 
 // An object that loses its last owner stays, as the root of its own dependents.
-fn unlink(_: Operator, edit tx: Tx, id: Int, owner_id: Int) {
-  turns.wait(edit tx)
+fn unlink(operator: Operator, edit tx: Tx, id: Int, owner_id: Int) {
+  turns.wait(edit tx, operator.caller.id)
   lifecycle.check_is_live(edit tx, id)
   tx.must_change("delete from {access.links()} where dependent_id = {id} and owner_id = {owner_id}")
 }

@@ -7,7 +7,7 @@ import server/db { Tx }
 import server/http
 import server/row
 import server/verbs { Verbs }
-import ./access { Operator }
+import ./access { Caller, Operator }
 import ./cascade { Cascade, Obstacle }
 import ./family { Family, Member }
 import ./inputs { max_cascade_size }
@@ -16,7 +16,7 @@ import ./objects { Object }
 import ./ownership
 import ./steps { Step }
 
-pub fn add_routes(edit router: http.Router<Text>) {
+pub fn add_routes(edit router: http.Router<Caller>) {
   router.query("GET /objects/:id/preview", preview)
 }
 

@@ -3,13 +3,13 @@ import error
 import server/db { Page, Tx }
 import server/http
 import server/verbs { Verbs }
-import ./access { Operator }
+import ./access { Caller, Operator }
 import ./cleanup { Unfinished }
 import ./deletions
 import ./inputs { Paging }
 import ./ownership { Relative }
 
-pub fn add_routes(edit router: http.Router<Text>) {
+pub fn add_routes(edit router: http.Router<Caller>) {
   router.query("GET /objects/:id/stall", explain_object)
   router.query("GET /deletions/:id/stall", explain_deletion)
 }

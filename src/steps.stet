@@ -7,12 +7,12 @@ import server/http { Created }
 import server/row
 import server/row_ids { Id }
 import server/verbs { Verbs }
-import ./access { Operator, Steps }
+import ./access { Caller, Operator, Steps }
 import ./inputs { Name, max_steps_per_object }
 import ./lifecycle
 import ./turns
 
-pub fn add_routes(edit router: http.Router<Text>) {
+pub fn add_routes(edit router: http.Router<Caller>) {
   router.change("POST /objects/:id/steps", add_to_object)
   router.change("DELETE /objects/:id/steps/:step_id", remove)
 }
@@ -55,14 +55,14 @@ pub fn add(edit tx: Tx, object_id: Int, new: NewStep) -> Step {
   Step { id, name: new.name, agent: new.agent, confirmed_at: none }
 }
 
-fn add_to_object(_: Operator, edit tx: Tx, id: Int, new: NewStep) -> Created<Step> {
-  turns.wait(edit tx)
+fn add_to_object(operator: Operator, edit tx: Tx, id: Int, new: NewStep) -> Created<Step> {
+  turns.wait(edit tx, operator.caller.id)
   lifecycle.check_is_live(edit tx, id)
   Created(add(edit tx, id, new))
 }
 
-fn remove(_: Operator, edit tx: Tx, id: Int, step_id: Int) {
-  turns.wait(edit tx)
+fn remove(operator: Operator, edit tx: Tx, id: Int, step_id: Int) {
+  turns.wait(edit tx, operator.caller.id)
   lifecycle.check_is_live(edit tx, id)
   tx.must_change("delete from {access.steps()} where id = {step_id} and object_id = {id}")
 }
