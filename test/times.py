@@ -1,0 +1,45 @@
+#!/usr/bin/env python3
+"""The times that a change records are from its own turn, so they're in the order of the changes."""
+import sys
+from concurrent.futures import ThreadPoolExecutor
+
+sys.dont_write_bytecode = True
+from service import Client, lock_held, server, sql
+
+
+def after_waiting(client, method, path, body=None):
+    """Makes a change wait for its turn, and returns a time at which it was still waiting."""
+    with ThreadPoolExecutor(1) as pool:
+        with lock_held() as wait_for_queue:
+            change = pool.submit(client.ok, method, path, body)
+            wait_for_queue(1)
+            waiting_at = sql("select clock_timestamp()")
+        change.result()
+    return waiting_at
+
+
+def is_later(column, table, time):
+    return sql(f"select bool_and({column} > '{time}') from {table}") == "t"
+
+
+with server() as port:
+    admin = Client(port)
+    agent = Client(port, admin.add_agent("dns"))
+    web = admin.add("web")["id"]
+    admin.add("pod", [web], [{"name": "drain", "agent": "dns"}])
+    confirmation = admin.ok("GET", f"/objects/{web}/preview")["confirmation"]
+
+    before_deletion = after_waiting(admin, "POST", "/deletions", confirmation)
+    before_step = after_waiting(agent, "PUT", "/steps/1/confirmation")
+    too_early = [f"{table}.{column}" for table, column, time in [
+        ("deletion", "confirmed_at", before_deletion),
+        ("step", "confirmed_at", before_step),
+        ("object", "removed_at", before_step),
+    ] if not is_later(column, table, time)]
+    assert not too_early, too_early
+
+    # An owner isn't shown as going before its dependent, or either before the step.
+    assert sql("""
+        select step.confirmed_at <= pod.removed_at and pod.removed_at <= web.removed_at
+        from step, object pod, object web where pod.name = 'pod' and web.name = 'web'
+        """) == "t"
