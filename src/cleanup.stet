@@ -66,6 +66,6 @@ fn confirm(agent: SignedIn<Caller>, edit tx: Tx, id: Int) {
     fail error.conflict("object {step.object_id} is waiting for its dependents", code: "not_due")
   }
 
-  tx.must_change("update {own} set confirmed_at = now() where id = {id}")
+  tx.must_change("update {own} set confirmed_at = statement_timestamp() where id = {id}")
   lifecycle.advance(edit tx, tx.all<Int>("select id from {ownership.at_or_above(step.object_id)}"))
 }

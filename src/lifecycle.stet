@@ -27,8 +27,9 @@ pub fn check_is_live(edit tx: Tx, id: Int) {
 pub fn doom(edit tx: Tx, operator: Operator, approved: Approved) -> Int {
   ids = approved.ids.keys().sorted()
   id = row.required(tx.execute_one<Int>("""
-    insert into {access.deletions()} (root_id, object_count, object_ids, confirmed_by)
-    values ({approved.root_id}, {ids.size}, {ids}::bigint[], {operator.caller.id.account_id})
+    insert into {access.deletions()} (root_id, object_count, object_ids, confirmed_by, confirmed_at)
+    values ({approved.root_id}, {ids.size}, {ids}::bigint[], {operator.caller.id.account_id},
+      statement_timestamp())
     returning id
     """))
   tx.must_change("update {access.objects()} set deletion_id = {id} where id = any({ids})")
@@ -56,7 +57,9 @@ pub fn advance(edit tx: Tx, ids: [Int]) {
   tx.execute("""
     delete from {access.links()} where owner_id = any({removable}) or dependent_id = any({removable})
     """)
-  tx.must_change("update {access.objects()} set removed_at = now() where id = any({removable})")
+  tx.must_change(
+    "update {access.objects()} set removed_at = statement_timestamp() where id = any({removable})"
+  )
 }
 
 fn removable_among(rows: [Candidate]) -> Set<Int> {
