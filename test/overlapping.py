@@ -9,7 +9,9 @@ import sys
 sys.dont_write_bytecode = True
 from service import Client, server, sql
 
+LIMIT = 50_000  # objects, links and steps
 first_ids = itertools.count(100_000, 100_000)
+wrongly_allowed = []
 
 
 def unchecked(statements):
@@ -53,16 +55,80 @@ def add_shared(owner_ids):
     return app, config
 
 
-def expect_too_large(app, config):
-    for status, reply in [
-        Client(port).call("GET", f"/objects/{app}/preview"),
-        Client(port).call("POST", "/deletions", {"root_id": app, "object_ids": [app, config]}),
-    ]:
-        assert (status, reply.get("code")) == (422, "cascade_too_large"), (app, status)
+def add_steps(ids, count):
+    """Gives each of these objects `count` more."""
+    unchecked(f"""
+        insert into step (object_id, name, agent_id) select n, gen_random_uuid(), 2
+        from generate_series({ids[0]}, {ids[-1]}) n, generate_series(1, {count})
+        """)
+
+
+def expect_too_large(label, app, config):
+    replies = [Client(port).call("GET", f"/objects/{app}/preview")]
+    if replies[0][0] == 200:
+        return wrongly_allowed.append(label)
+
+    body = {"root_id": app, "object_ids": [app, config]}
+    replies.append(Client(port).call("POST", "/deletions", body))
+    for status, reply in replies:
+        assert (status, reply.get("code")) == (422, "cascade_too_large"), (label, status)
+
+
+def delete(root_id):
+    shown = Client(port).ok("GET", f"/objects/{root_id}/preview")
+    return Client(port).ok("POST", "/deletions", shown["confirmation"])
+
+
+def confirm_steps(object_id):
+    for step in Client(port).ok("GET", f"/objects/{object_id}")["steps"]:
+        Client(port, token).ok("PUT", f"/steps/{step['id']}/confirmation")
 
 
 with server() as port:
     token = Client(port).add_agent("dns")
 
-    print("several deletions, each well under the limit")
-    expect_too_large(*add_shared([add_running_chain(10_000)[-1] for _ in range(3)]))
+    # A chain of n counts as 2n + 1, with its step and its link to the config.
+    chains = [add_running_chain(10_000) for _ in range(3)]
+    app, config = add_shared([chain[-1] for chain in chains])
+    expect_too_large("several deletions", app, config)
+
+    # They don't come to wait for an object that's spared again.
+    [other] = add_live(1)
+    Client(port).ok("PUT", f"/objects/{config}/owners/{other}")
+    assert delete(app)["object_count"] == 1
+
+    # Unlinking it from one of them is a way out.
+    Client(port).ok("DELETE", f"/objects/{config}/owners/{chains[0][-1]}")
+    assert delete(other)["object_count"] == 2
+
+    upper, lower = add_running_chain(15_000), add_running_chain(15_000)
+    unchecked(f"insert into link values ({upper[-1]}, {lower[0]})")
+    expect_too_large("a deletion that waits for another", *add_shared([lower[-1]]))
+
+    chain = add_running_chain(600)
+    add_steps(chain, 90)
+    expect_too_large("many steps", *add_shared([chain[-1]]))
+
+    chains, spared = [add_running_chain(100) for _ in range(2)], add_live(250)
+    for chain in chains:
+        unchecked(f"""
+            insert into link select owner, dependent from generate_series({chain[0]}, {chain[-1]}) owner,
+              generate_series({spared[0]}, {spared[-1]}) dependent
+            """)
+    expect_too_large("many links to what they spare", *add_shared([chain[-1] for chain in chains]))
+
+    chain = add_running_chain(LIMIT // 2 - 1)
+    add_steps(chain[-1:], 2)
+    expect_too_large("one over the limit", *add_shared([chain[-1]]))
+
+    # Exactly the limit is allowed, and all of it finishes.
+    chain = add_running_chain(LIMIT // 2 - 1)
+    add_steps(chain[-1:], 1)
+    app, config = add_shared([chain[-1]])
+    deletion = delete(app)
+    confirm_steps(config)
+    confirm_steps(chain[-1])
+    for finished_id in [deletion["id"], chain[0]]:
+        assert Client(port).ok("GET", f"/deletions/{finished_id}")["status"] == "finished"
+
+    assert not wrongly_allowed, wrongly_allowed
