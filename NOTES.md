@@ -25,3 +25,4 @@
 - An object's kind, namespace and name never change, and are unique together. Removing it frees the name, but never the id. The record of a deletion is kept for good.
 - A kind or a name has up to 253 bytes, and a namespace 63, with no byte below a space. An object has up to 100 steps. A request's body has up to 1 MiB.
 - A cascade has up to 50,000 objects, links and steps in all, counting what it spares. A larger one has to be split by unlinking. The largest takes about ten seconds to confirm, and other changes wait meanwhile.
+- The objects of running deletions that would come to wait for a new one have that limit too, between them, with their links and steps. Over it, the new one can't be previewed or confirmed until enough of them have gone, or been unlinked from it.

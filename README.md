@@ -89,4 +89,4 @@ These proofs stop at the SQL. They know which calls are made, and not which rows
 - that the second check of a token refuses one that was replaced
 - that a token isn't stored, and that no reply to another operator or agent depends on it
 
-Tests compare the server with a plain model, on inventories of six objects with two agents and stale previews. Others race each kind of edit against a deletion, inject crashes and lost replies, and send bad writes straight to the database. The simulations try only some of the orders and faults. The scripts in test/ need Python 3 and psql. They race two copies of the built server, queue edits behind a deletion and changes behind their token's replacement, and run the largest cascades.
+Tests compare the server with a plain model, on inventories of six objects with two agents and stale previews. Others race each kind of edit against a deletion, inject crashes and lost replies, and send bad writes straight to the database. The simulations try only some of the orders and faults. The scripts in test/ need Python 3 and psql. They race two copies of the built server, queue edits behind a deletion and changes behind their token's replacement, and run the largest cascades, alone and overlapping.

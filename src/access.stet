@@ -94,11 +94,17 @@ Links is tables.Shared { name = "link" }
 
 pub fn links() -> sql.Writable<Links, sql.Everyone> { Links.rows() }
 
-// These two look each link's object up by its id. With a join, Postgres may scan all of the doomed
+// These look each link's object up by its id. With a join, Postgres may scan all of the doomed
 // objects for each link, since its statistics don't know of those that were only just doomed.
 pub fn links_to_doomed_dependents() -> sql.Rows<Links> {
   links().read_only().where("""
     (select below.state from {Objects.rows()} below where below.id = link.dependent_id) = 'doomed'
+    """)
+}
+
+pub fn links_to_doomed_owners() -> sql.Rows<Links> {
+  links().read_only().where("""
+    (select above.state from {Objects.rows()} above where above.id = link.owner_id) = 'doomed'
     """)
 }
 

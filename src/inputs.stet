@@ -11,7 +11,8 @@ fn has_no_controls(text: Str) -> Bool { text.bytes.all(byte => byte >= ' ') }
 
 pub const max_steps_per_object = 100
 
-// How many objects, links and steps there may be in all, at and below the root of a cascade.
+// How many objects, links and steps there may be in all, at and below the root of a cascade. The
+// doomed objects that would wait for a cascade have the same limit between them.
 pub const max_cascade_size = 50_000
 
 // A list's `after` and `limit`, from the query string.

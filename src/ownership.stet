@@ -29,6 +29,18 @@ pub fn at_or_above(id: Int) -> sql.Rows<Relative> {
     """
 }
 
+// The doomed owners of these objects, and all that's above those, which is doomed too.
+pub fn doomed_above(ids: [Int]) -> sql.Rows<Relative> {
+  """
+    with recursive above (id) as (
+      select owner_id from {access.links_to_doomed_owners()} where dependent_id = any({ids})
+      union
+      select unnest(array(select owner_id from {access.links()} where dependent_id = above.id))
+      from above)
+    select id from above
+    """
+}
+
 // An object, its dependents, their dependents and so on.
 pub fn at_or_below(id: Int) -> sql.Rows<Relative> {
   """

@@ -13,7 +13,7 @@ import ./family { Family, Member }
 import ./inputs { max_cascade_size }
 import ./lifecycle
 import ./objects { Object }
-import ./ownership
+import ./ownership { Relative }
 import ./steps { Step }
 
 pub fn add_routes(edit router: http.Router<Caller>) {
@@ -25,8 +25,11 @@ data Loaded is Row { id: Int, is_protected: Bool, owner_ids: List<Int> }
 // A doomed object has no live owner, so all that's below a live root is live too.
 pub fn load_cascade(edit tx: Tx, root_id: Int) -> Cascade {
   lifecycle.check_is_live(edit tx, root_id)
-  ids = tx.all<Int>("select id from {ownership.at_or_below(root_id)} limit {max_cascade_size + 1}")
-  check_size(edit tx, ids)
+  ids = ids_within_limit(edit tx, ownership.at_or_below(root_id)) else fail error.new(
+    422,
+    "there are over {max_cascade_size} objects, links and steps here, so unlink a part first",
+    code: "cascade_too_large",
+  )
 
   rows = tx.all<Loaded>("""
     select id, is_protected, array(
@@ -34,7 +37,19 @@ pub fn load_cascade(edit tx: Tx, root_id: Int) -> Cascade {
       where dependent_id = object.id order by owner_id) as owner_ids
     from {access.objects()} where id = any({ids}) order by id
     """)
-  cascade_of(root_id, rows)
+  found = cascade_of(root_id, rows)
+
+  // The doomed objects above this cascade would wait for it, so one of its steps could remove all
+  // of them at once. A doomed object gains no owners, so they can't grow later.
+  if ids_within_limit(edit tx, ownership.doomed_above(found.doomed_ids().keys())) is none {
+    fail error.new(
+      422,
+      "too many objects of other deletions would wait for this one, so let those finish first",
+      code: "cascade_too_large",
+    )
+  }
+
+  found
 }
 
 fn cascade_of(root_id: Int, rows: [Loaded]) -> Cascade {
@@ -63,18 +78,14 @@ spec fn is_same(member: Member, loaded: Loaded) -> Bool {
   member.id == loaded.id and member.owner_ids == loaded.owner_ids
 }
 
-fn check_size(edit tx: Tx, ids: [Int]) {
+// Returns none if they're too many, counting their links and steps.
+fn ids_within_limit(edit tx: Tx, relatives: sql.Rows<Relative>) -> List<Int>? {
+  ids = tx.all<Int>("select id from {relatives} limit {max_cascade_size + 1}")
   links_and_steps = row.required(tx.one<Int>("""
-    select (select count(*) from {access.links()} where dependent_id = any({ids}))
+    select (select count(*) from {access.links()} where dependent_id = any({ids}) or owner_id = any({ids}))
       + (select count(*) from {access.steps()} where object_id = any({ids}))
     """))
-  if ids.size + links_and_steps > max_cascade_size {
-    fail error.new(
-      422,
-      "there are over {max_cascade_size} objects, links and steps here, so unlink a part first",
-      code: "cascade_too_large",
-    )
-  }
+  if ids.size + links_and_steps > max_cascade_size { none } else { ids }
 }
 
 data Doomed is Json { object: Flat<Object>, steps: List<Step> }
