@@ -1,5 +1,5 @@
 #!/usr/bin/env python3
-"""Deletes an application from an inventory that was empty when Postgres last took its statistics.
+"""Registers and deletes an application that's far larger than what Postgres's statistics describe.
 
 This counts the rows that Postgres reads, since that doesn't depend on how busy the machine is.
 """
@@ -42,16 +42,40 @@ def delete(admin, root_id):
     assert admin.ok("POST", "/deletions", confirmation)["status"] == "finished"
 
 
+def reads_each(name):
+    """Registers an application and deletes it, through a server that has made its plans already."""
+    before = rows_read()
+    with server() as port:
+        admin = Client(port)
+        for n in range(10):
+            delete(admin, add_application(admin, f"{name}-small-{n}", 3))
+        delete(admin, add_application(admin, name, COUNT))
+    return (rows_read() - before) // COUNT
+
+
 with server() as port:
     # Autovacuum may take a minute to notice new rows, and ignores them if they're under a tenth.
     for table in ["object", "link", "step"]:
         sql(f"alter table {table} set (autovacuum_enabled = false)")
-    delete(Client(port), add_application(Client(port), "first", 300))
+    tiny = add_application(Client(port), "tiny", 20)
 
+found = {}
 sql("analyze object, link, step")
-before = rows_read()
-with server() as port:
-    delete(Client(port), add_application(Client(port), "second", COUNT))
+found["a few objects"] = reads_each("a")
 
-reads_each = (rows_read() - before) // COUNT
-assert reads_each <= MOST_READS_EACH, f"{reads_each} rows were read for each object"
+with server() as port:
+    delete(Client(port), tiny)
+sql("analyze object, link, step")
+found["nothing"] = reads_each("b")
+
+sql("vacuum analyze object, link, step")
+found["nothing, and vacuumed"] = reads_each("c")
+
+with server() as port:
+    for n in range(200):
+        Client(port).add(f"lone-{n}")
+sql("analyze object, link, step")
+found["objects with no links"] = reads_each("d")
+
+print("rows read for each object, by what Postgres last saw:", found)
+assert max(found.values()) <= MOST_READS_EACH, found
