@@ -1,5 +1,5 @@
 // The tables, and the rules that the database keeps.
-import server/db
+import server/db { Tx }
 import server/db_rules
 import server/idempotency_sql
 
@@ -203,5 +203,33 @@ pub Migrations is db.Schema {
           when (is_live(old.owner_id) and not is_live(old.dependent_id)) execute function refuse()
         """,
     ),
+
+    // If Postgres expects under a thousand rows, it may scan all of them for each object. This
+    // takes its statistics again if there are over twice as many, since autovacuum may not do so
+    // for long.
+    db.step(
+      "create_refresh_statistics",
+      """
+        create function rows_expected(regclass) returns bigint language sql as $$
+          select greatest(reltuples, 0)::bigint from pg_class where oid = $1 $$;
+        create function refresh_statistics() returns void language plpgsql
+        set enable_seqscan = off as $$
+          declare
+            objects bigint := rows_expected('object_by_name');
+            links bigint := rows_expected('link');
+            steps bigint := rows_expected('step');
+          begin
+            if objects < 1000
+                and exists (select from object where state <> 'removed' offset 2 * objects + 20)
+              or links < 1000 and exists (select from link offset 2 * links + 20)
+              or steps < 1000 and exists (select from step offset 2 * steps + 20)
+            then analyze (skip_locked) object, link, step;
+            end if;
+          end $$
+        """,
+    ),
   ]
 }
+
+// Call this once a change can't be refused, since a rollback undoes only part of it.
+pub fn refresh_statistics(edit tx: Tx) { tx.execute("select refresh_statistics()") }

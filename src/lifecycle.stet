@@ -6,6 +6,7 @@ import server/db { Tx }
 import server/row
 import ./access { Operator }
 import ./cascade { Approved }
+import ./database
 import ./family { Family, Member }
 import ./removal
 
@@ -25,6 +26,7 @@ pub fn check_is_live(edit tx: Tx, id: Int) {
 // Starts a deletion, and returns its id. The database compares the objects that it dooms with the
 // ids that it records.
 pub fn doom(edit tx: Tx, operator: Operator, approved: Approved) -> Int {
+  database.refresh_statistics(edit tx)
   ids = approved.ids.keys().sorted()
   id = row.required(tx.execute_one<Int>("""
     insert into {access.deletions()} (root_id, object_count, object_ids, confirmed_by, confirmed_at)

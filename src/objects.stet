@@ -8,6 +8,7 @@ import server/http { Created }
 import server/row_ids { Id }
 import server/verbs { Verbs }
 import ./access { Caller, Objects, Operator }
+import ./database
 import ./inputs { Kind, Name, Namespace, Paging }
 import ./lifecycle { State }
 import ./ownership
@@ -65,6 +66,9 @@ fn register(operator: Operator, edit tx: Tx, new: NewObject) -> Created<Detail> 
   // A new object owns nothing, so its links can't close a cycle.
   ownership.add_owners(edit tx, object.id.value, new.owner_ids)
   for step in new.steps { _ = steps.add(edit tx, object.id.value, step) }
+
+  // A preview can't do this for itself, since it only reads.
+  if object.id.value % 20 == 0 { database.refresh_statistics(edit tx) }
   Created(detail(edit tx, object))
 }
 

@@ -10,7 +10,10 @@ sys.dont_write_bytecode = True
 from service import Client, server, sql
 
 COUNT = 1_000
-MOST_READS_EACH = 200  # A plan that scans a whole table for each object reads thousands.
+
+# Postgres rightly scans a table while it has a few hundred rows, which comes to about 650 here. If
+# it goes on scanning, that's thousands.
+MOST_READS_EACH = 1_000
 
 
 def rows_read():
