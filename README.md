@@ -63,11 +63,12 @@ A refusal is JSON, with an `error` and often a `code`. With 409 that's `blocked`
 
 ## What's proved, checked and tested
 **Proved,** for whatever objects and links were loaded:
-- Putting the loaded rows in order loses, changes and adds no object, owner or mark.
+- Previews and confirmations get the rows as they were loaded. Putting those in order loses, changes and adds no object, owner or mark.
 - A cascade dooms its root and each object whose live owners are all doomed, and nothing else. An object is spared just when it loses an owner and isn't doomed, and is kept by exactly its other live owners.
 - A confirmation is approved just when it names exactly the doomed objects, and none of them has a protection mark or a surviving owner.
-- A confirmation that succeeds asks for one deletion to be saved, with exactly the root and the objects that its caller named. No other route calls the code that saves one.
+- A confirmation that succeeds asks for one deletion to be saved, with exactly the root and the objects that its caller named, and only if nothing in what it loaded blocks them. No other route calls the code that saves one.
 - A doomed object is chosen for removal just when nothing holds it and all of its loaded dependents are chosen too.
+- Starting a deletion and saving a step's confirmation each run that choice before they succeed. Which objects they run it on is only tested.
 
 It's also proved that a change takes the lock by which changes take turns before it writes, and reads nothing before it takes it, apart from finding its caller. It calls the check of its caller's token again after it has the lock, and goes no further if that fails.
 

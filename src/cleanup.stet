@@ -54,6 +54,12 @@ data Assigned is Row { id: Int, object_id: Int, confirmed_at: Moment? }
 
 // An agent that isn't sure whether it was heard can confirm again, even once the object has gone.
 fn confirm(agent: SignedIn<Caller>, edit tx: Tx, id: Int) {
+  // A step is never saved as done without a look at what was waiting for it.
+  claim if succeeds {
+    lifecycle.advance returned _
+      or (Tx.must_change never called and Tx.execute never called and Tx.execute_one never called)
+  }
+
   turns.wait(edit tx, agent.id)
   own = access.own_steps(agent)
   assigned = error.found(tx.find<Assigned>(own, id))

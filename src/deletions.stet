@@ -57,9 +57,16 @@ fn confirm(operator: Operator, edit tx: Tx, previewed: Confirmation) -> Created<
   claim lifecycle.doom.calls.size <= 1
   claim if succeeds { lifecycle.doom returned _ }
 
-  // Those are what the cascade dooms, as it was loaded during this call.
+  // Those are what the cascade dooms, as it was loaded during this call, and nothing in it blocks
+  // them.
   claim before lifecycle.doom(_, _, approved) {
-    any previews.load_cascade(_, _) returned loaded { approved.ids == loaded.doomed_ids() }
+    any previews.load_cascade(_, _) returned loaded {
+      approved.root_id == loaded.root_id
+        and approved.ids == loaded.doomed_ids()
+        and every member in loaded.family.members {
+          loaded.obstacles(member, loaded.doomed_ids()).is_empty()
+        }
+    }
   }
 
   turns.wait(edit tx, operator.caller.id)

@@ -26,6 +26,8 @@ pub fn check_is_live(edit tx: Tx, id: Int) {
 // Starts a deletion, and returns its id. The database compares the objects that it dooms with the
 // ids that it records.
 pub fn doom(edit tx: Tx, operator: Operator, approved: Approved) -> Int {
+  claim if succeeds { advance returned _ }
+
   database.refresh_statistics(edit tx)
   ids = approved.ids.keys().sorted()
   id = row.required(tx.execute_one<Int>("""

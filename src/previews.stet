@@ -24,6 +24,15 @@ data Loaded is Row { id: Int, is_protected: Bool, owner_ids: List<Int> }
 
 // A doomed object has no live owner, so all that's below a live root is live too.
 pub fn load_cascade(edit tx: Tx, root_id: Int) -> Cascade {
+  // It's made from the rows as they were read, and isn't changed afterward.
+  claim before cascade_of(id, rows) {
+    id == root_id and any load_rows(_, _) returned loaded { identical(rows, loaded) }
+  }
+
+  claim if succeeds {
+    any cascade_of(_, _) returned made { identical(result, made) }
+  }
+
   lifecycle.check_is_live(edit tx, root_id)
   ids = ids_within_limit(edit tx, ownership.at_or_below(root_id)) else fail error.new(
     422,
@@ -31,13 +40,7 @@ pub fn load_cascade(edit tx: Tx, root_id: Int) -> Cascade {
     code: "cascade_too_large",
   )
 
-  rows = tx.all<Loaded>("""
-    select id, is_protected, array(
-      select owner_id from {access.links_to_live_owners()}
-      where dependent_id = object.id order by owner_id) as owner_ids
-    from {access.objects()} where id = any({ids}) order by id
-    """)
-  found = cascade_of(root_id, rows)
+  found = cascade_of(root_id, load_rows(edit tx, ids))
 
   // The doomed objects above this cascade would wait for it, so one of its steps could remove all
   // of them at once. A doomed object gains no owners, so they can't grow later.
@@ -50,6 +53,15 @@ pub fn load_cascade(edit tx: Tx, root_id: Int) -> Cascade {
   }
 
   found
+}
+
+fn load_rows(edit tx: Tx, ids: [Int]) -> List<Loaded> {
+  tx.all<Loaded>("""
+    select id, is_protected, array(
+      select owner_id from {access.links_to_live_owners()}
+      where dependent_id = object.id order by owner_id) as owner_ids
+    from {access.objects()} where id = any({ids}) order by id
+    """)
 }
 
 fn cascade_of(root_id: Int, rows: [Loaded]) -> Cascade {
