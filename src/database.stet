@@ -206,7 +206,7 @@ pub Migrations is db.Schema {
 
     // If Postgres expects under a thousand rows, it may scan all of them for each object. This
     // takes its statistics again if there are over twice as many, since autovacuum may not do so
-    // for long.
+    // for long. It counts by the indexes, so that it doesn't read the removed objects.
     db.step(
       "create_refresh_statistics",
       """

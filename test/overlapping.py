@@ -11,7 +11,6 @@ from service import Client, server, sql
 
 LIMIT = 50_000  # objects, links and steps
 first_ids = itertools.count(100_000, 100_000)
-wrongly_allowed = []
 
 
 def unchecked(statements):
@@ -64,13 +63,10 @@ def add_steps(ids, count):
 
 
 def expect_too_large(label, app, config):
-    replies = [Client(port).call("GET", f"/objects/{app}/preview")]
-    if replies[0][0] == 200:
-        return wrongly_allowed.append(label)
-
-    body = {"root_id": app, "object_ids": [app, config]}
-    replies.append(Client(port).call("POST", "/deletions", body))
-    for status, reply in replies:
+    for status, reply in [
+        Client(port).call("GET", f"/objects/{app}/preview"),
+        Client(port).call("POST", "/deletions", {"root_id": app, "object_ids": [app, config]}),
+    ]:
         assert (status, reply.get("code")) == (422, "cascade_too_large"), (label, status)
 
 
@@ -130,5 +126,3 @@ with server() as port:
     confirm_steps(chain[-1])
     for finished_id in [deletion["id"], chain[0]]:
         assert Client(port).ok("GET", f"/deletions/{finished_id}")["status"] == "finished"
-
-    assert not wrongly_allowed, wrongly_allowed

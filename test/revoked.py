@@ -25,7 +25,6 @@ with server(0) as first, server(1) as second, ThreadPoolExecutor(2) as pool:
     tokens[ANN] = admin.ok("POST", f"/accounts/{ANN}/token")["token"]
     admin.add("web", steps=[{"name": "drain", "agent": "dns"}])
 
-    accepted = []
     for account, method, path, body in [
         (ANN, "POST", "/accounts", {"name": "eve", "role": "admin"}),
         (ANN, "POST", "/accounts/4/token", None),
@@ -47,12 +46,8 @@ with server(0) as first, server(1) as second, ThreadPoolExecutor(2) as pool:
             wait_for_queue(2)
 
         tokens[account] = replacement.result()["token"]
-        if change.result()[0] != 401:
-            accepted.append((method, path, change.result()[0]))
-            continue
+        assert change.result()[0] == 401, (method, path, change.result())
 
         # Nothing was saved, and only the token was wrong.
         assert saved_rows() == before, (method, path)
         Client(second, tokens[account]).ok(method, path, body)
-
-    assert not accepted, f"{len(accepted)} weren't refused: {accepted}"
