@@ -40,7 +40,7 @@ Each takes a bearer token, apart from `GET /healthz`. An admin may also do all t
 | Who | Route | What it does |
 |-|-|-|
 | Admin | `POST /accounts` | Adds an account from a `name` and a `role`: `agent`, `operator` or `admin` |
-| | `POST /accounts/:id/token` | Gives it a new token, and ends the last one |
+| | `POST /accounts/:id/token` | Gives it a new token, and ends the last one that this gave. ADMIN_TOKEN works until the setting is changed |
 | Operator | `GET /accounts` | Lists the accounts |
 | | `POST /objects` | Registers a `kind` and a `name`, with an optional `namespace`, `is_protected`, `owner_ids` and `steps` |
 | | `GET /objects` | Lists objects, by `kind`, `namespace`, `name` or `owner_id` |
@@ -85,6 +85,7 @@ These proofs stop at the SQL. They know which calls are made, and not which rows
 - the SQL that loads a cascade, finds what holds an object, and saves the approved set and the outcome
 - that all that can go is gone, so a deletion never stalls without a step to name
 - the replies, including previews, stalls, due steps and a deletion's counts
+- that recorded times are in the order of the changes, the limits on a cascade's size, and that its cost stays in proportion when Postgres's statistics are old
 - that links form no cycle, and the lock itself
 - who may call what and confirm which step, though the compiler keeps a route from taking a caller of any role unless it's in src/cleanup.stet
 - that the second check of a token refuses one that was replaced

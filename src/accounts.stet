@@ -37,7 +37,7 @@ fn add(admin: Admin, edit tx: Tx, new: NewAccount) -> Created<Added> {
   Created(added)
 }
 
-// The account's last token stops working.
+// The account's last stored token stops working.
 fn replace_token(admin: Admin, edit tx: Tx, id: Int) -> http.Response {
   turns.wait(edit tx, admin.id)
   token = auth.new_token()
