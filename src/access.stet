@@ -130,6 +130,12 @@ pub fn own_steps(agent: SignedIn<Caller>) -> sql.Writable<Steps, sql.Everyone> {
   Steps.rows().where("step.agent_id = {agent.id.account_id}")
 }
 
+// Each is a failure, a retry or a handover of a step. Adding one also makes that change.
+pub type StepEvents {}
+StepEvents is tables.Shared { name = "step_event" }
+
+pub fn step_events() -> sql.Writable<StepEvents, sql.Everyone> { StepEvents.rows() }
+
 pub type Deletions {}
 Deletions is tables.Shared { name = "deletion" }
 

@@ -228,6 +228,82 @@ pub Migrations is db.Schema {
           end $$
         """,
     ),
+
+    // A step's latest failure, and how many it has had since it was last retried or handed over.
+    // One that has failed rests until `retry_at`, and is stuck if that's null.
+    db.step(
+      "add_step_failure",
+      """
+        alter table step
+          add failure_count bigint not null default 0,
+          add failure_reason text,
+          add retry_at timestamptz
+        """,
+    ),
+
+    // A step's history, apart from its confirmation, which is in its own row.
+    db.step(
+      "create_step_event",
+      """
+        create table step_event (
+          id bigserial primary key,
+          step_id bigint not null references step,
+          type text not null check (type in ('failure', 'retry', 'handover')),
+          made_by bigint not null references account,
+          made_at timestamptz not null,
+          reason text check ((reason is null) = (type = 'retry')),
+          retry_at timestamptz check (retry_at is null or type = 'failure'),
+          from_agent_id bigint references account,
+          to_agent_id bigint references account check (to_agent_id is null or type = 'handover'));
+        create index step_event_by_step on step_event (step_id, id)
+        """,
+    ),
+    db_rules.on_update("event_never_changes", "step_event", "false"),
+    db_rules.on_delete("event_keeps_its_row", "step_event", "false"),
+
+    // Adding an event is what changes a step's agent and its failure, and nothing else may. So the
+    // history can't miss a change, or show one that wasn't made.
+    db.step(
+      "change_steps_by_events",
+      """
+        create function apply_step_event() returns trigger language plpgsql as $$
+          begin
+            update step set
+              agent_id = coalesce(new.to_agent_id, agent_id),
+              failure_count = case when new.type = 'failure' then failure_count + 1 else 0 end,
+              failure_reason = case when new.type = 'failure' then new.reason end,
+              retry_at = new.retry_at
+            where id = new.step_id and confirmed_at is null and not is_live(object_id)
+              and case new.type
+                when 'failure' then agent_id = new.made_by and not has_doomed_dependent(object_id)
+                when 'retry' then failure_count > 0
+                when 'handover' then agent_id = new.from_agent_id and agent_id <> new.to_agent_id
+                  and (select role from account where account.id = new.to_agent_id) = 'agent'
+              end;
+            if not found then raise using errcode = '23R01', constraint = tg_name; end if;
+            return null;
+          end $$;
+        create trigger event_fits_its_step after insert on step_event for each row
+          execute function apply_step_event();
+        create trigger only_events_change_a_step
+          before update of agent_id, failure_count, failure_reason, retry_at on step for each row
+          when (pg_trigger_depth() = 0) execute function refuse();
+        create trigger step_starts_with_no_failure before insert on step for each row
+          when (new.failure_count <> 0 or new.failure_reason is not null or new.retry_at is not null)
+          execute function refuse()
+        """,
+    ),
+
+    // This is `step_is_only_confirmed`, but it lets a handover change the agent.
+    db_rules.on_update(
+      "step_never_moves_or_reopens",
+      "step",
+      """
+        old.confirmed_at is null and new.id = old.id and new.object_id = old.object_id
+        and new.name = old.name
+        """,
+    ),
+    db_rules.drop("step_is_only_confirmed"),
   ]
 }
 

@@ -80,11 +80,11 @@ test "the database keeps a doomed object's steps and links as they were" {
       "insert into {steps} (object_id, name, agent_id) values ({pod}, 'more', 2)",
     )
     expect_refusal(
-      "step_is_only_confirmed",
+      "step_never_moves_or_reopens",
       "update {steps} set object_id = {api} where object_id = {pod}",
     )
     expect_refusal(
-      "step_is_only_confirmed",
+      "only_events_change_a_step",
       "update {steps} set agent_id = 3 where object_id = {pod}",
     )
     expect_refusal(
@@ -122,12 +122,105 @@ test "the database lets a step be confirmed only when it's due, and only once" {
     }
 
     expect_refusal(
-      "step_is_only_confirmed",
+      "step_never_moves_or_reopens",
       "update {steps} set confirmed_at = null where id = {done}",
     )
     expect_refusal(
       "step_starts_unfinished",
       "insert into {steps} (object_id, name, agent_id, confirmed_at) values ({api}, 'x', 2, now())",
+    )
+  })
+}
+
+// The accounts and the steps that `with_steps` adds.
+const admin_id = 1
+const dns_id = 2
+const spare_id = 3
+const due_step = 1
+const waiting_step = 2
+const live_step = 3
+const done_step = 4
+
+fn with_steps(scene: fn()) {
+  with_server(() => {
+    (dns, _) = (scenes.add_account("dns", :agent), scenes.add_account("spare", :agent))
+    (web, api) = (add("web"), add("api"))
+    pod = add("pod", [web])
+    for at, id in [pod, web, api, pod] { _ = scenes.add_step(id, "step {at}", "dns") }
+    expect scenes.delete(web).status() == 201 and scenes.finish(dns, done_step).status() == 204
+    scene()
+  })
+}
+
+fn failure(step_id: Int, agent_id: Int) -> sql.Statement {
+  """
+    insert into {access.step_events()} (step_id, type, made_by, made_at, reason, retry_at)
+    values ({step_id}, 'failure', {agent_id}, now(), 'broken', now())
+    """
+}
+
+fn retry(step_id: Int) -> sql.Statement {
+  """
+    insert into {access.step_events()} (step_id, type, made_by, made_at)
+    values ({step_id}, 'retry', {admin_id}, now())
+    """
+}
+
+fn handover(step_id: Int, from_id: Int, to_id: Int) -> sql.Statement {
+  """
+    insert into {access.step_events()}
+      (step_id, type, made_by, made_at, reason, from_agent_id, to_agent_id)
+    values ({step_id}, 'handover', {admin_id}, now(), 'retired', {from_id}, {to_id})
+    """
+}
+
+// The due step's agent, failure count, reason and whether it has a time to retry, after some
+// writes.
+fn step_after(writes: [sql.Statement]) -> Text {
+  expect refusal_of(writes) is none
+  rows = test_db.rows("""
+    select agent_id, failure_count, failure_reason, retry_at is not null from step where id = 1
+    """)
+  rows[0].map(cell => cell else "-").join(" ")
+}
+
+test "an event changes its step" {
+  with_steps(() => {
+    expect step_after([failure(due_step, dns_id), failure(due_step, dns_id)]) == "2 2 broken t"
+    expect step_after([retry(due_step)]) == "2 0 - f"
+    expect step_after([failure(due_step, dns_id)]) == "2 1 broken t"
+    expect step_after([handover(due_step, dns_id, spare_id)]) == "3 0 - f"
+  })
+}
+
+test "the database refuses an event that doesn't fit its step" {
+  with_steps(() => {
+    rule = "event_fits_its_step"
+    for id in [waiting_step, live_step, done_step] { expect_refusal(rule, failure(id, dns_id)) }
+    expect_refusal(rule, failure(due_step, spare_id))
+    expect_refusal(rule, retry(due_step))
+    for id in [live_step, done_step] { expect_refusal(rule, handover(id, dns_id, spare_id)) }
+    for (from_id, to_id) in [(dns_id, dns_id), (dns_id, admin_id), (admin_id, spare_id)] {
+      expect_refusal(rule, handover(due_step, from_id, to_id))
+    }
+  })
+}
+
+test "the database keeps a history whole, and a step changes only by adding to it" {
+  with_steps(() => {
+    expect refusal_of([failure(due_step, dns_id)]) is none
+    (steps, events) = (access.steps(), access.step_events())
+    expect_refusal("event_never_changes", "update {events} set reason = 'fine'")
+    expect_refusal("event_keeps_its_row", "delete from {events} where step_id = {due_step}")
+
+    rule = "only_events_change_a_step"
+    expect_refusal(rule, "update {steps} set failure_count = 0 where id = {due_step}")
+    expect_refusal(rule, "update {steps} set failure_reason = 'fine' where id = {due_step}")
+    expect_refusal(rule, "update {steps} set retry_at = null where id = {due_step}")
+    expect_refusal(rule, "update {steps} set agent_id = {spare_id} where id = {done_step}")
+    expect_refusal(
+      "step_starts_with_no_failure",
+      "insert into {steps} (object_id, name, agent_id, failure_count) values (2, 'x', 2, 1)",
     )
   })
 }
