@@ -1,11 +1,9 @@
 import keys
 import tasks
-import server/scenarios { TestClient }
-import ./scenes { add, add_account, add_step, admin, finish, inventory, names_at, with_server }
+import server/scenarios
+import ./scenes { add, add_account, add_step, admin, due, finish, inventory, with_server }
 
 with scenarios, Keys, keys.KeyChecks = scenes.test_keys()
-
-fn due(agent: TestClient) -> Text { names_at(agent.get("/steps/due"), "items") }
 
 test "steps come due from the bottom up, and an object waits for all of its own" {
   with_server(() => {

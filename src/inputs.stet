@@ -9,6 +9,11 @@ pub type Kind = Name
 
 fn has_no_controls(text: Str) -> Bool { text.bytes.all(byte => byte >= ' ') }
 
+// Why a step failed, or is being handed over. Postgres can't store a NUL.
+pub type Reason = Text where 1 <= it.size <= 1_000 and not it.bytes.has(0)
+
+pub type RestSeconds = Int where 1 <= it <= 86_400
+
 pub const max_steps_per_object = 100
 
 // How many objects, links and steps there may be in all, at and below the root of a cascade. The

@@ -130,11 +130,16 @@ fn set_up_team(name: Str) -> Customer {
   (web, api, old) = (add("{name} web"), add("{name} api"), add("{name} old"))
   config = add("{name} config", [web])
   _ = (scenes.link(config, api), scenes.protect(api), add_step(config, "revoke", name))
-  _ = (add_step(old, "drain", name), add_step(old, "archive", name), scenes.delete(old))
+  _ = (add_step(old, "drain", name), add_step(old, "archive", name), add_step(old, "wipe", name))
+  _ = scenes.delete(old)
   _ = scenes.finish(agent, agent.get("/steps/due").int_at("items.0.id"))
+  _ = scenes.report(agent, agent.get("/steps/due").int_at("items.0.id"), "{name} is down")
   Customer {
     people: [operator, agent],
-    refused: [(agent, "/* except /steps/* /healthz"), (operator, "POST /accounts/*")],
+    refused: [
+      (agent, "/* except /steps/due /steps/:id/confirmation /steps/:id/failures /healthz"),
+      (operator, "POST /accounts/*"),
+    ],
   }
 }
 

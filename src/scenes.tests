@@ -72,3 +72,41 @@ pub fn inventory() -> Text { names_at(admin().get("/objects"), "items") }
 pub fn finish(agent: TestClient, step_id: Int) -> Reply {
   agent.put("/steps/{step_id}/confirmation", "")
 }
+
+pub fn report(agent: TestClient, step_id: Int, reason: Str, retry_in: Int? = none) -> Reply {
+  var body = json.object().put("reason", reason)
+  if retry_in is some(seconds) { body = body.put("retry_in", seconds) }
+  agent.post("/steps/{step_id}/failures", body.finish())
+}
+
+// The names of the steps that an agent is offered.
+pub fn due(agent: TestClient) -> Text { names_at(agent.get("/steps/due"), "items") }
+
+// A refusal's status and code, as in "409 not_due".
+pub fn refusal(reply: Reply) -> Text { "{reply.status()} {reply.text_at("code")}" }
+
+pub data Team { ops: TestClient, storage: TestClient, network: TestClient, spare: TestClient }
+
+pub fn add_team() -> Team {
+  Team {
+    ops: add_account("ops", :operator),
+    storage: add_account("storage", :agent),
+    network: add_account("network", :agent),
+    spare: add_account("spare", :agent),
+  }
+}
+
+// The ids of the steps in `with_web_deleted`.
+pub const dns = 1
+pub const snapshot = 2
+
+// Starts with deletion 1, of `web` and its `disk`. `web` has the step `dns` for `network`, and
+// `disk` has `snapshot` for `storage`.
+pub fn with_web_deleted(scene: fn(Team)) {
+  with_server(() => {
+    (team, web) = (add_team(), add("web"))
+    _ = (add_step(web, "dns", "network"), add_step(add("disk", [web]), "snapshot", "storage"))
+    expect delete(web).status() == 201
+    scene(team)
+  })
+}

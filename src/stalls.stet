@@ -4,7 +4,7 @@ import server/db { Page, Tx }
 import server/http
 import server/verbs { Verbs }
 import ./access { Caller, Operator }
-import ./cleanup { Unfinished }
+import ./cleanup { Listed, Standing }
 import ./deletions
 import ./inputs { Paging }
 import ./ownership { Relative }
@@ -14,21 +14,21 @@ pub fn add_routes(edit router: http.Router<Caller>) {
   router.query("GET /deletions/:id/stall", explain_deletion)
 }
 
-fn explain_object(_: Operator, edit tx: Tx, id: Int, paging: Paging) -> Page<Unfinished> {
+fn explain_object(_: Operator, edit tx: Tx, id: Int, paging: Paging) -> Page<Listed> {
   _ = error.found(tx.find<Relative>(access.objects(), id))
   steps_below(edit tx, id, paging)
 }
 
-fn explain_deletion(_: Operator, edit tx: Tx, id: Int, paging: Paging) -> Page<Unfinished> {
+fn explain_deletion(_: Operator, edit tx: Tx, id: Int, paging: Paging) -> Page<Listed> {
   root_id = deletions.root_id(edit tx, id)
   steps_below(edit tx, root_id, paging)
 }
 
 // This follows the links and not the deletion's id, since a step of a later deletion can hold an
 // object too. The due steps come first, because the rest are only waiting for those.
-fn steps_below(edit tx: Tx, id: Int, paging: Paging) -> Page<Unfinished> {
+fn steps_below(edit tx: Tx, id: Int, paging: Paging) -> Page<Listed> {
   ids = tx.all<Int>("select id from {ownership.at_or_below(id)}")
   below = access.objects().where("object.id = any({ids})").read_only()
   steps = cleanup.unfinished(below, access.steps().read_only())
-  tx.page<Unfinished>(steps, "is_due desc, id desc", paging.page())
+  cleanup.listed(tx.page<Standing>(steps, "is_due desc, id desc", paging.page()))
 }

@@ -1,0 +1,125 @@
+import keys
+import tasks
+import time
+import server/scenarios { kill, start, wait }
+import ./scenes { admin, dns, due, finish, inventory, refusal, report, snapshot, with_web_deleted }
+
+with scenarios, Keys, keys.KeyChecks = scenes.test_keys()
+
+// One of the fields of the failure that comes first in the stall, as JSON.
+fn stalled(field: Str) -> Text {
+  admin().get("/deletions/1/stall").json_at("items.0.failure.{field}")
+}
+
+test "a step that fails with no time to retry is stuck, and the stall says why" {
+  with_web_deleted(team => {
+    expect report(team.storage, snapshot, "quota exceeded").status() == 204
+    expect due(team.storage) == "" and inventory() == "web disk"
+
+    stall = team.ops.get("/deletions/1/stall")
+    expect scenes.names_at(stall, "items") == "snapshot dns"
+    expect stall.json_at("items.0.is_due") == "true"
+    expect stall.json_at("items.0.failure")
+      == `{"reason":"quota exceeded","count":1,"is_stuck":true}`
+    expect not stall.json_at("items.1").contains("failure")
+  })
+}
+
+test "a step rests as long as its agent asks, until its fifth failure, and can still be confirmed" {
+  with_web_deleted(team => {
+    sent_at = Clock.now()
+    expect report(team.storage, snapshot, "busy", 2).status() == 204
+    retry_at = time.parse(team.ops.get("/deletions/1/stall").text_at("items.0.failure.retry_at"))
+      else panic("it is a time")
+    expect sent_at + 2s <= retry_at <= Clock.now() + 2s and stalled("is_stuck") == "false"
+    wait(retry_at - Clock.now() - 100ms)  // A request takes about half of that.
+    expect due(team.storage) == ""
+    wait(retry_at - Clock.now())
+    expect team.storage.get("/steps/due").int_at("items.0.failure.count") == 1
+
+    for _ in 0..3 {
+      expect report(team.storage, snapshot, "busy", 1).status() == 204
+    }
+
+    expect due(team.storage) == "" and (stalled("count"), stalled("is_stuck")) == ("4", "false")
+    expect report(team.storage, snapshot, "still busy", 1).status() == 204
+    expect team.ops.get("/deletions/1/stall").json_at("items.0.failure")
+      == `{"reason":"still busy","count":5,"is_stuck":true}`
+    wait(2s)
+    expect due(team.storage) == ""
+    kill()
+    start([])
+    expect due(team.storage) == ""
+
+    expect finish(team.storage, snapshot).status() == 204
+    expect inventory() == "web" and due(team.network) == "dns"
+  })
+}
+
+test "the latest report decides" {
+  with_web_deleted(team => {
+    _ = (report(team.storage, snapshot, "busy", 1), report(team.storage, snapshot, "broken"))
+    wait(2s)
+    expect due(team.storage) == "" and stalled("reason") == `"broken"`
+    _ = (report(team.storage, snapshot, "down", 86_400), report(team.storage, snapshot, "up", 1))
+    wait(1s)
+    expect due(team.storage) == "snapshot" and stalled("count") == "4"
+  })
+}
+
+test "only its agent reports a step, and only while it's due" {
+  with_web_deleted(team => {
+    live = scenes.add_step(scenes.add("api"), "drain", "network").int_at("id")
+    for id in [dns, live] {
+      expect refusal(report(team.network, id, "broken")) == "409 not_due"
+    }
+
+    for other in [team.network, team.ops] {
+      expect report(other, snapshot, "broken").status() == 404
+    }
+
+    expect report(team.storage, 99, "broken").status() == 404 and due(team.storage) == "snapshot"
+
+    _ = finish(team.storage, snapshot)
+    expect refusal(report(team.storage, snapshot, "broken")) == "409 confirmed"
+    expect report(team.network, snapshot, "broken").status() == 404
+  })
+}
+
+test "a report keeps to its limits" {
+  with_web_deleted(team => {
+    for seconds in [-1, 0, 86_401] {
+      expect report(team.storage, snapshot, "busy", seconds).status() == 400
+    }
+
+    for reason in ["", "x".repeat(1_001), "é".repeat(501)] {
+      expect report(team.storage, snapshot, reason).status() == 400
+    }
+
+    for body in [
+      "",
+      `{}`,
+      `{"reason":"a\u0000"}`,
+      `{"reason":"a","retry_in":1.5}`,
+      `{"reason":"a","retry_in":"1"}`,
+    ] {
+      expect team.storage.post("/steps/{snapshot}/failures", body).status() == 400
+    }
+
+    longest = "a\r\n\tb".repeat(200)
+    expect report(team.storage, snapshot, longest, 86_400).status() == 204
+      and stalled("count") == "1"
+    expect team.ops.get("/deletions/1/stall").text_at("items.0.failure.reason") == longest
+  })
+}
+
+test "reports that are sent at once are each counted, and the fifth leaves it stuck" {
+  with_web_deleted(team => {
+    for _ in 0..2 { _ = report(team.storage, snapshot, "busy", 1) }
+    statuses = simulate(only: [], () => {
+      tasks.map([1, 2, 3], seconds => report(team.storage, snapshot, "busy", seconds).status())
+    })
+
+    expect statuses == [204, 204, 204] and (stalled("count"), stalled("is_stuck")) == ("5", "true")
+  })
+}
