@@ -2,7 +2,9 @@ import keys
 import tasks
 import time
 import server/scenarios { kill, start, wait }
-import ./scenes { admin, dns, due, finish, inventory, refusal, report, snapshot, with_web_deleted }
+import ./scenes {
+  admin, dns, due, finish, inventory, refusal, report, snapshot, stuck, with_web_deleted,
+}
 
 with scenarios, Keys, keys.KeyChecks = scenes.test_keys()
 
@@ -22,6 +24,8 @@ test "a step that fails with no time to retry is stuck, and the stall says why" 
     expect stall.json_at("items.0.failure")
       == `{"reason":"quota exceeded","count":1,"is_stuck":true}`
     expect not stall.json_at("items.1").contains("failure")
+    expect team.ops.get("/steps/stuck").json_at("items") == "[{stall.json_at("items.0")}]"
+    expect team.storage.get("/steps/stuck").status() == 403
   })
 }
 
@@ -32,6 +36,7 @@ test "a step rests as long as its agent asks, until its fifth failure, and can s
     retry_at = time.parse(team.ops.get("/deletions/1/stall").text_at("items.0.failure.retry_at"))
       else panic("it is a time")
     expect sent_at + 2s <= retry_at <= Clock.now() + 2s and stalled("is_stuck") == "false"
+    expect due(team.storage) == "" and stuck() == ""
     wait(retry_at - Clock.now() - 100ms)  // A request takes about half of that.
     expect due(team.storage) == ""
     wait(retry_at - Clock.now())
@@ -49,10 +54,10 @@ test "a step rests as long as its agent asks, until its fifth failure, and can s
     expect due(team.storage) == ""
     kill()
     start([])
-    expect due(team.storage) == ""
+    expect due(team.storage) == "" and stuck() == "snapshot"
 
     expect finish(team.storage, snapshot).status() == 204
-    expect inventory() == "web" and due(team.network) == "dns"
+    expect inventory() == "web" and stuck() == "" and due(team.network) == "dns"
   })
 }
 

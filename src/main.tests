@@ -151,5 +151,6 @@ test "each route keeps to its roles, and an agent to its own steps" {
     :shared("/objects/*"),
     :shared("/deletions/*"),
     :shared("/accounts/*"),
+    :shared("/steps/stuck"),
   ])
 }

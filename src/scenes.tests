@@ -82,6 +82,18 @@ pub fn report(agent: TestClient, step_id: Int, reason: Str, retry_in: Int? = non
 // The names of the steps that an agent is offered.
 pub fn due(agent: TestClient) -> Text { names_at(agent.get("/steps/due"), "items") }
 
+pub fn stuck() -> Text { names_at(admin().get("/steps/stuck"), "items") }
+
+// The items of a list, as JSON, read one page of one at a time.
+pub fn each_page(path: Str) -> List<Text> {
+  var page = admin().get("{path}?limit=1"), items = List<Text>()
+  loop {
+    items.push(page.json_at("items.0"))
+    next = json.parse(page.body).at("next").opt_text() else return items
+    page = admin().get("{path}?limit=1&after={next}")
+  }
+}
+
 // A refusal's status and code, as in "409 not_due".
 pub fn refusal(reply: Reply) -> Text { "{reply.status()} {reply.text_at("code")}" }
 

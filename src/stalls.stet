@@ -12,6 +12,7 @@ import ./ownership { Relative }
 pub fn add_routes(edit router: http.Router<Caller>) {
   router.query("GET /objects/:id/stall", explain_object)
   router.query("GET /deletions/:id/stall", explain_deletion)
+  router.read("GET /steps/stuck", list_stuck)
 }
 
 fn explain_object(_: Operator, edit tx: Tx, id: Int, paging: Paging) -> Page<Listed> {
@@ -25,10 +26,16 @@ fn explain_deletion(_: Operator, edit tx: Tx, id: Int, paging: Paging) -> Page<L
 }
 
 // This follows the links and not the deletion's id, since a step of a later deletion can hold an
-// object too. The due steps come first, because the rest are only waiting for those.
+// object too. The stuck steps come first, since they need an operator, and then the due ones, since
+// the rest are only waiting for those.
 fn steps_below(edit tx: Tx, id: Int, paging: Paging) -> Page<Listed> {
   ids = tx.all<Int>("select id from {ownership.at_or_below(id)}")
   below = access.objects().where("object.id = any({ids})").read_only()
   steps = cleanup.unfinished(below, access.steps().read_only())
-  cleanup.listed(tx.page<Standing>(steps, "is_due desc, id desc", paging.page()))
+  cleanup.listed(tx.page<Standing>(steps, "is_stuck desc, is_due desc, id desc", paging.page()))
+}
+
+fn list_stuck(_: Operator, paging: Paging) -> Page<Listed> {
+  steps = cleanup.unfinished(access.objects().read_only(), access.steps().read_only())
+  cleanup.listed(db.page<Standing>(steps.where("is_stuck"), "id", paging.page()))
 }

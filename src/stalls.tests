@@ -44,3 +44,31 @@ test "a stall names a later deletion's step, if it's waiting for that" {
     expect stall("/deletions/{second}") == "revoke"
   })
 }
+
+test "a stall has the stuck steps first, due or not, and the stuck list has every deletion's" {
+  with_server(() => {
+    dns = add_account("dns", :agent)
+    (web, api, old) = (add("web"), add("api"), add("old"))
+    config = add("config", [web, api])
+    revoke = add_step(config, "revoke", "dns").int_at("id")
+    record = add_step(web, "record", "dns").int_at("id")
+    wipe = add_step(old, "wipe", "dns").int_at("id")
+    _ = add_step(config, "offered", "dns")
+    resting = add_step(config, "resting", "dns").int_at("id")
+    paused = add_step(web, "paused", "dns").int_at("id")
+    _ = add_step(web, "waiting", "dns")
+
+    _ = (scenes.delete(web), scenes.delete(old))
+    _ = (scenes.report(dns, wipe, "broken"), scenes.report(dns, record, "broken"))
+    _ = (scenes.report(dns, paused, "busy", 60), scenes.delete(api))
+    _ = (scenes.report(dns, resting, "busy", 60), scenes.report(dns, revoke, "broken"))
+    for path in ["/deletions/1", "/objects/{web}"] {
+      expect stall(path) == "revoke record resting offered waiting paused"
+    }
+
+    expect scenes.stuck() == "revoke record wipe" and scenes.due(dns) == "offered"
+    for path in ["/deletions/1/stall", "/steps/stuck"] {
+      expect "[{scenes.each_page(path).join(",")}]" == admin().get(path).json_at("items")
+    }
+  })
+}
