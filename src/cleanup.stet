@@ -12,6 +12,7 @@ import ./history
 import ./inputs { Paging, Reason, RestSeconds }
 import ./lifecycle
 import ./ownership
+import ./steps { check_is_unfinished }
 import ./turns
 
 pub fn add_routes(edit router: http.Router<Caller>) {
@@ -118,10 +119,7 @@ data Report is Json { reason: Reason, retry_in: RestSeconds? = none }
 fn report_failure(agent: SignedIn<Caller>, edit tx: Tx, id: Int, report: Report) {
   turns.wait(edit tx, agent.id)
   assigned = error.found(tx.find<Assigned>(access.own_steps(agent), id))
-  if assigned.confirmed_at is not none {
-    fail error.conflict("the step is finished", code: "confirmed")
-  }
-
+  check_is_unfinished(assigned.confirmed_at)
   rest = failures.rest(due_step(edit tx, agent, assigned).failure_count, report.retry_in)
   history.add_failure(edit tx, agent.id, id, report.reason, rest)
 }

@@ -17,6 +17,7 @@ import ./lifecycle
 import ./objects
 import ./ownership
 import ./previews
+import ./rescues
 import ./stalls
 import ./steps
 import ./turns
@@ -55,6 +56,7 @@ fn add_routes(edit router: http.Router<Caller>) {
     deletions.add_routes(edit group)
     cleanup.add_routes(edit group)
     stalls.add_routes(edit group)
+    rescues.add_routes(edit group)
   })
 
   router.health("/healthz", () => true)

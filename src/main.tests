@@ -133,7 +133,11 @@ fn set_up_team(name: Str) -> Customer {
   _ = (add_step(old, "drain", name), add_step(old, "archive", name), add_step(old, "wipe", name))
   _ = scenes.delete(old)
   _ = scenes.finish(agent, agent.get("/steps/due").int_at("items.0.id"))
-  _ = scenes.report(agent, agent.get("/steps/due").int_at("items.0.id"), "{name} is down")
+
+  failing = agent.get("/steps/due").int_at("items.0.id")
+  _ = (add_account("{name} spare", :agent), scenes.hand_over(operator, failing, "{name} spare"))
+  _ = (scenes.hand_over(operator, failing, name), scenes.report(agent, failing, "{name} is down"))
+  _ = (scenes.retry(operator, failing), scenes.report(agent, failing, "{name} is still down"))
   Customer {
     people: [operator, agent],
     refused: [
@@ -152,5 +156,7 @@ test "each route keeps to its roles, and an agent to its own steps" {
     :shared("/deletions/*"),
     :shared("/accounts/*"),
     :shared("/steps/stuck"),
+    :shared("/steps/:id/retry"),
+    :shared("/steps/:id/handover"),
   ])
 }

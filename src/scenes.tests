@@ -79,6 +79,15 @@ pub fn report(agent: TestClient, step_id: Int, reason: Str, retry_in: Int? = non
   agent.post("/steps/{step_id}/failures", body.finish())
 }
 
+pub fn retry(operator: TestClient, step_id: Int) -> Reply {
+  operator.post("/steps/{step_id}/retry", "")
+}
+
+pub fn hand_over(operator: TestClient, step_id: Int, agent: Str, reason: Str = "retired") -> Reply {
+  body = json.object().put("agent", agent).put("reason", reason).finish()
+  operator.post("/steps/{step_id}/handover", body)
+}
+
 // The names of the steps that an agent is offered.
 pub fn due(agent: TestClient) -> Text { names_at(agent.get("/steps/due"), "items") }
 

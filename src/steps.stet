@@ -34,9 +34,19 @@ pub fn by_object(edit tx: Tx, object_ids: [Int]) -> Map<Int, List<Step>> {
   found
 }
 
-pub fn add(edit tx: Tx, object_id: Int, new: NewStep) -> Step {
-  agent_id = tx.one<Int>("select id from {access.agents()} where name = {new.agent}")
+pub fn agent_named(edit tx: Tx, name: Name) -> Int {
+  tx.one<Int>("select id from {access.agents()} where name = {name}")
     else fail error.new(422, "no agent has that name", code: "unknown_agent")
+}
+
+pub fn check_is_unfinished(confirmed_at: Moment?) {
+  if confirmed_at is not none {
+    fail error.conflict("the step is finished", code: "confirmed")
+  }
+}
+
+pub fn add(edit tx: Tx, object_id: Int, new: NewStep) -> Step {
+  agent_id = agent_named(edit tx, new.agent)
   count = tx.one<Int>("select count(*) from {access.steps()} where object_id = {object_id}")
   if row.required(count) >= max_steps_per_object {
     fail error.new(

@@ -1,0 +1,62 @@
+// The routes by which operators get failed cleanup going again. None of them finishes a step.
+import error
+import json { Json }
+import sql { Row }
+import server/db { Tx }
+import server/http
+import server/verbs { Verbs }
+import ./access { Caller, Operator }
+import ./history
+import ./inputs { Name, Reason }
+import ./lifecycle { State }
+import ./steps
+import ./turns
+
+pub fn add_routes(edit router: http.Router<Caller>) {
+  router.change("POST /steps/:id/retry", retry)
+  router.change("POST /steps/:id/handover", hand_over)
+}
+
+data Target is Row { agent_id: Int, failure_count: Int, confirmed_at: Moment?, object_state: State }
+
+fn unfinished_step(edit tx: Tx, id: Int) -> Target {
+  target = error.found(tx.one<Target>("""
+    select step.agent_id, step.failure_count, step.confirmed_at, object.state as object_state
+    from {access.steps()} join {access.objects_with_removed()} on object.id = step.object_id
+    where step.id = {id}
+    """))
+  steps.check_is_unfinished(target.confirmed_at)
+  target
+}
+
+fn retry(operator: Operator, edit tx: Tx, id: Int) {
+  turns.wait(edit tx, operator.caller.id)
+  if unfinished_step(edit tx, id).failure_count == 0 {
+    fail error.conflict("the step has no failure", code: "not_failed")
+  }
+
+  history.add_retries(edit tx, operator, [id])
+}
+
+// Returns the id of the agent with this name, unless that's `from_id`.
+fn successor_id(edit tx: Tx, from_id: Int, name: Name) -> Int {
+  id = steps.agent_named(edit tx, name)
+  if id == from_id {
+    fail error.conflict("a handover needs another agent", code: "same_agent")
+  }
+
+  id
+}
+
+data Handover is Json { agent: Name, reason: Reason }
+
+fn hand_over(operator: Operator, edit tx: Tx, id: Int, handover: Handover) {
+  turns.wait(edit tx, operator.caller.id)
+  target = unfinished_step(edit tx, id)
+  if target.object_state != :doomed {
+    fail error.conflict("the step's object isn't being deleted", code: "not_doomed")
+  }
+
+  to_id = successor_id(edit tx, target.agent_id, handover.agent)
+  history.add_handovers(edit tx, operator, [id], target.agent_id, to_id, handover.reason)
+}
