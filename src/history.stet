@@ -1,8 +1,64 @@
 // What's been done to each step. The database changes a step as an event is added to its history,
-// so these are also the only ways to change its failure or its agent.
-import server/db { Tx }
+// so the functions that add one are the only ways to change its failure or its agent.
+import error
+import json { Json }
+import sql { Row }
+import server/db { Page, Tx }
+import server/http
+import server/verbs { Verbs }
 import ./access { Caller, Operator }
-import ./inputs { Reason, RestSeconds }
+import ./inputs { Paging, Reason, RestSeconds }
+
+pub fn add_routes(edit router: http.Router<Caller>) { router.query("GET /steps/:id/history", list) }
+
+type Deed = failure | retry | handover | confirmation
+Deed is Json
+Deed is Row
+
+data Entry {
+  position: Int = 0,
+  deed: Deed,
+  made_by: Text,
+  made_at: Moment,
+  reason: Text?,
+  from_agent: Text?,
+  to_agent: Text?,
+}
+
+Entry is Row
+
+Entry is Json {
+  skip position
+  deed as "type"
+  made_by as "by"
+  made_at as "at"
+  from_agent as "from"
+  to_agent as "agent"
+}
+
+// Changes take turns, so the events' ids are in their order. A step never changes once it's
+// confirmed, so its own row says who did that, and nothing comes later.
+fn entries(operator: Operator, step_id: Int) -> sql.Rows<Entry> {
+  accounts = access.accounts(operator)
+  """
+    select event.id as position, event.type as deed, maker.name as made_by, event.made_at,
+      event.reason, giver.name as from_agent, taker.name as to_agent
+    from {access.step_events()} event
+      join {accounts} maker on maker.id = event.made_by
+      left join {accounts} giver on giver.id = event.from_agent_id
+      left join {accounts} taker on taker.id = event.to_agent_id
+    where event.step_id = {step_id}
+    union all
+    select {Int.max_value()}::bigint, 'confirmation', account.name, step.confirmed_at, null, null, null
+    from {access.steps()} join {accounts} on account.id = step.agent_id
+    where step.id = {step_id} and step.confirmed_at is not null
+    """
+}
+
+fn list(operator: Operator, edit tx: Tx, id: Int, paging: Paging) -> Page<Entry> {
+  _ = error.found(tx.one<Int>("select id from {access.steps()} where id = {id}"))
+  tx.page<Entry>(entries(operator, id), "position", paging.page())
+}
 
 // With no rest, the step is stuck.
 pub fn add_failure(edit tx: Tx, agent: Caller, step_id: Int, reason: Reason, rest: RestSeconds?) {

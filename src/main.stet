@@ -13,6 +13,7 @@ import ./accounts
 import ./cleanup
 import ./database
 import ./deletions
+import ./history
 import ./lifecycle
 import ./objects
 import ./ownership
@@ -49,6 +50,7 @@ fn add_routes(edit router: http.Router<Caller>) {
   objects.add_routes(edit router)
   ownership.add_routes(edit router)
   steps.add_routes(edit router)
+  history.add_routes(edit router)
 
   // These may go through a whole cascade.
   router.with(http.Options { cpu: 2s, memory: 512 << 20, time_limit: 120s }, group => {

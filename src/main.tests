@@ -156,6 +156,7 @@ test "each route keeps to its roles, and an agent to its own steps" {
     :shared("/deletions/*"),
     :shared("/accounts/*"),
     :shared("/steps/stuck"),
+    :shared("/steps/:id/history"),
     :shared("/steps/:id/retry"),
     :shared("/steps/:id/handover"),
   ])

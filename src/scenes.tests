@@ -93,6 +93,18 @@ pub fn due(agent: TestClient) -> Text { names_at(agent.get("/steps/due"), "items
 
 pub fn stuck() -> Text { names_at(admin().get("/steps/stuck"), "items") }
 
+// A step's history without its times, as in ["failure by storage: busy", "retry by ops"].
+pub fn history(step_id: Int) -> List<Text> {
+  shown = json.parse(admin().get("/steps/{step_id}/history").body)
+  shown.at("items").items().map(entry => {
+    var line = "{entry.at("type").text()} by {entry.at("by").text()}"
+    if entry.at("from").opt_text() is some(name) { line += " from {name}" }
+    if entry.at("agent").opt_text() is some(name) { line += " to {name}" }
+    if entry.at("reason").opt_text() is some(reason) { line += ": {reason}" }
+    line
+  })
+}
+
 // The items of a list, as JSON, read one page of one at a time.
 pub fn each_page(path: Str) -> List<Text> {
   var page = admin().get("{path}?limit=1"), items = List<Text>()

@@ -1,0 +1,113 @@
+import keys
+import time
+import server/scenarios { Reply, wait }
+import ./scenes {
+  add, add_step, admin, dns, due, finish, hand_over, history, report, retry, snapshot,
+  with_web_deleted,
+}
+
+with scenarios, Keys, keys.KeyChecks = scenes.test_keys()
+
+fn moment_at(reply: Reply, path: Str) -> Moment {
+  time.parse(reply.text_at(path)) else panic("it isn't a time")
+}
+
+test "a history has all that was done to a step, in order, even once its object has gone" {
+  with_web_deleted(team => {
+    _ = report(team.storage, snapshot, "quota exceeded")
+    _ = hand_over(team.ops, snapshot, "spare", "storage is retired")
+    _ = (finish(team.storage, snapshot), report(team.storage, snapshot, "broken"))
+    _ = (finish(team.spare, snapshot), finish(team.spare, snapshot), retry(team.ops, snapshot))
+    _ = (hand_over(team.ops, snapshot, "network"), report(team.spare, snapshot, "broken"))
+
+    path = "/steps/{snapshot}/history"
+    shown = team.ops.get(path)
+    times = [0, 1, 2].map(at => shown.json_at("items.{at}.at"))
+    expect scenes.each_page(path) == [
+      `{"type":"failure","by":"storage","at":` + times[0] + `,"reason":"quota exceeded"}`,
+      `{"type":"handover","by":"ops","at":`
+        + times[1]
+        + `,"reason":"storage is retired","from":"storage","agent":"spare"}`,
+      `{"type":"confirmation","by":"spare","at":` + times[2] + `}`,
+    ]
+
+    expect [0, 1, 2].map(at => moment_at(shown, "items.{at}.at")).is_sorted()
+    expect scenes.inventory() == "web" and history(dns) == []
+  })
+}
+
+test "a rest runs from the time of its report, and a retry leaves that in the history" {
+  with_web_deleted(team => {
+    _ = report(team.storage, snapshot, "busy", 2)
+    reported_at = moment_at(team.ops.get("/steps/{snapshot}/history"), "items.0.at")
+    expect moment_at(team.ops.get("/deletions/1/stall"), "items.0.failure.retry_at")
+      == reported_at + 2s
+
+    _ = (retry(team.ops, snapshot), retry(team.ops, snapshot))
+    expect history(snapshot) == ["failure by storage: busy", "retry by ops"]
+  })
+}
+
+test "refusals add nothing to a history, and only operators read one" {
+  with_web_deleted(team => {
+    live = add_step(add("api"), "drain", "network").int_at("id")
+    _ = (report(team.network, dns, "broken"), report(team.network, snapshot, "broken"))
+    _ = (report(team.storage, snapshot, "busy", 0), retry(team.ops, snapshot))
+    _ = (hand_over(team.ops, snapshot, "ops"), hand_over(team.ops, snapshot, "storage"))
+    _ = (hand_over(team.ops, live, "spare"), finish(team.network, dns))
+    for id in [dns, snapshot, live] { expect history(id) == [] }
+
+    expect team.storage.get("/steps/{snapshot}/history").status() == 403
+    expect team.ops.get("/steps/99/history").status() == 404
+  })
+}
+
+test "whatever fails, a change that's sent again with its key is in the history once" {
+  set_time_limit(5m)
+  with_web_deleted(team => {
+    storage = team.storage.with_header("idempotency-key", "report")
+    simulate(() => { _ = report(storage, snapshot, "broken") })
+    expect report(storage, snapshot, "broken").status() == 204
+    expect team.ops.get("/steps/stuck").int_at("items.0.failure.count") == 1
+
+    for _ in 0..2 {
+      expect retry(team.ops.with_header("idempotency-key", "retry"), snapshot).status() == 204
+      expect hand_over(team.ops.with_header("idempotency-key", "move"), snapshot, "spare").status()
+        == 204
+    }
+
+    expect history(snapshot) == [
+      "failure by storage: broken",
+      "retry by ops",
+      "handover by ops from storage to spare: retired",
+    ]
+  })
+}
+
+test "a step that an older build confirmed shows that, and one that it left due can be rescued" {
+  rows: Sql = """
+    insert into account (name, role) values ('storage', 'agent');
+    insert into object (kind, namespace, name, is_protected) values ('App', '', 'web', false);
+    insert into step (object_id, name, agent_id) values (1, 'detach', 2), (1, 'snapshot', 2);
+    with started as (
+      insert into deletion (root_id, object_count, object_ids, confirmed_by)
+      values (1, 1, array[1], 1))
+    update object set deletion_id = 1;
+    update step set confirmed_at = '2027-01-02 03:04:05+00' where id = 1
+    """
+  scenes.with_upgraded_server(26, rows, () => {
+    expect admin().get("/steps/1/history").json_at("items")
+      == `[{"type":"confirmation","by":"storage","at":"2027-01-02T03:04:05.000Z"}]`
+
+    storage = scenes.with_token("storage", admin().post("/accounts/2/token", "").text_at("token"))
+    spare = scenes.add_account("spare", :agent)
+    expect due(storage) == "snapshot" and report(storage, 2, "broken").status() == 204
+    expect hand_over(admin(), 2, "spare").status() == 204 and finish(storage, 2).status() == 404
+    expect finish(spare, 2).status() == 204 and scenes.inventory() == ""
+    expect history(2) == [
+      "failure by storage: broken",
+      "handover by admin from storage to spare: retired",
+      "confirmation by spare",
+    ]
+  })
+}
