@@ -46,7 +46,10 @@ test "no reply to anyone else depends on an account's token" {
     (ann, dns) = (add_account("ann", :operator), add_account("dns", :agent))
     confirmation = scenes.preview(scenes.add("web")).json_at("confirmation")
     _ = worlds.secretly(storage, [ann, dns], () => admin().post("/accounts/2/token", ""))
-    for outsider in [ann, dns] { _ = outsider.post("/deletions", confirmation) }
+    for outsider in [ann, dns] {
+      _ = outsider.post("/deletions", confirmation)
+      _ = scenes.hand_over_deletion(outsider, 1, "storage", "dns")
+    }
   })
 }
 

@@ -131,13 +131,14 @@ fn set_up_team(name: Str) -> Customer {
   config = add("{name} config", [web])
   _ = (scenes.link(config, api), scenes.protect(api), add_step(config, "revoke", name))
   _ = (add_step(old, "drain", name), add_step(old, "archive", name), add_step(old, "wipe", name))
-  _ = scenes.delete(old)
+  deletion_id = scenes.delete(old).int_at("id")
   _ = scenes.finish(agent, agent.get("/steps/due").int_at("items.0.id"))
 
   failing = agent.get("/steps/due").int_at("items.0.id")
   _ = (add_account("{name} spare", :agent), scenes.hand_over(operator, failing, "{name} spare"))
   _ = (scenes.hand_over(operator, failing, name), scenes.report(agent, failing, "{name} is down"))
   _ = (scenes.retry(operator, failing), scenes.report(agent, failing, "{name} is still down"))
+  _ = scenes.hand_over_deletion(operator, deletion_id, "{name} spare", name)
   Customer {
     people: [operator, agent],
     refused: [

@@ -6,15 +6,19 @@ import server/db { Tx }
 import server/http
 import server/verbs { Verbs }
 import ./access { Caller, Operator }
+import ./deletions
 import ./history
 import ./inputs { Name, Reason }
 import ./lifecycle { State }
+import ./stalls
 import ./steps
 import ./turns
 
 pub fn add_routes(edit router: http.Router<Caller>) {
   router.change("POST /steps/:id/retry", retry)
   router.change("POST /steps/:id/handover", hand_over)
+  router.change("POST /deletions/:id/retry", retry_stall)
+  router.change("POST /deletions/:id/handover", hand_over_stall)
 }
 
 data Target is Row { agent_id: Int, failure_count: Int, confirmed_at: Moment?, object_state: State }
@@ -59,4 +63,29 @@ fn hand_over(operator: Operator, edit tx: Tx, id: Int, handover: Handover) {
 
   to_id = successor_id(edit tx, target.agent_id, handover.agent)
   history.add_handovers(edit tx, operator, [id], target.agent_id, to_id, handover.reason)
+}
+
+data Changed is Json { count: Int }
+
+fn retry_stall(operator: Operator, edit tx: Tx, id: Int) -> Changed {
+  turns.wait(edit tx, operator.caller.id)
+  root_id = deletions.root_id(edit tx, id)
+  stall = stalls.steps_below(edit tx, root_id)
+  step_ids = tx.all<Int>("select id from {stall} where failure_count > 0")
+  history.add_retries(edit tx, operator, step_ids)
+  Changed { count: step_ids.size }
+}
+
+data StallHandover is Json { from: Name, agent: Name, reason: Reason }
+
+fn hand_over_stall(operator: Operator, edit tx: Tx, id: Int, handover: StallHandover) -> Changed {
+  turns.wait(edit tx, operator.caller.id)
+  root_id = deletions.root_id(edit tx, id)
+  from_id = steps.agent_named(edit tx, handover.from)
+  to_id = successor_id(edit tx, from_id, handover.agent)
+
+  stall = stalls.steps_below(edit tx, root_id)
+  step_ids = tx.all<Int>("select id from {stall} where agent = {handover.from}")
+  history.add_handovers(edit tx, operator, step_ids, from_id, to_id, handover.reason)
+  Changed { count: step_ids.size }
 }

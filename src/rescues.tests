@@ -2,7 +2,8 @@ import keys
 import tasks
 import server/scenarios
 import ./scenes {
-  add, add_step, dns, due, finish, inventory, refusal, report, snapshot, stuck, with_web_deleted,
+  add, add_step, dns, due, finish, hand_over_deletion, history, inventory, retry_deletion, refusal,
+  report, snapshot, stuck, with_web_deleted,
 }
 
 with scenarios, Keys, keys.KeyChecks = scenes.test_keys()
@@ -97,5 +98,94 @@ test "the old agent's report that races a handover never holds up the new one" {
 
     expect statuses is (204, 204) | (204, 404)
     expect due(team.spare) == "snapshot" and due(team.storage) == "" and stuck() == ""
+  })
+}
+
+test "a deletion's retry covers each failure in its stall, even in a later deletion" {
+  scenes.with_server(() => {
+    team = scenes.add_team()
+    (a, b) = (add("a"), add("b"))
+    revoke = add_step(add("tls", [a, b]), "revoke", "storage").int_at("id")
+    record = add_step(a, "dns", "network").int_at("id")
+    _ = (scenes.delete(a), report(team.network, record, "broken"))
+    _ = (scenes.delete(b), report(team.storage, revoke, "busy", 3_600))
+
+    stall = team.ops.get("/deletions/1/stall")
+    expect scenes.names_at(stall, "items") == "dns revoke"
+    expect stall.json_at("items.0.failure.is_stuck") == "true"
+    expect (stall.json_at("items.0.is_due"), stall.json_at("items.1.is_due")) == ("false", "true")
+    expect scenes.names_at(team.ops.get("/deletions/2/stall"), "items") == "revoke"
+
+    retried = retry_deletion(team.ops, 1)
+    expect retried.status() == 200 and retried.int_at("count") == 2
+    expect retry_deletion(team.ops, 1).int_at("count") == 0
+    expect history(record) == ["failure by network: broken", "retry by ops"]
+    expect history(revoke) == ["failure by storage: busy", "retry by ops"]
+    expect due(team.storage) == "revoke" and due(team.network) == ""
+    _ = finish(team.storage, revoke)
+    expect due(team.network) == "dns"
+  })
+}
+
+test "a deletion's handover covers just the agent's unfinished steps in its stall" {
+  scenes.with_server(() => {
+    team = scenes.add_team()
+    (web, api, old) = (add("web"), add("api"), add("old"))
+    (disk, tls) = (add("disk", [web]), add("tls", [web, api]))
+    ids = [
+      (web, "waiting"),
+      (disk, "done"),
+      (disk, "failed"),
+      (tls, "spared"),
+      (old, "unrelated"),
+    ].map(((id, name)) => add_step(id, name, "storage").int_at("id"))
+    _ = (add_step(disk, "other", "network"), scenes.delete(web), scenes.delete(old))
+    _ = (finish(team.storage, ids[1]), report(team.storage, ids[2], "broken"))
+
+    moved = hand_over_deletion(team.ops, 1, "storage", "spare")
+    expect moved.status() == 200 and moved.int_at("count") == 2
+    expect hand_over_deletion(team.ops, 1, "storage", "spare").int_at("count") == 0
+    expect [team.spare, team.storage, team.network].map(due) == ["failed", "unrelated", "other"]
+    expect history(ids[0]) == ["handover by ops from storage to spare: retired"]
+    expect history(ids[1]) == ["confirmation by storage"] and history(ids[3]) == []
+
+    // Once a later deletion dooms what it spared, it's waiting for that step too.
+    _ = scenes.delete(api)
+    expect hand_over_deletion(team.ops, 1, "storage", "spare").int_at("count") == 1
+    expect due(team.spare) == "failed spared"
+  })
+}
+
+test "a deletion's rescue needs an operator, a deletion, and two agents that differ" {
+  with_web_deleted(team => {
+    expect retry_deletion(team.storage, 1).status() == 403
+      and retry_deletion(team.ops, 2).status() == 404
+    expect hand_over_deletion(team.storage, 1, "storage", "spare").status() == 403
+    expect hand_over_deletion(team.ops, 2, "storage", "spare").status() == 404
+    expect hand_over_deletion(team.ops, 1, "storage", "spare", "").status() == 400
+    expect refusal(hand_over_deletion(team.ops, 1, "storage", "storage")) == "409 same_agent"
+    for (from, agent) in [("ops", "spare"), ("storage", "ops"), ("nobody", "nobody")] {
+      expect refusal(hand_over_deletion(team.ops, 1, from, agent)) == "422 unknown_agent"
+    }
+
+    expect history(snapshot) == []
+
+    _ = (report(team.storage, snapshot, "broken"), finish(team.storage, snapshot))
+    expect finish(team.network, dns).status() == 204
+      and retry_deletion(team.ops, 1).int_at("count") == 0
+    expect hand_over_deletion(team.ops, 1, "storage", "spare").int_at("count") == 0
+  })
+}
+
+test "whatever fails, a deletion's handover is all or nothing, and its key gets the first count" {
+  set_time_limit(5m)
+  with_web_deleted(team => {
+    _ = scenes.hand_over(team.ops, dns, "storage")
+    ops = team.ops.with_header("idempotency-key", "move")
+    simulate(() => { _ = hand_over_deletion(ops, 1, "storage", "spare") })
+    expect (history(dns).size, history(snapshot).size) is (1, 0) | (2, 1)
+
+    expect hand_over_deletion(ops, 1, "storage", "spare").int_at("count") == 2
+    expect (history(dns).size, history(snapshot).size) == (2, 1) and due(team.spare) == "snapshot"
   })
 }

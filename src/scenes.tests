@@ -88,6 +88,21 @@ pub fn hand_over(operator: TestClient, step_id: Int, agent: Str, reason: Str = "
   operator.post("/steps/{step_id}/handover", body)
 }
 
+pub fn retry_deletion(operator: TestClient, deletion_id: Int) -> Reply {
+  operator.post("/deletions/{deletion_id}/retry", "")
+}
+
+pub fn hand_over_deletion(
+  operator: TestClient,
+  deletion_id: Int,
+  from: Str,
+  agent: Str,
+  reason: Str = "retired",
+) -> Reply {
+  body = json.object().put("from", from).put("agent", agent).put("reason", reason).finish()
+  operator.post("/deletions/{deletion_id}/handover", body)
+}
+
 // The names of the steps that an agent is offered.
 pub fn due(agent: TestClient) -> Text { names_at(agent.get("/steps/due"), "items") }
 

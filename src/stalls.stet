@@ -1,5 +1,6 @@
 // Explains why a doomed object is still there, by naming the unfinished steps at and below it.
 import error
+import sql
 import server/db { Page, Tx }
 import server/http
 import server/verbs { Verbs }
@@ -17,21 +18,26 @@ pub fn add_routes(edit router: http.Router<Caller>) {
 
 fn explain_object(_: Operator, edit tx: Tx, id: Int, paging: Paging) -> Page<Listed> {
   _ = error.found(tx.find<Relative>(access.objects(), id))
-  steps_below(edit tx, id, paging)
+  explain(edit tx, id, paging)
 }
 
 fn explain_deletion(_: Operator, edit tx: Tx, id: Int, paging: Paging) -> Page<Listed> {
   root_id = deletions.root_id(edit tx, id)
-  steps_below(edit tx, root_id, paging)
+  explain(edit tx, root_id, paging)
 }
 
 // This follows the links and not the deletion's id, since a step of a later deletion can hold an
-// object too. The stuck steps come first, since they need an operator, and then the due ones, since
-// the rest are only waiting for those.
-fn steps_below(edit tx: Tx, id: Int, paging: Paging) -> Page<Listed> {
+// object too.
+pub fn steps_below(edit tx: Tx, id: Int) -> sql.Rows<Standing> {
   ids = tx.all<Int>("select id from {ownership.at_or_below(id)}")
   below = access.objects().where("object.id = any({ids})").read_only()
-  steps = cleanup.unfinished(below, access.steps().read_only())
+  cleanup.unfinished(below, access.steps().read_only())
+}
+
+// The stuck steps come first, since they need an operator. Then come the due ones, since the rest
+// are only waiting for those.
+fn explain(edit tx: Tx, id: Int, paging: Paging) -> Page<Listed> {
+  steps = steps_below(edit tx, id)
   cleanup.listed(tx.page<Standing>(steps, "is_stuck desc, is_due desc, id desc", paging.page()))
 }
 
