@@ -30,7 +30,27 @@ data Deletion { root: Int, slots: List<Int> }
 // What a preview would have doomed at the time, and the body that confirms it.
 data Preview { slots: List<Int>, confirmation: Text }
 
-data Step { slot: Int, agent: Agent }
+// The model's clock only moves by two hours at a time, so a rest of an hour ends at its next move,
+// and one of a day outlasts the run.
+table Rest | retry_in: Int? {
+  hour     | 3_600
+  day      | 86_400
+  stuck    | none
+}
+
+// `reports` are those since it was last retried or handed over, and `history` is as
+// `scenes.history` gives it.
+data Step {
+  slot: Int,
+  agent: Agent,
+  reports: List<Rest> = [],
+  has_rested: Bool = false,
+  history: List<Text> = [],
+}
+
+fn Step.is_stuck(self) -> Bool { @reports.size >= 5 or @reports.last() == some(:stuck) }
+
+fn Step.is_held_back(self) -> Bool { @is_stuck() or not (@reports.is_empty() or @has_rested) }
 
 type Model {
   items: List<Item>,
@@ -159,13 +179,129 @@ fn Model.remove_step(edit self, pick: u8) {
   _ = @steps.swap_remove(id)
 }
 
+fn Model.step(self, id: Int) -> Step { @steps.get(id) else panic("the model made it") }
+
+fn Model.is_open(self, id: Int) -> Bool { @items[@step(id).slot].open_step_ids.has(id) }
+
+fn Model.change_step(edit self, id: Int, entry: Str, change: fn(edit Step)) {
+  edit step = @steps.get(id) else panic("the model made it")
+  step.history.push(entry)
+  change(edit step)
+}
+
 fn Model.finish_step(edit self, agent: Agent, id: Int) {
-  step = @steps.get(id) else panic("the model made it")
-  is_open = @items[step.slot].open_step_ids.has(id)
+  (step, is_open) = (@step(id), @is_open(id))
   is_early = is_open and not @is_at_the_bottom(step.slot)
   status = if agent != step.agent { 404 } else if is_early { 409 } else { 204 }
   expect scenes.finish(@agents[Int(agent)], id).status() == status
-  if status == 204 { @items[step.slot].open_step_ids.retain(other => other != id) }
+  if status != 204 or not is_open { return }
+  @items[step.slot].open_step_ids.retain(other => other != id)
+  @change_step(id, "confirmation by {agent.name}", _ => {})
+}
+
+// A change's status, or the code of a 409.
+fn outcome(reply: Reply) -> Text {
+  if reply.status() == 409 { reply.text_at("code") } else { "{reply.status()}" }
+}
+
+fn Model.report(edit self, agent: Agent, id: Int, rest: Rest) {
+  answer = outcome(scenes.report(@agents[Int(agent)], id, rest.name, rest.retry_in))
+  if agent != @step(id).agent {
+    expect answer == "404"
+  } else if not @is_open(id) {
+    expect answer == "confirmed"
+  } else if not @is_at_the_bottom(@step(id).slot) {
+    expect answer == "not_due"
+  } else {
+    expect answer == "204"
+    @change_step(id, "failure by {agent.name}: {rest.name}", step => {
+      step.reports.push(rest)
+      step.has_rested = false
+    })
+  }
+}
+
+fn Model.pass_time(edit self) {
+  scenarios.move_clock(2h)
+  for id in @steps.keys() {
+    edit step = @steps.get(id) else panic("it's one of the keys")
+    step.has_rested = step.reports.last() == some(:hour)
+  }
+}
+
+fn Model.note_retry(edit self, id: Int) {
+  @change_step(id, "retry by admin", step => step.reports.clear())
+}
+
+fn Model.retry(edit self, id: Int) {
+  answer = outcome(scenes.retry(admin(), id))
+  if not @is_open(id) {
+    expect answer == "confirmed"
+  } else if @step(id).reports.is_empty() {
+    expect answer == "not_failed"
+  } else {
+    expect answer == "204"
+    @note_retry(id)
+  }
+}
+
+fn Model.note_handover(edit self, id: Int, agent: Agent) {
+  entry = "handover by admin from {@step(id).agent.name} to {agent.name}: retired"
+  @change_step(id, entry, step => {
+    step.agent = agent
+    step.reports.clear()
+  })
+}
+
+fn Model.hand_over(edit self, id: Int, agent: Agent) {
+  answer = outcome(scenes.hand_over(admin(), id, agent.name))
+  if not @is_open(id) {
+    expect answer == "confirmed"
+  } else if @items[@step(id).slot].phase == :live {
+    expect answer == "not_doomed"
+  } else if @step(id).agent == agent {
+    expect answer == "same_agent"
+  } else {
+    expect answer == "204"
+    @note_handover(id, agent)
+  }
+}
+
+// Picks any deletion that there is, and returns its id and the steps in its stall.
+fn Model.pick_stall(self, pick: u8) -> (Int, List<Int>)? {
+  at = Int(pick) % max(@deletions.size, 1)
+  deletion = try @deletions.get(at)
+  (at + 1, @step_ids(slot => @is_at_or_below(slot, deletion.root)))
+}
+
+fn Model.retry_deletion(edit self, pick: u8) {
+  (deletion_id, stall) = @pick_stall(pick) else return
+  ids = stall.filter(id => not @step(id).reports.is_empty())
+  expect scenes.retry_deletion(admin(), deletion_id).int_at("count") == ids.size
+  for id in ids { @note_retry(id) }
+}
+
+fn Model.hand_over_deletion(edit self, pick: u8, from: Agent) {
+  (deletion_id, stall) = @pick_stall(pick) else return
+  agent: Agent = if from == :dns { :storage } else { :dns }
+  ids = stall.filter(id => @step(id).agent == from)
+  reply = scenes.hand_over_deletion(admin(), deletion_id, from.name, agent.name)
+  expect reply.int_at("count") == ids.size
+  for id in ids { @note_handover(id, agent) }
+}
+
+// Each step in a list has its agent, and its failure if it has one.
+fn Model.compare_steps(self, listed: Reply) {
+  for at, id in ids_in_order(listed, "items") {
+    (step, shown) = (@step(id), listed.json_at("items.{at}"))
+    expect listed.text_at("items.{at}.agent") == step.agent.name
+    expect shown.contains(`"failure"`) == not step.reports.is_empty()
+    latest = step.reports.last() else continue
+    expect listed.text_at("items.{at}.failure.reason") == latest.name
+    expect listed.int_at("items.{at}.failure.count") == step.reports.size
+    expect listed.json_at("items.{at}.failure.is_stuck") == "{step.is_stuck()}"
+    expect shown.contains(`"retry_at"`) == not step.is_stuck()
+  }
 }
 
 fn Model.due_ids(self, agent: Agent) -> List<Int> {
@@ -233,20 +369,22 @@ fn Model.delete(edit self, root: Int) {
   @confirm(root)
 }
 
-// A stall has the unfinished steps at and below an object, with the due ones first.
+// A stall has the unfinished steps at and below an object, with the stuck ones first, and then the
+// due ones.
 fn Model.compare_stall(self, stall: Reply, top: Int) {
   ids = ids_in_order(stall, "items")
   expect ids.sorted() == @step_ids(slot => @is_at_or_below(slot, top))
 
   due_ids = @step_ids(slot => @is_at_or_below(slot, top) and @is_at_the_bottom(slot))
-  expect ids[..due_ids.size].sorted() == due_ids
+  expect ids.map(id => (not @step(id).is_stuck(), not due_ids.has(id))).is_sorted()
+  @compare_steps(stall)
   for at, id in ids {
     expect stall.json_at("items.{at}.is_due") == "{due_ids.has(id)}"
     expect @items[stall.int_at("items.{at}.object_id") - 1].open_step_ids.has(id)
   }
 
   // Some agent can always move it on.
-  if @items[top].phase == :doomed { expect stall.json_at("items.0.is_due") == "true" }
+  if @items[top].phase == :doomed { expect not due_ids.is_empty() }
 }
 
 fn Model.compare_objects(self) {
@@ -283,8 +421,14 @@ fn Model.settle(edit self) {
   @compare_objects()
   @compare_deletions()
   for agent in Agent.all {
-    expect ids_at(@agents[Int(agent)].get("/steps/due"), "items") == @due_ids(agent)
+    offered = @agents[Int(agent)].get("/steps/due")
+    expect ids_at(offered, "items") == @due_ids(agent).filter(id => not @step(id).is_held_back())
+    @compare_steps(offered)
   }
+
+  stuck = admin().get("/steps/stuck")
+  expect ids_in_order(stuck, "items") == @step_ids(_ => true).filter(id => @step(id).is_stuck())
+  @compare_steps(stuck)
 }
 
 type Action =
@@ -326,6 +470,26 @@ fn Model.delete_first_root(edit self) {
   if @items[root].phase == :live { @delete(root) }
 }
 
+// Every deletion ends if its agents do what's due, even two that share their dependents.
+fn Model.run_to_the_end(edit self) {
+  for _ in 0..2 {
+    @delete_first_root()
+    @settle()
+  }
+
+  while @step_ids(slot => @is_at_the_bottom(slot)).first() is some(id) {
+    // Each agent tries it twice, and only one of the four calls does anything.
+    for _ in 0..2 {
+      for agent in Agent.all { @finish_step(agent, id) }
+    }
+
+    @settle()
+  }
+
+  expect admin().get("/deletions?status=running").int_at("items.size") == 0
+  for id, step in @steps { expect scenes.history(id) == step.history }
+}
+
 test "the server agrees with a plain inventory" (seed: u64, actions: Actions) {
   set_time_limit(5m)
   with_server(() => {
@@ -352,21 +516,72 @@ test "the server agrees with a plain inventory" (seed: u64, actions: Actions) {
       model.settle()
     }
 
-    // Every deletion ends if its agents do what's due, even two that share their dependents.
-    for _ in 0..2 {
-      model.delete_first_root()
-      model.settle()
+    model.run_to_the_end()
+  })
+}
+
+type Times = Int where 1 <= it <= 5
+
+type Trouble =
+  | report_due_step(u8, Rest, Times)
+  | report_any_step(Agent, u8, Rest)
+  | finish_any_step(Agent, u8)
+  | pass_time
+  | retry(u8)
+  | hand_over(u8, Agent)
+  | retry_deletion(u8)
+  | hand_over_deletion(u8, Agent)
+  | delete_first_root
+
+// Ten moves of the clock come to less than a day.
+type Troubles = List<Trouble> where it.size <= 10
+
+fn Model.report_due_step(edit self, pick: u8, rest: Rest) {
+  ids = @step_ids(slot => @is_at_the_bottom(slot))
+  id = ids.get(Int(pick) % max(ids.size, 1)) else return
+  @report(@step(id).agent, id, rest)
+}
+
+// It starts with a deletion whose due steps have all failed, so even a short run has some to
+// rescue.
+test "the server agrees with a plain inventory when steps fail" (
+  seed: u64,
+  first: Rest,
+  troubles: Troubles,
+) {
+  set_time_limit(5m)
+  with_server(() => {
+    var model = Model.drawn(seed)
+    model.delete_first_root()
+    model.settle()
+    for id in model.step_ids(slot => model.is_at_the_bottom(slot)) {
+      model.report(model.step(id).agent, id, first)
     }
 
-    while model.step_ids(slot => model.is_at_the_bottom(slot)).first() is some(id) {
-      // Each agent tries it twice, and only one of the four calls does anything.
-      for _ in 0..2 {
-        for agent in Agent.all { model.finish_step(agent, id) }
+    for trouble in troubles {
+      match trouble {
+        :report_due_step(pick, rest, times) => for _ in 0..times {
+          model.report_due_step(pick, rest)
+        }
+        :report_any_step(agent, pick, rest) => if model.pick_step(pick) is some((id, _)) {
+          model.report(agent, id, rest)
+        }
+        :finish_any_step(agent, pick) => if model.pick_step(pick) is some((id, _)) {
+          model.finish_step(agent, id)
+        }
+        :pass_time => model.pass_time()
+        :retry(pick) => if model.pick_step(pick) is some((id, _)) { model.retry(id) }
+        :hand_over(pick, agent) => if model.pick_step(pick) is some((id, _)) {
+          model.hand_over(id, agent)
+        }
+        :retry_deletion(pick) => model.retry_deletion(pick)
+        :hand_over_deletion(pick, from) => model.hand_over_deletion(pick, from)
+        :delete_first_root => model.delete_first_root()
       }
 
       model.settle()
     }
 
-    expect admin().get("/deletions?status=running").int_at("items.size") == 0
+    model.run_to_the_end()
   })
 }
