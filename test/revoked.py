@@ -14,7 +14,8 @@ DNS, ANN = 2, 3  # an agent and an admin
 
 
 def saved_rows():
-    tables = ["(select id, name, role from account)", "object", "link", "step", "deletion"]
+    tables = ["(select id, name, role from account)", "object", "link", "step", "step_event",
+              "deletion"]
     return [sql(f"select saved::text from {table} saved order by 1") for table in tables]
 
 
@@ -24,10 +25,11 @@ with server(0) as first, server(1) as second, ThreadPoolExecutor(2) as pool:
     admin.ok("POST", "/accounts", {"name": "ann", "role": "admin"})
     tokens[ANN] = admin.ok("POST", f"/accounts/{ANN}/token")["token"]
     admin.add("web", steps=[{"name": "drain", "agent": "dns"}])
+    admin.add_agent("spare")
 
     for account, method, path, body in [
         (ANN, "POST", "/accounts", {"name": "eve", "role": "admin"}),
-        (ANN, "POST", "/accounts/4/token", None),
+        (ANN, "POST", "/accounts/5/token", None),
         (ANN, "POST", "/objects", {"kind": "App", "name": "api"}),
         (ANN, "PUT", "/objects/1/protection", None),
         (ANN, "DELETE", "/objects/1/protection", None),
@@ -36,6 +38,12 @@ with server(0) as first, server(1) as second, ThreadPoolExecutor(2) as pool:
         (ANN, "POST", "/objects/1/steps", {"name": "archive", "agent": "dns"}),
         (ANN, "DELETE", "/objects/1/steps/2", None),
         (ANN, "POST", "/deletions", {"root_id": 1, "object_ids": [1]}),
+        (DNS, "POST", "/steps/1/failures", {"reason": "broken"}),
+        (ANN, "POST", "/steps/1/retry", None),
+        (DNS, "POST", "/steps/1/failures", {"reason": "still broken"}),
+        (ANN, "POST", "/deletions/1/retry", None),
+        (ANN, "POST", "/steps/1/handover", {"agent": "spare", "reason": "away"}),
+        (ANN, "POST", "/deletions/1/handover", {"from": "spare", "agent": "dns", "reason": "back"}),
         (DNS, "PUT", "/steps/1/confirmation", None),
     ]:
         before = saved_rows()

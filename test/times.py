@@ -25,14 +25,25 @@ def is_later(column, table, time):
 with server() as port:
     admin = Client(port)
     agent = Client(port, admin.add_agent("dns"))
+    admin.add_agent("spare")
     web = admin.add("web")["id"]
     admin.add("pod", [web], [{"name": "drain", "agent": "dns"}])
     confirmation = admin.ok("GET", f"/objects/{web}/preview")["confirmation"]
 
     before_deletion = after_waiting(admin, "POST", "/deletions", confirmation)
+    before_report = after_waiting(agent, "POST", "/steps/1/failures",
+                                  {"reason": "busy", "retry_in": 1})
+    before_retry = after_waiting(admin, "POST", "/steps/1/retry")
+    before_handover = after_waiting(admin, "POST", "/steps/1/handover",
+                                    {"agent": "spare", "reason": "away"})
+    admin.ok("POST", "/steps/1/handover", {"agent": "dns", "reason": "back"})
     before_step = after_waiting(agent, "PUT", "/steps/1/confirmation")
     too_early = [f"{table}.{column}" for table, column, time in [
         ("deletion", "confirmed_at", before_deletion),
+        ("step_event where type = 'failure'", "made_at", before_report),
+        ("step_event where type = 'failure'", "retry_at - interval '1 second'", before_report),
+        ("step_event where type = 'retry'", "made_at", before_retry),
+        ("step_event where type = 'handover'", "made_at", before_handover),
         ("step", "confirmed_at", before_step),
         ("object", "removed_at", before_step),
     ] if not is_later(column, table, time)]
