@@ -7,36 +7,9 @@ import sys
 import time
 
 sys.dont_write_bytecode = True
-from service import Client, server, sql
+from service import Client, seed, server, sql, timed
 
 LIMIT = 50_000  # objects, links and steps
-
-
-def seed(first_id, count, links, steps="select 0, '' where false"):
-    """Adds `count` objects, and the links and steps that the queries give.
-
-    The names are as long as they can be, and made of quotes, which JSON doubles. All of the
-    objects are live, so they can't break a rule, and it's much quicker to leave those unchecked.
-    """
-    sql(f"""
-        alter table object disable trigger user;
-        alter table link disable trigger user;
-        insert into object (id, kind, namespace, name, is_protected)
-        select n, rpad('', 253, '"'), rpad('', 63, '"'),
-          rpad(n::text, 253, '"'), false
-        from generate_series({first_id}, {first_id + count - 1}) n;
-        insert into link (owner_id, dependent_id) {links};
-        insert into step (object_id, name, agent_id) select *, 2 from ({steps}) chosen;
-        alter table object enable trigger user;
-        alter table link enable trigger user
-        """)
-
-
-def timed(label, client, method, path, body=None):
-    started = time.monotonic()
-    reply = client.ok(method, path, body)
-    print(f"  {label}: {time.monotonic() - started:.2f} s", flush=True)
-    return reply
 
 
 def delete(root_id, expected_count):
