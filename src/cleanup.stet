@@ -83,6 +83,8 @@ data Assigned is Row { id: Int, object_id: Int, confirmed_at: Moment? }
 
 // Fails unless the step is due. One that's resting or stuck may be, though it isn't offered.
 fn due_step(edit tx: Tx, agent: SignedIn<Caller>, assigned: Assigned) -> Standing {
+  claim if succeeds { result.step.is_due }
+
   object = access.objects().where("object.id = {assigned.object_id}").read_only()
   found = tx.find<Standing>(unfinished(object, access.own_steps(agent).read_only()), assigned.id)
     else fail error.conflict("the step's object isn't being deleted", code: "not_due")
@@ -117,6 +119,15 @@ fn confirm(agent: SignedIn<Caller>, edit tx: Tx, id: Int) {
 data Report is Json { reason: Reason, retry_in: RestSeconds? = none }
 
 fn report_failure(agent: SignedIn<Caller>, edit tx: Tx, id: Int, report: Report) {
+  // It saves the report once, for a step that it found due, with the rest that its count allows.
+  claim before history.add_failure(_, _, step_id, reason, rest) {
+    step_id == id and reason == report.reason and any due_step(_, _, _) returned found {
+      rest == failures.rest(found.failure_count, report.retry_in)
+    }
+  }
+
+  claim history.add_failure.calls.size == if succeeds { 1 } else { 0 }
+
   turns.wait(edit tx, agent.id)
   assigned = error.found(tx.find<Assigned>(access.own_steps(agent), id))
   check_is_unfinished(assigned.confirmed_at)

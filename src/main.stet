@@ -45,6 +45,15 @@ claim never uses Db.read except [Tx.one, Tx.all, Tx.find, Tx.page, db.page, db.f
 // So the claims of `deletions.confirm` cover every deletion.
 claim never uses lifecycle.doom except [deletions.confirm]
 
+// Only starting a deletion or confirming a step moves one on, so a report or a rescue never does.
+claim never uses lifecycle.advance except [lifecycle.doom, cleanup.confirm]
+
+// So the claims of `cleanup.report_failure` cover every failure.
+claim never uses history.add_failure except [cleanup.report_failure]
+
+// No step is handed to the agent that it's taken from.
+claim before history.add_handovers(_, _, _, from_id, to_id, _) { from_id != to_id }
+
 fn add_routes(edit router: http.Router<Caller>) {
   accounts.add_routes(edit router)
   objects.add_routes(edit router)

@@ -68,6 +68,11 @@ fn hand_over(operator: Operator, edit tx: Tx, id: Int, handover: Handover) {
 data Changed is Json { count: Int }
 
 fn retry_stall(operator: Operator, edit tx: Tx, id: Int) -> Changed {
+  claim history.add_retries.calls.size <= 1
+  claim if succeeds {
+    any history.add_retries(_, _, step_ids) returned _ { result.count == step_ids.size }
+  }
+
   turns.wait(edit tx, operator.caller.id)
   root_id = deletions.root_id(edit tx, id)
   stall = stalls.steps_below(edit tx, root_id)
@@ -79,6 +84,11 @@ fn retry_stall(operator: Operator, edit tx: Tx, id: Int) -> Changed {
 data StallHandover is Json { from: Name, agent: Name, reason: Reason }
 
 fn hand_over_stall(operator: Operator, edit tx: Tx, id: Int, handover: StallHandover) -> Changed {
+  claim history.add_handovers.calls.size <= 1
+  claim if succeeds {
+    any history.add_handovers(_, _, step_ids, _, _, _) returned _ { result.count == step_ids.size }
+  }
+
   turns.wait(edit tx, operator.caller.id)
   root_id = deletions.root_id(edit tx, id)
   from_id = steps.agent_named(edit tx, handover.from)
