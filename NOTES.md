@@ -1,7 +1,7 @@
 # Notes
 
 ## Open questions
-None.
+- **Should a deletion's retry or handover be limited?** It isn't, since the ticket gives no number. The largest cascade's takes about ten seconds, and other changes wait meanwhile. But a stall also has the steps of later deletions, so it can be larger: 196,000 steps took 40 s. At that rate, one of over half a million would pass the route's two minutes and change nothing, and the later deletions would have to be rescued first.
 
 ## Rules that must always hold
 1. A cascade never removes an object that has a surviving owner.

@@ -1,6 +1,6 @@
 # Cascading Cleanup Planner
 
-A cluster inventory on Postgres that previews and carries out deletions through shared ownership links. Operators register objects with their owners, protection marks and cleanup steps. A deletion takes an object and all that would lose its last owner, and removes them from the bottom up as agents confirm their steps. NOTES.md has the rules, and the choices made where SPEC.md is silent.
+A cluster inventory on Postgres that previews and carries out deletions through shared ownership links. Operators register objects with their owners, protection marks and cleanup steps. A deletion takes an object and all that would lose its last owner, and removes them from the bottom up as agents confirm their steps. An agent can report that a step failed, and an operator can retry it or hand it to another agent. NOTES.md has the rules, and the choices made where SPEC.md is silent.
 
 ## Running it
 Postgres 14 or later has to be installed.
@@ -53,13 +53,22 @@ Each takes a bearer token, apart from `GET /healthz`. An admin may also do all t
 | | `POST /deletions` | Starts a deletion. The body is a preview's `confirmation` |
 | | `GET /deletions`, `GET /deletions/:id` | Shows progress. The list takes a `status`, `running` or `finished` |
 | | `GET /deletions/:id/objects` | Lists all that it covers, including what's been removed |
-| | `GET /deletions/:id/stall`, `GET /objects/:id/stall` | Names the unfinished steps at and below it, with their agents and objects. Those that are due come first |
-| Agent | `GET /steps/due` | Lists the agent's steps that can be done now |
+| | `GET /deletions/:id/stall`, `GET /objects/:id/stall` | Names the unfinished steps at and below it, with their agents and objects. Those that are stuck come first, and then those that are due |
+| | `GET /steps/stuck` | Lists the stuck steps of all deletions |
+| | `POST /steps/:id/retry` | Clears a step's failure and its count |
+| | `POST /steps/:id/handover` | Gives a doomed object's step to another `agent`, for a `reason`, and clears its failure |
+| | `POST /deletions/:id/retry` | Retries each step in its stall that has a failure, and gives their `count` |
+| | `POST /deletions/:id/handover` | Hands each step in its stall that belongs to `from` to an `agent`, for a `reason`, and gives their `count` |
+| | `GET /steps/:id/history` | Lists each `failure`, `retry`, `handover` and `confirmation`, oldest first, with its `type`, `by`, `at` and any `reason`. A handover has `from` and `agent` too |
+| Agent | `GET /steps/due` | Lists the agent's steps that can be done now, apart from those that are resting or stuck |
 | | `PUT /steps/:id/confirmation` | Confirms one, and removes all that was only waiting for it. It's safe to repeat |
+| | `POST /steps/:id/failures` | Reports that a due one failed, for a `reason`. It rests for `retry_in` seconds. Without that, or from its fifth failure, it's stuck |
+
+In a stall, a due list or the stuck list, a step that has failed since it was last retried or handed over has a `failure`, with the latest `reason`, the `count`, `is_stuck`, and `retry_at` unless it's stuck.
 
 A list has `items`, and a `next` to pass as `after` if there's more. Its `limit` is 500 at most. A change that's sent again with the same `Idempotency-Key` header isn't made twice, apart from a new token.
 
-A refusal is JSON, with an `error` and often a `code`. With 409 that's `blocked`, `preview_changed`, `doomed`, `owner_doomed`, `not_due`, `cycle` or `name_taken`. With 422 it's `unknown_owner`, `unknown_agent`, `too_many_steps` or `cascade_too_large`.
+A refusal is JSON, with an `error` and often a `code`. With 409 that's `blocked`, `preview_changed`, `doomed`, `owner_doomed`, `not_due`, `confirmed`, `not_failed`, `not_doomed`, `same_agent`, `cycle` or `name_taken`. With 422 it's `unknown_owner`, `unknown_agent`, `too_many_steps` or `cascade_too_large`.
 
 ## What's proved, checked and tested
 **Proved,** for whatever objects and links were loaded:
@@ -68,7 +77,9 @@ A refusal is JSON, with an `error` and often a `code`. With 409 that's `blocked`
 - A confirmation is approved just when it names exactly the doomed objects, and none of them has a protection mark or a surviving owner.
 - A confirmation that succeeds asks for one deletion to be saved, with exactly the root and the objects that its caller named, and only if nothing in what it loaded blocks them. No other route calls the code that saves one.
 - A doomed object is chosen for removal just when nothing holds it and all of its loaded dependents are chosen too.
-- Starting a deletion and saving a step's confirmation each run that choice before they succeed. Which objects they run it on is only tested.
+- Starting a deletion and saving a step's confirmation each run that choice before they succeed. Which objects they run it on is only tested. No other route runs it, so a report, a retry or a handover doesn't.
+- A report that succeeds asks for one failure to be saved, with its caller's reason, and only after loading a step that's due. It asks for the rest that was given, or for none if four or more failures were loaded. No other route calls the code that saves one.
+- No handover is asked for from an agent to itself. A deletion's retry or handover answers with the number of steps that it asked to change. Choosing those steps is only tested.
 
 It's also proved that a change takes the lock by which changes take turns before it writes, and reads nothing before it takes it, apart from finding its caller. It calls the check of its caller's token again after it has the lock, and goes no further if that fails.
 
@@ -78,17 +89,20 @@ These proofs stop at the SQL. They know which calls are made, and not which rows
 - dooms an object that has a mark or a live owner, even if it removes it at once
 - removes an object outside a deletion, or while it has an unfinished step or a doomed dependent, or brings one back
 - leaves a deletion covering anything but the set that it recorded when it was confirmed, or alters that record. A deletion from before those sets were recorded is held to its root and its count
-- adds, removes or reassigns a doomed object's step, gives it a dependent, or takes away one of its owners
-- confirms a step that isn't due, or undoes a confirmation
+- adds or removes a doomed object's step, gives it a dependent, or takes away one of its owners
+- confirms a step that isn't due, or changes one that's confirmed
+- changes a step's agent or its failure without adding that to its history, or alters or removes an entry
+- records a failure of a step that isn't due or in the name of anyone but its agent, a retry of a step with no failure, or a handover of a live object's step or to anyone but another agent
 
 **Only tested:**
 - the SQL that loads a cascade, finds what holds an object, and saves the approved set and the outcome
 - that all that can go is gone, so a deletion never stalls without a step to name
-- the replies, including previews, stalls, due steps and a deletion's counts
+- that a due step is always offered to one agent, resting or listed as stuck, and how its failures are counted
+- the replies, including previews, stalls, due steps, histories and a deletion's counts
 - that recorded times are in the order of the changes, the limits on a cascade's size, and that its cost stays in proportion when Postgres's statistics are old
 - that links form no cycle, and the lock itself
-- who may call what and confirm which step, though the compiler keeps a route from taking a caller of any role unless it's in src/cleanup.stet
+- who may call what and confirm which step, even after a handover, though the compiler keeps a route from taking a caller of any role unless it's in src/cleanup.stet
 - that the second check of a token refuses one that was replaced
 - that a token isn't stored, and that no reply to another operator or agent depends on it
 
-Tests compare the server with a plain model, on inventories of six objects with two agents and stale previews. Others race each kind of edit against a deletion, inject crashes and lost replies, and send bad writes straight to the database. The simulations try only some of the orders and faults. The scripts in test/ need Python 3 and psql. They race two copies of the built server, queue edits behind a deletion and changes behind their token's replacement, and run the largest cascades, alone and overlapping.
+Tests compare the server with a plain model, on inventories of six objects with two agents, stale previews, failures and rescues. Others race each kind of edit against a deletion and an agent against a handover, inject crashes and lost replies, and send bad writes straight to the database. The simulations try only some of the orders and faults. The scripts in test/ need Python 3 and psql. They race two copies of the built server, queue edits behind a deletion, an agent's changes behind a handover and changes behind their token's replacement, run the largest cascades, alone and overlapping, and rescue the one with the most steps.
