@@ -21,7 +21,7 @@
 - An owner that's already doomed keeps nothing alive. If a second deletion takes a shared object's last live owner, it covers that object, and the first deletion's owner waits for it too if it's still there. That owner's steps stop being due until the object has gone.
 - A step is due once its object is doomed and has no doomed dependents left. It can't be confirmed earlier. One object's steps are done in any order.
 - A step never times out, and can't be skipped. If its agent is lost, an operator can hand it over, or an admin can give that account a new token.
-- An agent can report that its due step has failed. With a `retry_in` the step rests for that long, and is then offered again. Without one it's stuck, and so it is from its fifth failure since it was last retried or handed over.
+- An agent can report that its due step has failed, and anyone else gets 404, even for a finished one. With a `retry_in` the step rests for that long, and is then offered again. Without one it's stuck, and so it is from its fifth failure since it was last retried or handed over.
 - A resting or stuck step isn't offered. While it's due, its agent may still confirm it or report again, and the latest report decides. A step that stops being due keeps its failure, and its rest goes on running out.
 - A retry clears a step's failure and count. So does a handover, which gives a doomed object's step to another agent, due or not, under the same id and name.
 - A deletion's retry or handover covers its stall, and so the steps of other deletions that it's waiting for. It's all or nothing.
