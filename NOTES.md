@@ -1,7 +1,7 @@
 # Notes
 
 ## Open questions
-- **Should a deletion's retry or handover be limited?** It isn't, since the ticket gives no number. The largest cascade's takes about ten seconds, and other changes wait meanwhile. But a stall also has the steps of later deletions, so it can be larger: 196,000 steps took 40 s. At that rate, one of over half a million would pass the route's two minutes and change nothing, and the later deletions would have to be rescued first.
+- **Should removing an agent that has unfinished steps be refused?** It isn't, since the ticket refuses only the first admin. But nobody could be offered those steps, and rule 8 says that none is lost. So they count as stuck once their objects are doomed, until an operator hands them over. The admin gets no warning of that. Refusing would mean first replacing each of the agent's steps on live objects, one at a time.
 
 ## Rules that must always hold
 1. A cascade never removes an object that has a surviving owner.
@@ -13,6 +13,8 @@
 7. Once a stored token has been replaced, nothing more is saved with it, even by a request that was already waiting.
 8. A due step is never lost. It's offered to exactly one agent, or is resting until a stated time, or is listed as stuck.
 9. A step's history has all that was done to it, in order, and no entry is ever changed or removed.
+10. A removed account can do nothing more, and never comes back. Nothing is saved for it, even by a request that was already waiting.
+11. An account's id is never given to another.
 
 ## Other rules
 - A deletion is blocked if the object that the operator names has a surviving owner, until that's deleted or unlinked.
@@ -20,11 +22,12 @@
 - A confirmed deletion can't be stopped. It's too late to protect a doomed object, or to change its owners or its steps, apart from handing a step over.
 - An owner that's already doomed keeps nothing alive. If a second deletion takes a shared object's last live owner, it covers that object, and the first deletion's owner waits for it too if it's still there. That owner's steps stop being due until the object has gone.
 - A step is due once its object is doomed and has no doomed dependents left. It can't be confirmed earlier. One object's steps are done in any order.
-- A step never times out, and can't be skipped. If its agent is lost, an operator can hand it over, or an admin can give that account a new token.
+- A step never times out, and can't be skipped. If its agent is lost, an operator can hand it over, or an admin can give that account a new token if it hasn't been removed.
 - An agent can report that its due step has failed, and anyone else gets 404, even for a finished one. With a `retry_in` the step rests for that long, and is then offered again. Without one it's stuck, and so it is from its fifth failure since it was last retried or handed over.
 - A resting or stuck step isn't offered. While it's due, its agent may still confirm it or report again, and the latest report decides. A step that stops being due keeps its failure, and its rest goes on running out.
 - A retry clears a step's failure and count. So does a handover, which gives a doomed object's step to another agent, due or not, under the same id and name.
 - A deletion's retry or handover covers its stall, and so the steps of other deletions that it's waiting for. It's all or nothing.
+- Neither has a limit. The largest cascade's takes about ten seconds, and other changes wait meanwhile. With later deletions' steps a stall can be larger: 196,000 steps took 40 s. At that rate, one of over half a million would pass the route's two minutes and change nothing, and the later deletions would have to be rescued first.
 - A report, a retry or a handover of a finished step is refused as `confirmed`, whatever else is wrong with the step or the agent that's named. A handover looks at `not_doomed` next, then `unknown_agent`, then `same_agent`. Refusals and repeated confirmations add nothing to a history.
 - A stall has the stuck steps first, with the due ones first among those, then the other due ones, then the rest. So a step that changes between two pages can be on both or on neither. Reading again from the first page shows it.
 - A reason has 1 to 1,000 bytes of any text but a NUL, which Postgres can't store. A `retry_in` is 1 to 86,400 whole seconds.
@@ -38,3 +41,7 @@
 - A cascade has up to 50,000 objects, links and steps in all, counting what it spares. A larger one has to be split by unlinking. The largest takes about ten seconds to confirm, and other changes wait meanwhile. If enough of them queue to take all of a copy's connections, so do its previews and other reads of several statements.
 - The objects of running deletions that would come to wait for a new one have that limit too, between them, with their links and steps. Over it, the new one can't be previewed or confirmed until enough of them have gone, or been unlinked from it.
 - The first admin can have a stored token beside ADMIN_TOKEN. Replacing either doesn't end the other.
+- An admin can remove any account but the first admin's, including their own. That frees its name, but never its id. What it registered and confirmed stays, and steps and histories go on showing its name.
+- A removed agent can't be given a step, but keeps those that it has. A new account with its name gets none of them.
+- A removed agent's unfinished step is stuck whenever its object is doomed, even if it was resting or is retried, until it's handed over. If it has no reported failure, it shows one with a `count` of 0 and the reason "its agent has been removed". That one isn't in its history, and retrying it gets `not_failed`.
+- A deletion's handover takes the steps of every agent that has had the name in `from`, removed or not, apart from those that `agent` already has. So the two names may be the same, if an agent of that name has been removed.
