@@ -31,7 +31,7 @@ fn add(admin: Admin, edit tx: Tx, new: NewAccount) -> Created<Added> {
   turns.wait(edit tx, admin.id)
   added = tx.execute_one<Added>("""
     insert into {access.accounts_for_admin(admin)} (name, role) values ({new.name}, {new.role})
-    on conflict (name) do nothing returning id
+    on conflict (name) where removed_at is null do nothing returning id
     """)
     else fail error.conflict("an account has that name", code: "name_taken")
   Created(added)

@@ -304,6 +304,24 @@ pub Migrations is db.Schema {
         """,
     ),
     db_rules.drop("step_is_only_confirmed"),
+
+    // A removed account keeps its row, so its id is never free, and its steps and histories still
+    // have its name. It has no token to sign in with, and another account may take the name. An
+    // older build would take it for one that's in use.
+    db.step(
+      "add_account_removal",
+      """
+        alter table account
+          add removed_at timestamptz,
+          add constraint removed_has_no_token check (removed_at is null or token_hash is null),
+          add constraint first_admin_stays check (removed_at is null or id <> 1),
+          drop constraint account_name_key;
+        create unique index account_by_name on account (name) where removed_at is null
+        """,
+    ).block_rollback(),
+    db_rules.on_update("account_removal_is_final", "account", "old.removed_at is null"),
+    db_rules.on_update("account_keeps_its_id", "account", "new.id = old.id"),
+    db_rules.on_delete("account_keeps_its_row", "account", "false"),
   ]
 }
 

@@ -315,3 +315,31 @@ test "a deletion that began before ids were recorded keeps to its count, and fin
     expect scenes.inventory() == "api"
   })
 }
+
+test "the database keeps a removed account's row and id, and never lets it sign in again" {
+  with_server(() => {
+    _ = (scenes.add_account("ann", :operator), scenes.add_account("bob", :operator))
+    expect_refusal(
+      "removed_has_no_token",
+      "update account set removed_at = now() where id = 2",
+      status: 400,
+    )
+    expect_refusal(
+      "first_admin_stays",
+      "update account set removed_at = now() where id = {admin_id}",
+      status: 400,
+    )
+
+    removal: sql.Statement = "update account set removed_at = now(), token_hash = null where id = 2"
+    expect refusal_of([removal]) is none
+    expect_refusal(
+      "removed_has_no_token",
+      "update account set token_hash = 'new' where id = 2",
+      status: 400,
+    )
+    expect_refusal("account_removal_is_final", "update account set removed_at = null where id = 2")
+    expect_refusal("account_removal_is_final", "update account set name = 'eve' where id = 2")
+    expect_refusal("account_keeps_its_row", "delete from account where id = 2")
+    expect_refusal("account_keeps_its_id", "update account set id = 9 where id = 3")
+  })
+}
