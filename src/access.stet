@@ -28,7 +28,7 @@ expect Int(Role.operator) == 1
 pub type Admin = Staff<Caller>
 
 // A migration adds this account.
-const admin_id = 1
+pub const first_admin_id = 1
 
 data TokenOwner is Row { id: Int, role: Role }
 
@@ -39,7 +39,7 @@ pub fn sign_in(request: http.SignInRequest, admin_token: keys.Key) -> auth.SignI
   }
 
   if proof is not none {
-    admin = Caller { account_id: admin_id, token_hash: none }
+    admin = Caller { account_id: first_admin_id, token_hash: none }
     return auth.by_proof_lookup_with_id(proof, _ => :found(admin, Int(Role.admin)), id_of)
   }
 
@@ -51,11 +51,11 @@ pub fn sign_in(request: http.SignInRequest, admin_token: keys.Key) -> auth.SignI
 
 fn id_of(caller: Caller) -> Text { "{caller.account_id}" }
 
-// Fails if the caller's token has been replaced since they signed in.
+// Fails if the caller's token has been replaced since they signed in, or their account removed.
 pub fn check_token(edit tx: Tx, caller: Caller) {
   hash = caller.token_hash else return
   if tx.one<Int>("select id from {Accounts.rows()} where token_hash = {hash}") is none {
-    fail error.new(401, "that token has been replaced")
+    fail error.new(401, "that token has been replaced or removed")
   }
 }
 
@@ -64,11 +64,22 @@ pub fn check_token(edit tx: Tx, caller: Caller) {
 pub type Accounts {}
 Accounts is tables.Shared { name = "account" }
 
-pub fn accounts(_: Operator) -> sql.Rows<Accounts> { Accounts.rows().read_only() }
+pub fn accounts(operator: Operator) -> sql.Rows<Accounts> {
+  accounts_with_removed(operator).where("removed_at is null")
+}
 
-pub fn agents() -> sql.Rows<Accounts> { Accounts.rows().where("role = 'agent'").read_only() }
+pub fn agents() -> sql.Rows<Accounts> { agents_with_removed().where("removed_at is null") }
 
-pub fn accounts_for_admin(_: Admin) -> sql.Writable<Accounts, sql.Everyone> { Accounts.rows() }
+pub fn accounts_for_admin(_: Admin) -> sql.Writable<Accounts, sql.Everyone> {
+  Accounts.rows().where("removed_at is null")
+}
+
+// A step or a history may refer to an account that's been removed. Names aren't unique among these.
+pub fn accounts_with_removed(_: Operator) -> sql.Rows<Accounts> { Accounts.rows().read_only() }
+
+pub fn agents_with_removed() -> sql.Rows<Accounts> {
+  Accounts.rows().where("role = 'agent'").read_only()
+}
 
 // ## The inventory
 // It describes one cluster, and all of its operators share it.

@@ -1,4 +1,4 @@
-// Admins add the accounts of operators and agents, and hand out their tokens.
+// Admins add and remove the accounts of operators and agents, and hand out their tokens.
 import error
 import json { Json }
 import sql { Row }
@@ -13,6 +13,7 @@ import ./turns
 pub fn add_routes(edit router: http.Router<Caller>) {
   router.read("GET /accounts", list)
   router.change("POST /accounts", add)
+  router.change("DELETE /accounts/:id", remove)
 
   // A token is never stored, so a retry can't be sent the same one. It gets a new one.
   router.change("POST /accounts/:id/token", replace_token, key: :ignored)
@@ -35,6 +36,19 @@ fn add(admin: Admin, edit tx: Tx, new: NewAccount) -> Created<Added> {
     """)
     else fail error.conflict("an account has that name", code: "name_taken")
   Created(added)
+}
+
+// Its token goes with it, which also stops any of its changes that are waiting for their turn.
+fn remove(admin: Admin, edit tx: Tx, id: Int) {
+  turns.wait(edit tx, admin.id)
+  if id == access.first_admin_id {
+    fail error.conflict("the first admin can't be removed", code: "first_admin")
+  }
+
+  tx.must_change("""
+    update {access.accounts_for_admin(admin)}
+    set removed_at = statement_timestamp(), token_hash = null where id = {id}
+    """)
 }
 
 // The account's last stored token stops working.

@@ -1,9 +1,11 @@
 import keys
 import tasks
-import server/scenarios
+import server/scenarios { TestClient, anonymous, kill, start }
 import server/test_db
 import server/two_worlds
-import ./scenes { add_account, admin, with_server }
+import ./scenes {
+  add_account, add_step, admin, due, names_at, refusal, remove_account, with_server,
+}
 
 with scenarios, Keys, keys.KeyChecks = scenes.test_keys()
 
@@ -68,5 +70,152 @@ test "someone whose token is being replaced can't race that to keep their access
     if stolen.status() == 201 {
       expect scenes.with_token("thief", stolen.text_at("token")).get("/accounts").status() == 401
     }
+  })
+}
+
+// ## Removing an account
+
+data Crew {
+  root: TestClient,
+  ann: TestClient,
+  bob: TestClient,
+  storage: TestClient,
+  spare: TestClient,
+}
+
+const root_id = 2
+const ann_id = 3
+const bob_id = 4
+const storage_id = 5
+
+fn with_crew(scene: fn(Crew)) {
+  with_server(() => scene(Crew {
+    root: add_account("root", :admin),
+    ann: add_account("ann", :operator),
+    bob: add_account("bob", :operator),
+    storage: add_account("storage", :agent),
+    spare: add_account("spare", :agent),
+  }))
+}
+
+fn account_names() -> Text { names_at(admin().get("/accounts"), "items") }
+
+test "a removed account can't sign in, isn't listed, and can't be found again" {
+  with_crew(crew => {
+    expect admin().delete("/accounts/{ann_id}").status() == 204
+    for _ in 0..2 {
+      expect crew.ann.get("/objects").status() == 401
+      expect crew.ann.post("/objects", `{"kind":"App","name":"web"}`).status() == 401
+      kill()
+      start([])
+    }
+
+    expect account_names() == "admin root bob storage spare"
+    first = admin().get("/accounts?limit=2")
+    second = admin().get("/accounts?limit=2&after={first.text_at("next")}")
+    third = admin().get("/accounts?limit=2&after={second.text_at("next")}")
+    expect [first, second, third].map(page => names_at(page, "items"))
+      == ["admin root", "bob storage", "spare"]
+    expect not third.body.contains(`"next"`)
+
+    expect admin().delete("/accounts/{ann_id}").status() == 404
+    expect admin().post("/accounts/{ann_id}/token", "").status() == 404
+  })
+}
+
+test "only an admin removes an account, and never the first admin" {
+  with_crew(crew => {
+    for (caller, own_id) in [(crew.bob, bob_id), (crew.storage, storage_id)] {
+      for id in [ann_id, own_id] { expect caller.delete("/accounts/{id}").status() == 403 }
+    }
+
+    expect anonymous().delete("/accounts/{ann_id}").status() == 401
+    for caller in [admin(), crew.root] {
+      expect caller.delete("/accounts/999").status() == 404
+      expect refusal(caller.delete("/accounts/1")) == "409 first_admin"
+    }
+
+    expect account_names() == "admin root ann bob storage spare"
+    for caller in [crew.root, crew.ann, crew.bob] { expect caller.get("/objects").status() == 200 }
+    for agent in [crew.storage, crew.spare] { expect agent.get("/steps/due").status() == 200 }
+  })
+}
+
+test "a removed agent can't be given a step" {
+  with_crew(crew => {
+    remove_account("spare")
+    body = `{"kind":"App","name":"web","steps":[{"name":"drain","agent":"spare"}]}`
+    expect refusal(crew.bob.post("/objects", body)) == "422 unknown_agent"
+    expect scenes.inventory() == ""
+
+    disk = scenes.add("disk")
+    expect refusal(add_step(disk, "drain", "spare")) == "422 unknown_agent"
+    expect admin().get("/objects/{disk}").int_at("steps.size") == 0
+
+    step = add_step(disk, "snapshot", "storage").int_at("id")
+    id = crew.bob.post("/deletions", scenes.preview(disk).json_at("confirmation")).int_at("id")
+    expect refusal(scenes.hand_over(crew.bob, step, "spare")) == "422 unknown_agent"
+    expect refusal(scenes.hand_over_deletion(crew.bob, id, "storage", "spare"))
+      == "422 unknown_agent"
+    expect due(crew.storage) == "snapshot"
+  })
+}
+
+test "a removed account's name is free, but its id and its token aren't" {
+  with_crew(crew => {
+    remove_account("ann")
+    new_ann = add_account("ann", :agent)
+    expect admin().get("/accounts").json_at("items.5") == `{"id":7,"name":"ann","role":"agent"}`
+    expect refusal(admin().post("/accounts", `{"name":"ann","role":"agent"}`)) == "409 name_taken"
+
+    web = scenes.add("web")
+    step = add_step(web, "drain", "ann").int_at("id")
+    expect scenes.delete(web).status() == 201 and due(new_ann) == "drain"
+    expect scenes.finish(new_ann, step).status() == 204 and scenes.inventory() == ""
+    expect crew.ann.get("/objects").status() == 401
+
+    // The refusal above used up the id 8. Removing the newest account doesn't free its id either.
+    var last_bob = copy crew.bob
+    for id in [9, 10] {
+      remove_account("bob")
+      new_bob = add_account("bob", :operator)
+      expect new_bob.get("/accounts").int_at("items.5.id") == id
+      expect last_bob.get("/objects").status() == 401
+      last_bob = new_bob
+    }
+
+    expect refusal(admin().post("/accounts", `{"name":"bob","role":"admin"}`)) == "409 name_taken"
+    expect account_names() == "admin root storage spare ann bob"
+  })
+}
+
+test "what a removed operator registered stays, and what they confirmed goes on" {
+  with_crew(crew => {
+    api = crew.ann.post("/objects", `{"kind":"App","name":"api"}`)
+    body = `{"kind":"App","name":"web","steps":[{"name":"drain","agent":"storage"}]}`
+    web = crew.ann.post("/objects", body)
+    _ = crew.ann.post("/deletions", scenes.preview(web.int_at("id")).json_at("confirmation"))
+    remove_account("ann")
+
+    expect admin().get("/objects/{api.int_at("id")}").body == api.body
+    running = admin().get("/deletions/1")
+    expect running.text_at("status") == "running" and running.int_at("confirmed_by") == ann_id
+
+    expect scenes.finish(crew.storage, web.int_at("steps.0.id")).status() == 204
+    finished = admin().get("/deletions/1")
+    expect finished.text_at("status") == "finished" and finished.int_at("confirmed_by") == ann_id
+  })
+}
+
+test "a removal can be repeated with its key, and an admin can remove their own account" {
+  with_crew(crew => {
+    keyed = crew.root.with_header("idempotency-key", "bob has left")
+    for _ in 0..2 { expect keyed.delete("/accounts/{bob_id}").status() == 204 }
+    expect crew.root.delete("/accounts/{bob_id}").status() == 404
+
+    expect crew.root.delete("/accounts/{root_id}").status() == 204
+    expect crew.root.get("/accounts").status() == 401
+    expect keyed.delete("/accounts/{bob_id}").status() == 401
+    expect admin().post("/accounts", `{"name":"eve","role":"agent"}`).status() == 201
   })
 }

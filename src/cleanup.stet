@@ -67,7 +67,7 @@ pub fn unfinished(objects: sql.Rows<Objects>, steps: sql.Rows<Steps>) -> sql.Row
     from {objects}, lateral (
       select step.id, step.name, account.name as agent, step.failure_count, step.failure_reason,
         step.failure_count > 0 and step.retry_at is null as is_stuck, step.retry_at
-      from {steps} join {access.agents()} on account.id = step.agent_id
+      from {steps} join {access.agents_with_removed()} on account.id = step.agent_id
       where step.object_id = object.id and step.confirmed_at is null offset 0) open
     where object.state = 'doomed'
     """

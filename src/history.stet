@@ -39,7 +39,7 @@ Entry is Json {
 // Changes take turns, so the events' ids are in their order. A step never changes once it's
 // confirmed, so its own row says who did that, and nothing comes later.
 fn entries(operator: Operator, step_id: Int) -> sql.Rows<Entry> {
-  accounts = access.accounts(operator)
+  accounts = access.accounts_with_removed(operator)
   """
     select event.id as position, event.type as deed, maker.name as made_by, event.made_at,
       event.reason, giver.name as from_agent, taker.name as to_agent

@@ -36,6 +36,22 @@ test "a history has all that was done to a step, in order, even once its object 
   })
 }
 
+test "a history stays as it was when everyone in it is removed, and their names are taken" {
+  with_web_deleted(team => {
+    _ = (report(team.storage, snapshot, "broken"), retry(team.ops, snapshot))
+    _ = (hand_over(team.ops, snapshot, "spare"), finish(team.spare, snapshot))
+    before = admin().get("/steps/{snapshot}/history")
+    expect before.int_at("items.size") == 4
+
+    for name in ["storage", "ops", "spare"] {
+      scenes.remove_account(name)
+      expect admin().get("/steps/{snapshot}/history").body == before.body
+      _ = scenes.add_account(name, :agent)
+      expect admin().get("/steps/{snapshot}/history").body == before.body
+    }
+  })
+}
+
 test "a rest runs from the time of its report, and a retry leaves that in the history" {
   with_web_deleted(team => {
     _ = report(team.storage, snapshot, "busy", 2)

@@ -139,11 +139,15 @@ fn set_up_team(name: Str) -> Customer {
   _ = (scenes.hand_over(operator, failing, name), scenes.report(agent, failing, "{name} is down"))
   _ = (scenes.retry(operator, failing), scenes.report(agent, failing, "{name} is still down"))
   _ = scenes.hand_over_deletion(operator, deletion_id, "{name} spare", name)
+
+  removed = add_account("{name} removed", :admin)
+  scenes.remove_account("{name} removed")
   Customer {
     people: [operator, agent],
     refused: [
       (agent, "/* except /steps/due /steps/:id/confirmation /steps/:id/failures /healthz"),
-      (operator, "POST /accounts/*"),
+      (operator, "POST DELETE /accounts/*"),
+      (removed, "/* except /healthz"),
     ],
   }
 }

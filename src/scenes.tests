@@ -36,6 +36,14 @@ pub fn add_account(name: Str, role: Role) -> TestClient {
   with_token(name, admin().post("/accounts/{id}/token", "").text_at("token"))
 }
 
+// Removes the account that has this name now.
+pub fn remove_account(name: Str) {
+  listed = admin().get("/accounts")
+  names = List.filled_by(listed.int_at("items.size"), at => listed.text_at("items.{at}.name"))
+  at = names.find_where(each => each == name) else panic("no account has that name")
+  expect admin().delete("/accounts/{listed.int_at("items.{at}.id")}").status() == 204
+}
+
 // The names of the objects or steps in one of a reply's lists, as in "web db".
 pub fn names_at(reply: Reply, path: Str) -> Text {
   List.filled_by(reply.int_at("{path}.size"), at => reply.text_at("{path}.{at}.name")).join(" ")

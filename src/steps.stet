@@ -26,7 +26,7 @@ data Placed is Row { object_id: Int, step: Step }
 pub fn by_object(edit tx: Tx, object_ids: [Int]) -> Map<Int, List<Step>> {
   rows = tx.all<Placed>("""
     select step.object_id, step.id, step.name, account.name as agent, step.confirmed_at
-    from {access.steps()} join {access.agents()} on account.id = step.agent_id
+    from {access.steps()} join {access.agents_with_removed()} on account.id = step.agent_id
     where step.object_id = any({object_ids}) order by step.id
     """)
   var found = Map<Int, List<Step>>()

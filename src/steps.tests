@@ -31,6 +31,17 @@ test "a step needs an object and an agent" {
   })
 }
 
+test "an object and its preview still show the step of an agent that's been removed" {
+  with_server(() => {
+    (_, web) = (add_account("dns", :agent), scenes.add("web"))
+    step = add_step(web, "drain", "dns")
+    scenes.remove_account("dns")
+    expect admin().get("/objects/{web}").json_at("steps") == "[{step.body}]"
+    expect scenes.preview(web).json_at("doomed.0.steps") == "[{step.body}]"
+    expect admin().delete("/objects/{web}/steps/{step.int_at("id")}").status() == 204
+  })
+}
+
 test "an object has a hundred steps at most" {
   with_server(() => {
     _ = add_account("dns", :agent)

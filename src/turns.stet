@@ -6,7 +6,7 @@ import ./access { Caller }
 const lock_key = 1
 
 // Waits for the changes ahead of this one, and holds up later ones until the commit. So what a
-// change reads after this stays true. One of those ahead may have replaced the caller's token.
+// change reads after this stays true. One of those ahead may have ended the caller's token.
 pub fn wait(edit tx: Tx, caller: Caller) {
   claim if succeeds { access.check_token(_, caller) returned _ }
   claim before access.check_token(_, _) { Tx.execute_and_count returned _ }
