@@ -57,6 +57,7 @@ pub fn listed(page: Page<Standing>) -> Page<Listed> {
 }
 
 // Cleanup goes from the bottom up, so a step is due once its object's doomed dependents have gone.
+// A removed agent's step can't be offered to anyone, so it's stuck whatever was reported.
 // The `offset 0` makes Postgres look up each object's steps, and not pair every step with it.
 pub fn unfinished(objects: sql.Rows<Objects>, steps: sql.Rows<Steps>) -> sql.Rows<Standing> {
   """
@@ -65,8 +66,13 @@ pub fn unfinished(objects: sql.Rows<Objects>, steps: sql.Rows<Steps>) -> sql.Row
       not exists (select from {access.links_to_doomed_dependents()} where owner_id = object.id)
         as is_due
     from {objects}, lateral (
-      select step.id, step.name, account.name as agent, step.failure_count, step.failure_reason,
-        step.failure_count > 0 and step.retry_at is null as is_stuck, step.retry_at
+      select step.id, step.name, account.name as agent, step.failure_count,
+        coalesce(step.failure_reason,
+          case when account.removed_at is not null then 'its agent has been removed' end)
+          as failure_reason,
+        account.removed_at is not null or (step.failure_count > 0 and step.retry_at is null)
+          as is_stuck,
+        case when account.removed_at is null then step.retry_at end as retry_at
       from {steps} join {access.agents_with_removed()} on account.id = step.agent_id
       where step.object_id = object.id and step.confirmed_at is null offset 0) open
     where object.state = 'doomed'

@@ -128,3 +128,58 @@ test "reports that are sent at once are each counted, and the fifth leaves it st
     expect statuses == [204, 204, 204] and (stalled("count"), stalled("is_stuck")) == ("5", "true")
   })
 }
+
+const agent_is_removed: Str = `{"reason":"its agent has been removed","count":0,"is_stuck":true}`
+
+test "a removed agent's due step is stuck until it's handed over, whoever takes its name" {
+  with_web_deleted(team => {
+    scenes.remove_account("storage")
+    namesake = scenes.add_account("storage", :agent)
+    expect due(namesake) == "" and finish(namesake, snapshot).status() == 404
+    expect report(namesake, snapshot, "broken").status() == 404
+    expect finish(team.storage, snapshot).status() == 401
+
+    expect stuck() == "snapshot" and scenes.inventory() == "web disk"
+    for path in ["/steps/stuck", "/deletions/1/stall", "/objects/1/stall"] {
+      shown = team.ops.get(path)
+      expect shown.text_at("items.0.agent") == "storage"
+      expect shown.json_at("items.0.failure") == agent_is_removed
+    }
+
+    expect refusal(scenes.retry(team.ops, snapshot)) == "409 not_failed"
+    expect scenes.retry_deletion(team.ops, 1).int_at("count") == 0
+
+    expect scenes.hand_over(team.ops, snapshot, "storage").status() == 204
+    expect stuck() == "" and due(namesake) == "snapshot"
+    expect finish(namesake, snapshot).status() == 204 and scenes.inventory() == "web"
+    expect scenes.history(snapshot)
+      == ["handover by ops from storage to storage: retired", "confirmation by storage"]
+  })
+}
+
+test "a removed agent's step doesn't rest, and is still stuck after a retry" {
+  with_web_deleted(team => {
+    _ = report(team.storage, snapshot, "busy", 60)
+    scenes.remove_account("storage")
+    expect team.ops.get("/steps/stuck").json_at("items.0.failure")
+      == `{"reason":"busy","count":1,"is_stuck":true}`
+
+    expect scenes.retry(team.ops, snapshot).status() == 204
+    expect team.ops.get("/steps/stuck").json_at("items.0.failure") == agent_is_removed
+  })
+}
+
+test "a removed agent's step is stuck from when its object is doomed, even before it's due" {
+  scenes.with_server(() => {
+    (team, web) = (scenes.add_team(), scenes.add("web"))
+    _ = scenes.add_step(web, "dns", "network")
+    _ = scenes.add_step(scenes.add("disk", [web]), "snapshot", "storage")
+    scenes.remove_account("network")
+    expect stuck() == ""
+
+    expect scenes.delete(web).status() == 201 and stuck() == "dns"
+    expect scenes.names_at(team.ops.get("/deletions/1/stall"), "items") == "dns snapshot"
+    expect finish(team.storage, snapshot).status() == 204
+    expect stuck() == "dns" and scenes.inventory() == "web"
+  })
+}
