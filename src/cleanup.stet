@@ -37,6 +37,7 @@ pub data Unfinished is Json, Row {
 // Such a step, and how it has fared since it was last retried or handed over.
 pub data Standing is Row {
   step: Unfinished,
+  agent_id: Int,
   failure_count: Int,
   failure_reason: Text?,
   is_stuck: Bool,
@@ -66,7 +67,7 @@ pub fn unfinished(objects: sql.Rows<Objects>, steps: sql.Rows<Steps>) -> sql.Row
       not exists (select from {access.links_to_doomed_dependents()} where owner_id = object.id)
         as is_due
     from {objects}, lateral (
-      select step.id, step.name, account.name as agent, step.failure_count,
+      select step.id, step.name, account.name as agent, step.agent_id, step.failure_count,
         coalesce(step.failure_reason,
           case when account.removed_at is not null then 'its agent has been removed' end)
           as failure_reason,

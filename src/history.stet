@@ -77,18 +77,15 @@ pub fn add_retries(edit tx: Tx, operator: Operator, step_ids: [Int]) {
     """)
 }
 
-pub fn add_handovers(
-  edit tx: Tx,
-  operator: Operator,
-  step_ids: [Int],
-  from_id: Int,
-  to_id: Int,
-  reason: Reason,
-) {
+// A step, and the agent that it's to be taken from.
+pub data Held is Row { id: Int, agent_id: Int }
+
+pub fn add_handovers(edit tx: Tx, operator: Operator, steps: [Held], to_id: Int, reason: Reason) {
+  (step_ids, from_ids) = (steps.map(step => step.id), steps.map(step => step.agent_id))
   tx.execute("""
     insert into {access.step_events()}
       (step_id, type, made_by, made_at, reason, from_agent_id, to_agent_id)
     select unnest({step_ids}::bigint[]), 'handover', {operator.caller.id.account_id},
-      statement_timestamp(), {reason}, {from_id}, {to_id}
+      statement_timestamp(), {reason}, unnest({from_ids}::bigint[]), {to_id}
     """)
 }

@@ -52,7 +52,9 @@ claim never uses lifecycle.advance except [lifecycle.doom, cleanup.confirm]
 claim never uses history.add_failure except [cleanup.report_failure]
 
 // No step is handed to the agent that it's taken from.
-claim before history.add_handovers(_, _, _, from_id, to_id, _) { from_id != to_id }
+claim before history.add_handovers(_, _, held, to_id, _) {
+  every step in held { step.agent_id != to_id }
+}
 
 fn add_routes(edit router: http.Router<Caller>) {
   accounts.add_routes(edit router)

@@ -7,7 +7,7 @@ import server/http
 import server/verbs { Verbs }
 import ./access { Caller, Operator }
 import ./deletions
-import ./history
+import ./history { Held }
 import ./inputs { Name, Reason }
 import ./lifecycle { State }
 import ./stalls
@@ -42,10 +42,10 @@ fn retry(operator: Operator, edit tx: Tx, id: Int) {
   history.add_retries(edit tx, operator, [id])
 }
 
-// Returns the id of the agent with this name, unless that's `from_id`.
-fn successor_id(edit tx: Tx, from_id: Int, name: Name) -> Int {
+// Returns the id of the agent with this name, unless there's no other in `from_ids`.
+fn successor_id(edit tx: Tx, from_ids: [Int], name: Name) -> Int {
   id = steps.agent_named(edit tx, name)
-  if id == from_id {
+  if from_ids.all(from_id => from_id == id) {
     fail error.conflict("a handover needs another agent", code: "same_agent")
   }
 
@@ -61,8 +61,9 @@ fn hand_over(operator: Operator, edit tx: Tx, id: Int, handover: Handover) {
     fail error.conflict("the step's object isn't being deleted", code: "not_doomed")
   }
 
-  to_id = successor_id(edit tx, target.agent_id, handover.agent)
-  history.add_handovers(edit tx, operator, [id], target.agent_id, to_id, handover.reason)
+  to_id = successor_id(edit tx, [target.agent_id], handover.agent)
+  held = Held { id, agent_id: target.agent_id }
+  history.add_handovers(edit tx, operator, [held], to_id, handover.reason)
 }
 
 data Changed is Json { count: Int }
@@ -86,16 +87,18 @@ data StallHandover is Json { from: Name, agent: Name, reason: Reason }
 fn hand_over_stall(operator: Operator, edit tx: Tx, id: Int, handover: StallHandover) -> Changed {
   claim history.add_handovers.calls.size <= 1
   claim if succeeds {
-    any history.add_handovers(_, _, step_ids, _, _, _) returned _ { result.count == step_ids.size }
+    any history.add_handovers(_, _, moved, _, _) returned _ { result.count == moved.size }
   }
 
   turns.wait(edit tx, operator.caller.id)
   root_id = deletions.root_id(edit tx, id)
-  from_id = steps.agent_named(edit tx, handover.from)
-  to_id = successor_id(edit tx, from_id, handover.agent)
+  from_ids = steps.agents_ever_named(edit tx, handover.from)
+  to_id = successor_id(edit tx, from_ids, handover.agent)
 
+  // The successor may have taken a removed agent's name, and then it keeps the steps that it has.
   stall = stalls.steps_below(edit tx, root_id)
-  step_ids = tx.all<Int>("select id from {stall} where agent = {handover.from}")
-  history.add_handovers(edit tx, operator, step_ids, from_id, to_id, handover.reason)
-  Changed { count: step_ids.size }
+  named = tx.all<Held>("select id, agent_id from {stall} where agent = {handover.from}")
+  held = named.filter(step => step.agent_id != to_id)
+  history.add_handovers(edit tx, operator, held, to_id, handover.reason)
+  Changed { count: held.size }
 }

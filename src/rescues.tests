@@ -177,6 +177,56 @@ test "a deletion's rescue needs an operator, a deletion, and two agents that dif
   })
 }
 
+test "a deletion's handover takes a removed agent's steps, even if an operator has its name" {
+  with_web_deleted(team => {
+    scenes.remove_account("storage")
+    expect refusal(hand_over_deletion(team.ops, 1, "storage", "storage")) == "422 unknown_agent"
+    if each(false, true) { _ = scenes.add_account("storage", :operator) }
+
+    expect hand_over_deletion(team.ops, 1, "storage", "spare").int_at("count") == 1
+    expect due(team.spare) == "snapshot" and stuck() == ""
+    expect history(snapshot) == ["handover by ops from storage to spare: retired"]
+
+    scenes.remove_account("ops")
+    expect refusal(hand_over_deletion(scenes.admin(), 1, "ops", "spare")) == "422 unknown_agent"
+  })
+}
+
+// Starts with deletion 1, of an object with the steps 1 to 3. Each is for another agent named
+// `storage`, and only the last of those hasn't been removed. The scene is given that one.
+fn with_namesakes(scene: fn(scenes.Team, scenarios.TestClient)) {
+  scenes.with_server(() => {
+    (team, disk) = (scenes.add_team(), add("disk"))
+    var storage = copy team.storage
+    for name in ["first", "second"] {
+      _ = add_step(disk, name, "storage")
+      scenes.remove_account("storage")
+      storage = scenes.add_account("storage", :agent)
+    }
+
+    _ = (add_step(disk, "third", "storage"), scenes.delete(disk))
+    expect stuck() == "first second" and due(storage) == "third"
+    scene(team, storage)
+  })
+}
+
+test "a deletion's handover takes the steps of every agent that has had the name" {
+  with_namesakes((team, storage) => {
+    expect hand_over_deletion(team.ops, 1, "storage", "spare").int_at("count") == 3
+    expect due(team.spare) == "first second third" and due(storage) == "" and stuck() == ""
+  })
+}
+
+test "a deletion's handover gives a new agent the steps of its removed namesakes" {
+  with_namesakes((team, storage) => {
+    _ = report(storage, 3, "broken")
+    expect hand_over_deletion(team.ops, 1, "storage", "storage").int_at("count") == 2
+    expect due(storage) == "first second" and stuck() == "third"
+    expect history(3) == ["failure by storage: broken"]
+    expect hand_over_deletion(team.ops, 1, "storage", "storage").int_at("count") == 0
+  })
+}
+
 test "whatever fails, a deletion's handover is all or nothing, and its key gets the first count" {
   set_time_limit(5m)
   with_web_deleted(team => {

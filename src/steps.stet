@@ -34,9 +34,19 @@ pub fn by_object(edit tx: Tx, object_ids: [Int]) -> Map<Int, List<Step>> {
   found
 }
 
+fn unknown_agent() -> error.Error {
+  error.new(422, "no agent has that name", code: "unknown_agent")
+}
+
 pub fn agent_named(edit tx: Tx, name: Name) -> Int {
-  tx.one<Int>("select id from {access.agents()} where name = {name}")
-    else fail error.new(422, "no agent has that name", code: "unknown_agent")
+  tx.one<Int>("select id from {access.agents()} where name = {name}") else fail unknown_agent()
+}
+
+// A removed agent's steps go on showing its name, even once another account has that.
+pub fn agents_ever_named(edit tx: Tx, name: Name) -> List<Int> {
+  ids = tx.all<Int>("select id from {access.agents_with_removed()} where name = {name}")
+  if ids.is_empty() { fail unknown_agent() }
+  ids
 }
 
 pub fn check_is_unfinished(confirmed_at: Moment?) {
