@@ -39,22 +39,28 @@ table Rest | retry_in: Int? {
 }
 
 // `reports` are those since it was last retried or handed over, and `history` is as
-// `scenes.history` gives it.
+// `scenes.history` gives it. An orphan belongs to an account of that name that's been removed.
 data Step {
   slot: Int,
   agent: Agent,
+  is_orphan: Bool = false,
   reports: List<Rest> = [],
   has_rested: Bool = false,
   history: List<Text> = [],
 }
 
-fn Step.is_stuck(self) -> Bool { @reports.size >= 5 or @reports.last() == some(:stuck) }
+fn Step.belongs_to(self, agent: Agent) -> Bool { @agent == agent and not @is_orphan }
+
+fn Step.is_stuck(self) -> Bool {
+  @is_orphan or @reports.size >= 5 or @reports.last() == some(:stuck)
+}
 
 fn Step.is_held_back(self) -> Bool { @is_stuck() or not (@reports.is_empty() or @has_rested) }
 
 type Model {
   items: List<Item>,
   agents: List<TestClient>,
+  removed_agents: List<(Agent, TestClient)> = [],
   steps: Map<Int, Step> = Map(),        // by id, including the confirmed ones
   previews: Map<Int, Preview> = Map(),  // each root's latest
   deletions: List<Deletion> = [],
@@ -192,7 +198,7 @@ fn Model.change_step(edit self, id: Int, entry: Str, change: fn(edit Step)) {
 fn Model.finish_step(edit self, agent: Agent, id: Int) {
   (step, is_open) = (@step(id), @is_open(id))
   is_early = is_open and not @is_at_the_bottom(step.slot)
-  status = if agent != step.agent { 404 } else if is_early { 409 } else { 204 }
+  status = if not step.belongs_to(agent) { 404 } else if is_early { 409 } else { 204 }
   expect scenes.finish(@agents[Int(agent)], id).status() == status
   if status != 204 or not is_open { return }
   @items[step.slot].open_step_ids.retain(other => other != id)
@@ -206,7 +212,7 @@ fn outcome(reply: Reply) -> Text {
 
 fn Model.report(edit self, agent: Agent, id: Int, rest: Rest) {
   answer = outcome(scenes.report(@agents[Int(agent)], id, rest.name, rest.retry_in))
-  if agent != @step(id).agent {
+  if not @step(id).belongs_to(agent) {
     expect answer == "404"
   } else if not @is_open(id) {
     expect answer == "confirmed"
@@ -249,6 +255,7 @@ fn Model.note_handover(edit self, id: Int, agent: Agent) {
   entry = "handover by admin from {@step(id).agent.name} to {agent.name}: retired"
   @change_step(id, entry, step => {
     step.agent = agent
+    step.is_orphan = false
     step.reports.clear()
   })
 }
@@ -259,7 +266,7 @@ fn Model.hand_over(edit self, id: Int, agent: Agent) {
     expect answer == "confirmed"
   } else if @items[@step(id).slot].phase == :live {
     expect answer == "not_doomed"
-  } else if @step(id).agent == agent {
+  } else if @step(id).belongs_to(agent) {
     expect answer == "same_agent"
   } else {
     expect answer == "204"
@@ -290,14 +297,45 @@ fn Model.hand_over_deletion(edit self, pick: u8, from: Agent) {
   for id in ids { @note_handover(id, agent) }
 }
 
+// Removes an agent's account, and adds another with its name.
+fn Model.replace_agent(edit self, agent: Agent) {
+  scenes.remove_account(agent.name)
+  @removed_agents.push((agent, @agents[Int(agent)]))
+  @agents[Int(agent)] = scenes.add_account(agent.name, :agent)
+  for id in @steps.keys() {
+    edit step = @steps.get(id) else panic("it's one of the keys")
+    if step.agent == agent { step.is_orphan = true }
+  }
+}
+
+// Hands a deletion's steps over from an agent's name to the same name.
+fn Model.adopt_orphans(edit self, pick: u8, agent: Agent) {
+  (deletion_id, stall) = @pick_stall(pick) else return
+  reply = scenes.hand_over_deletion(admin(), deletion_id, agent.name, agent.name)
+  if not @removed_agents.any(removed => removed.0 == agent) {
+    expect outcome(reply) == "same_agent"
+    return
+  }
+
+  ids = stall.filter(id => @step(id).agent == agent and @step(id).is_orphan)
+  expect reply.int_at("count") == ids.size
+  for id in ids { @note_handover(id, agent) }
+}
+
 // Each step in a list has its agent, and its failure if it has one.
 fn Model.compare_steps(self, listed: Reply) {
   for at, id in ids_in_order(listed, "items") {
     (step, shown) = (@step(id), listed.json_at("items.{at}"))
     expect listed.text_at("items.{at}.agent") == step.agent.name
-    expect shown.contains(`"failure"`) == not step.reports.is_empty()
-    latest = step.reports.last() else continue
-    expect listed.text_at("items.{at}.failure.reason") == latest.name
+    expect shown.contains(`"failure"`) == (step.is_orphan or not step.reports.is_empty())
+    if step.reports.is_empty() and not step.is_orphan { continue }
+    reason = if step.reports.last() is some(latest) {
+      latest.name
+    } else {
+      "its agent has been removed"
+    }
+
+    expect listed.text_at("items.{at}.failure.reason") == reason
     expect listed.int_at("items.{at}.failure.count") == step.reports.size
     expect listed.json_at("items.{at}.failure.is_stuck") == "{step.is_stuck()}"
     expect shown.contains(`"retry_at"`) == not step.is_stuck()
@@ -426,6 +464,8 @@ fn Model.settle(edit self) {
     @compare_steps(offered)
   }
 
+  for (_, removed) in @removed_agents { expect removed.get("/steps/due").status() == 401 }
+
   stuck = admin().get("/steps/stuck")
   expect ids_in_order(stuck, "items") == @step_ids(_ => true).filter(id => @step(id).is_stuck())
   @compare_steps(stuck)
@@ -470,7 +510,8 @@ fn Model.delete_first_root(edit self) {
   if @items[root].phase == :live { @delete(root) }
 }
 
-// Every deletion ends if its agents do what's due, even two that share their dependents.
+// Every deletion ends if its agents do what's due, even two that share their dependents. An orphan
+// has to be handed over first.
 fn Model.run_to_the_end(edit self) {
   for _ in 0..2 {
     @delete_first_root()
@@ -478,6 +519,8 @@ fn Model.run_to_the_end(edit self) {
   }
 
   while @step_ids(slot => @is_at_the_bottom(slot)).first() is some(id) {
+    if @step(id).is_orphan { @hand_over(id, :dns) }
+
     // Each agent tries it twice, and only one of the four calls does anything.
     for _ in 0..2 {
       for agent in Agent.all { @finish_step(agent, id) }
@@ -531,6 +574,8 @@ type Trouble =
   | hand_over(u8, Agent)
   | retry_deletion(u8)
   | hand_over_deletion(u8, Agent)
+  | replace_agent(Agent)
+  | adopt_orphans(u8, Agent)
   | delete_first_root
 
 // Ten moves of the clock come to less than a day.
@@ -576,6 +621,8 @@ test "the server agrees with a plain inventory when steps fail" (
         }
         :retry_deletion(pick) => model.retry_deletion(pick)
         :hand_over_deletion(pick, from) => model.hand_over_deletion(pick, from)
+        :replace_agent(agent) => model.replace_agent(agent)
+        :adopt_orphans(pick, agent) => model.adopt_orphans(pick, agent)
         :delete_first_root => model.delete_first_root()
       }
 
