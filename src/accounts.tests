@@ -219,3 +219,42 @@ test "a removal can be repeated with its key, and an admin can remove their own 
     expect admin().post("/accounts", `{"name":"eve","role":"agent"}`).status() == 201
   })
 }
+
+test "of two admins who remove each other at once, one stays" {
+  with_server(() => {
+    (ann, bob) = (add_account("ann", :admin), add_account("bob", :admin))
+    statuses = simulate(only: [], () => {
+      tasks.all(() => ann.delete("/accounts/3").status(), () => bob.delete("/accounts/2").status())
+    })
+
+    expect (statuses, account_names()) is ((204, 401), "admin ann") | ((401, 204), "admin bob")
+  })
+}
+
+test "someone who's being removed can't race that to get a token that works" {
+  with_server(() => {
+    ann = add_account("ann", :admin)
+    (removed, renewed) = simulate(only: [], () => {
+      tasks.all(() => admin().delete("/accounts/2"), () => ann.post("/accounts/2/token", ""))
+    })
+
+    expect removed.status() == 204 and renewed.status() is 201 | 401
+    if renewed.status() == 201 {
+      expect scenes.with_token("ann", renewed.text_at("token")).get("/accounts").status() == 401
+    }
+  })
+}
+
+test "a step isn't lost if it's handed to an agent as that's being removed" {
+  scenes.with_web_deleted(team => {
+    statuses = simulate(only: [], () => {
+      tasks.all(
+        () => admin().delete("/accounts/5").status(),  // spare
+        () => scenes.hand_over(team.ops, scenes.snapshot, "spare").status(),
+      )
+    })
+
+    expect (statuses, due(team.storage), scenes.stuck()) is ((204, 422), "snapshot", "")
+      | ((204, 204), "", "snapshot")
+  })
+}

@@ -37,3 +37,12 @@ with server() as port:
     assert Client(port).ok("GET", "/steps/stuck")["items"] == []
     history = timed("history", Client(port), "GET", f"{path}/history")["items"]
     assert [entry["type"] for entry in history] == ["handover", "failure", "failure", "retry"]
+
+    # The agent that has them all is removed, and a new one with its name takes them over.
+    timed("removal", Client(port), "DELETE", "/accounts/3")
+    assert len(timed("stuck", Client(port), "GET", "/steps/stuck")["items"]) == 500
+    token = Client(port).add_agent("spare")
+    adoption = {**HANDOVER, "from": "spare"}
+    assert timed("handover", Client(port), "POST", f"{deletion}/handover", adoption)["count"] == 49_000
+    assert Client(port).ok("GET", "/steps/stuck")["items"] == []
+    assert len(timed("due", Client(port, token), "GET", "/steps/due")["items"]) == 500

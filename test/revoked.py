@@ -14,8 +14,8 @@ DNS, ANN = 2, 3  # an agent and an admin
 
 
 def saved_rows():
-    tables = ["(select id, name, role from account)", "object", "link", "step", "step_event",
-              "deletion"]
+    tables = ["(select id, name, role, removed_at from account)", "object", "link", "step",
+              "step_event", "deletion"]
     return [sql(f"select saved::text from {table} saved order by 1") for table in tables]
 
 
@@ -30,6 +30,7 @@ with server(0) as first, server(1) as second, ThreadPoolExecutor(2) as pool:
     for account, method, path, body in [
         (ANN, "POST", "/accounts", {"name": "eve", "role": "admin"}),
         (ANN, "POST", "/accounts/5/token", None),
+        (ANN, "DELETE", "/accounts/5", None),
         (ANN, "POST", "/objects", {"kind": "App", "name": "api"}),
         (ANN, "PUT", "/objects/1/protection", None),
         (ANN, "DELETE", "/objects/1/protection", None),
