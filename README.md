@@ -9,7 +9,7 @@ Postgres 14 or later has to be installed.
     stet run        # serves http://127.0.0.1:8080, on a development database
     stet release    # builds out/, which runs on the database that DATABASE_URL names
 
-HOST and PORT say where it listens, and HOSTS lists the names that it answers to. Any number of copies can share a database.
+HOST and PORT say where it listens, and HOSTS lists the names that it answers to. Any number of copies can share a database. A build from before accounts could be removed won't start on a database that this one has migrated. One that's still running can't add accounts, and takes removed agents for current ones, so stop it before removing any.
 
 In another shell with the same ADMIN_TOKEN, and with an empty database:
 
@@ -41,7 +41,8 @@ Each takes a bearer token, apart from `GET /healthz`. An admin may also do all t
 |-|-|-|
 | Admin | `POST /accounts` | Adds an account from a `name` and a `role`: `agent`, `operator` or `admin` |
 | | `POST /accounts/:id/token` | Gives it a new token, and ends the last one that this gave. ADMIN_TOKEN works until the setting is changed |
-| Operator | `GET /accounts` | Lists the accounts |
+| | `DELETE /accounts/:id` | Removes any account but the first admin's, for good, and frees its name. An agent's unfinished steps stay, and are stuck once their objects are doomed |
+| Operator | `GET /accounts` | Lists the accounts that haven't been removed |
 | | `POST /objects` | Registers a `kind` and a `name`, with an optional `namespace`, `is_protected`, `owner_ids` and `steps` |
 | | `GET /objects` | Lists objects, by `kind`, `namespace`, `name` or `owner_id` |
 | | `GET /objects/:id` | Shows one with its owners, its steps and its `state`, `live` or `doomed` |
@@ -58,17 +59,17 @@ Each takes a bearer token, apart from `GET /healthz`. An admin may also do all t
 | | `POST /steps/:id/retry` | Clears a step's failure and its count |
 | | `POST /steps/:id/handover` | Gives a doomed object's step to another `agent`, for a `reason`, and clears its failure |
 | | `POST /deletions/:id/retry` | Retries each step in its stall that has a failure, and gives their `count` |
-| | `POST /deletions/:id/handover` | Hands each step in its stall that belongs to `from` to an `agent`, for a `reason`, and gives their `count` |
+| | `POST /deletions/:id/handover` | Hands each step in its stall that belongs to `from` to an `agent`, for a `reason`, and gives their `count`. `from` may name a removed agent |
 | | `GET /steps/:id/history` | Lists each `failure`, `retry`, `handover` and `confirmation`, oldest first, with its `type`, `by`, `at` and any `reason`. A handover has `from` and `agent` too |
 | Agent | `GET /steps/due` | Lists the agent's steps that can be done now, apart from those that are resting or stuck |
 | | `PUT /steps/:id/confirmation` | Confirms one, and removes all that was only waiting for it. It's safe to repeat |
 | | `POST /steps/:id/failures` | Reports that a due one failed, for a `reason`. It rests for `retry_in` seconds. Without that, or from its fifth failure, it's stuck |
 
-In a stall, a due list or the stuck list, a step that has failed since it was last retried or handed over has a `failure`, with the latest `reason`, the `count`, `is_stuck`, and `retry_at` unless it's stuck.
+In a stall, a due list or the stuck list, a step that has failed since it was last retried or handed over has a `failure`, with the latest `reason`, the `count`, `is_stuck`, and `retry_at` unless it's stuck. A removed agent's step always has one, and is stuck until it's handed over.
 
 A list has `items`, and a `next` to pass as `after` if there's more. Its `limit` is 500 at most. A change that's sent again with the same `Idempotency-Key` header isn't made twice, apart from a new token.
 
-A refusal is JSON, with an `error` and often a `code`. With 409 that's `blocked`, `preview_changed`, `doomed`, `owner_doomed`, `not_due`, `confirmed`, `not_failed`, `not_doomed`, `same_agent`, `cycle` or `name_taken`. With 422 it's `unknown_owner`, `unknown_agent`, `too_many_steps` or `cascade_too_large`.
+A refusal is JSON, with an `error` and often a `code`. With 409 that's `blocked`, `preview_changed`, `doomed`, `owner_doomed`, `not_due`, `confirmed`, `not_failed`, `not_doomed`, `same_agent`, `cycle`, `name_taken` or `first_admin`. With 422 it's `unknown_owner`, `unknown_agent`, `too_many_steps` or `cascade_too_large`.
 
 ## What's proved, checked and tested
 **Proved,** for whatever objects and links were loaded:
@@ -93,16 +94,18 @@ These proofs stop at the SQL. They know which calls are made, and not which rows
 - confirms a step that isn't due, or changes one that's confirmed
 - changes a step's agent or its failure without adding that to its history, or alters or removes an entry
 - records a failure of a step that isn't due or in the name of anyone but its agent, a retry of a step with no failure, or a handover of a live object's step or to anyone but another agent
+- removes the first admin, leaves a removed account with a token, alters one or brings it back, or deletes any account's row or changes its id
 
 **Only tested:**
 - the SQL that loads a cascade, finds what holds an object, and saves the approved set and the outcome
 - that all that can go is gone, so a deletion never stalls without a step to name
-- that a due step is always offered to one agent, resting or listed as stuck, and how its failures are counted
+- that a due step is always offered to one agent, resting or listed as stuck, even once its agent is removed, and how its failures are counted
 - the replies, including previews, stalls, due steps, histories and a deletion's counts
 - that recorded times are in the order of the changes, the limits on a cascade's size, and that its cost stays in proportion when Postgres's statistics are old
 - that links form no cycle, and the lock itself
 - who may call what and confirm which step, even after a handover, though the compiler keeps a route from taking a caller of any role unless it's in src/cleanup.stet
-- that the second check of a token refuses one that was replaced
+- that the second check of a token refuses one that was replaced, or whose account was removed
+- that a removed account isn't listed and can't be given a step, and that its steps and histories are still shown
 - that a token isn't stored, and that no reply to another operator or agent depends on it
 
-Tests compare the server with a plain model, on inventories of six objects with two agents, stale previews, failures and rescues. Others race each kind of edit against a deletion and an agent against a handover, inject crashes and lost replies, and send bad writes straight to the database. The simulations try only some of the orders and faults. The scripts in test/ need Python 3 and psql. They race two copies of the built server, queue edits behind a deletion, an agent's changes behind a handover and changes behind their token's replacement, run the largest cascades, alone and overlapping, and rescue the one with the most steps.
+Tests compare the server with a plain model, on inventories of six objects with two agents, stale previews, failures, rescues and removed agents. Others race each kind of edit against a deletion, an agent against a handover and admins against their removal, inject crashes and lost replies, and send bad writes straight to the database. The simulations try only some of the orders and faults. The scripts in test/ need Python 3 and psql. They race two copies of the built server, queue edits behind a deletion, an agent's changes behind a handover and changes behind their token's replacement or an account's removal, run the largest cascades, alone and overlapping, and rescue the one with the most steps.
