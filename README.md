@@ -72,19 +72,22 @@ A list has `items`, and a `next` to pass as `after` if there's more. Its `limit`
 A refusal is JSON, with an `error` and often a `code`. With 409 that's `blocked`, `preview_changed`, `doomed`, `owner_doomed`, `not_due`, `confirmed`, `not_failed`, `not_doomed`, `same_agent`, `cycle`, `name_taken` or `first_admin`. With 422 it's `unknown_owner`, `unknown_agent`, `too_many_steps` or `cascade_too_large`.
 
 ## What's proved, checked and tested
-**Proved,** for whatever objects and links were loaded:
-- Previews and confirmations get the rows as they were loaded. Putting those in order loses, changes and adds no object, owner or mark.
-- A cascade dooms its root and each object whose live owners are all doomed, and nothing else. An object is spared just when it loses an owner and isn't doomed, and is kept by exactly its other live owners.
-- A confirmation is approved just when it names exactly the doomed objects, and none of them has a protection mark or a surviving owner.
-- A confirmation that succeeds asks for one deletion to be saved, with exactly the root and the objects that its caller named, and only if nothing in what it loaded blocks them. No other route calls the code that saves one.
-- A doomed object is chosen for removal just when nothing holds it and all of its loaded dependents are chosen too.
-- Starting a deletion and saving a step's confirmation each run that choice before they succeed. Which objects they run it on is only tested. No other route runs it, so a report, a retry or a handover doesn't.
-- A report that succeeds asks for one failure to be saved, with its caller's reason, and only after loading a step that's due. It asks for the rest that was given, or for none if four or more failures were loaded. No other route calls the code that saves one.
-- No handover is asked for from an agent to itself. A deletion's retry or handover answers with the number of steps that it asked to change. Choosing those steps is only tested.
+**Proved.** The proofs cover the decisions that the server makes from what it has loaded, and which of its functions each route calls. They stop at the SQL: that the right rows are loaded and saved is only tested, apart from the checks at run time below.
 
-It's also proved that a change takes the lock by which changes take turns before it writes, and reads nothing before it takes it, apart from finding its caller. It calls the check of its caller's token again after it has the lock, and goes no further if that fails.
+Deleting:
+- A cascade is worked out from the objects, owners and marks just as they were loaded, with none lost, changed or added.
+- It dooms its root and each object whose live owners are all doomed, and nothing else. An object that loses an owner and isn't doomed is spared, and is kept by exactly its other live owners. That a preview shows these answers is only tested.
+- A deletion starts only if the operator named exactly the doomed objects, and none of them has a protection mark or a surviving owner. It's started once, for that root and those objects, and only by `POST /deletions`. That the route accepts every such request within the size limits is only tested.
+- A doomed object is chosen for removal just when its steps are finished and each of its doomed dependents is chosen too. Finding the unfinished steps and the dependents is only tested.
+- Starting a deletion and finishing a step both call the code that removes objects, and no other route does. That this code makes the choice above, for the right objects, and removes just the chosen ones is only tested.
 
-These proofs stop at the SQL. They know which calls are made, and not which rows a statement reads or changes.
+Failures and rescues:
+- A report that succeeds records one failure, with the agent's reason, and no other route records one. The step rests as long as the agent asked, or is stuck if it gave no time or this is the fifth failure or later. The report first has to find a due step. That this is the reported step, with the right count of failures, is only tested.
+- No step is handed from an agent to itself.
+- A deletion's retry or handover answers with the number of steps that it chose to change. Choosing them is only tested.
+
+Taking turns:
+- A change waits for its turn before it writes, and before it reads anything but who its caller is. It then checks the caller's token again, and stops if that check fails. The lock and the check are themselves only tested.
 
 **Checked at run time.** Loaded objects are checked to be in order, with owners first. Whichever route sends it, Postgres refuses a change that:
 - dooms an object that has a mark or a live owner, even if it removes it at once
