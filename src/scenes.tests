@@ -77,6 +77,8 @@ pub fn delete(id: Int) -> Reply { confirm(preview(id)) }
 // The names of the objects that haven't been removed, oldest first.
 pub fn inventory() -> Text { names_at(admin().get("/objects"), "items") }
 
+pub fn deletion_count() -> Int { admin().get("/deletions").int_at("items.size") }
+
 pub fn finish(agent: TestClient, step_id: Int) -> Reply {
   agent.put("/steps/{step_id}/confirmation", "")
 }
@@ -164,5 +166,40 @@ pub fn with_web_deleted(scene: fn(Team)) {
     _ = (add_step(web, "dns", "network"), add_step(add("disk", [web]), "snapshot", "storage"))
     expect delete(web).status() == 201
     scene(team)
+  })
+}
+
+// The clients, and the ids of the objects and steps, in `with_cluster`.
+pub data Cluster {
+  root: TestClient,
+  ann: TestClient,
+  storage: TestClient,
+  web: Int,
+  api: Int,
+  disk: Int,
+  tls: Int,
+  snapshot: Int,
+  revoke: Int,
+}
+
+// Starts with the admin `root`, the operator `ann` and the agent `storage`, whose ids are 2 to 4.
+// `web` owns `disk`, which has the step `snapshot`, and shares `tls`, which has `revoke`, with `api`.
+pub fn with_cluster(scene: fn(Cluster)) {
+  with_server(() => {
+    (root, ann) = (add_account("root", :admin), add_account("ann", :operator))
+    storage = add_account("storage", :agent)
+    (web, api) = (add("web"), add("api"))
+    (disk, tls) = (add("disk", [web]), add("tls", [web, api]))
+    scene(Cluster {
+      root,
+      ann,
+      storage,
+      web,
+      api,
+      disk,
+      tls,
+      snapshot: add_step(disk, "snapshot", "storage").int_at("id"),
+      revoke: add_step(tls, "revoke", "storage").int_at("id"),
+    })
   })
 }
