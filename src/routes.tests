@@ -1,5 +1,6 @@
 import keys
 import server/scenarios { Reply, anonymous }
+import server/test_db
 import ./scenes { admin, names_at, with_cluster }
 
 with scenarios, Keys, keys.KeyChecks = scenes.test_keys()
@@ -49,4 +50,114 @@ test "a body that says no is refused, and confirms or marks nothing" {
     expect admin().get("/deletions/1").text_at("status") == "finished"
     expect cluster.storage.put(path, "").status() == 204
   })
+}
+
+// ## Every route
+// These find the routes by themselves, including any that are added later.
+
+// `text` is as in "GET /objects/:id", and `path` has a 1 for each id.
+data Served { text: Text, method: Text, path: Text }
+
+fn served() -> List<Served> {
+  found = scenarios.served_routes().filter(((_, pattern)) => pattern != "/healthz")
+  expect not found.is_empty()
+  found.map(((method, pattern)) => Served {
+    text: "{method} {pattern}",
+    method,
+    path: scenarios.fill_in_path(pattern, ["1"])[0],
+  })
+}
+
+// As README.md gives them.
+fn parameters_of(route: Str) -> List<Text> {
+  match route {
+    "GET /objects" => ["after", "limit", "kind", "namespace", "name", "owner_id"]
+    "GET /deletions" => ["after", "limit", "status"]
+    "GET /accounts" | "GET /deletions/:id/objects" | "GET /deletions/:id/stall" => [
+      "after", "limit",
+    ]
+    "GET /objects/:id/stall" | "GET /steps/:id/history" => ["after", "limit"]
+    "GET /steps/due" | "GET /steps/stuck" => ["after", "limit"]
+    else => []
+  }
+}
+
+const routes_with_a_body: List<Text> = [
+  "POST /accounts",
+  "POST /objects",
+  "POST /objects/:id/steps",
+  "POST /deletions",
+  "POST /deletions/:id/handover",
+  "POST /steps/:id/handover",
+  "POST /steps/:id/failures",
+]
+
+// Runs `send` on a cluster in which each id 1 is found, and checks that nothing was saved.
+fn expect_no_change(send: fn()) {
+  with_cluster(cluster => {
+    expect scenes.delete(cluster.api).status() == 201
+    before = test_db.read_rows()
+    send()
+    expect test_db.read_rows() == before
+  })
+}
+
+test "each route takes its own parameters, and refuses any other by name" {
+  // The values are good for any route that takes them.
+  queries = [
+    "after=", "limit=1", "kind=App", "namespace=", "name=web", "owner_id=1", "status=running",
+    "id=1", "root_id=1", "Limit=1", "dry_run", "force=",
+  ]
+
+  expect_no_change(
+    () => for route in served() {
+      for query in queries {
+        (name, reply) = (query.cut('=').0, admin().call(route.method, "{route.path}?{query}", ""))
+        if parameters_of(route.text).has(name) {
+          expect reply.status() == 200
+        } else {
+          expect refuses_parameter(reply, name) and reply.text_at("field") == name
+        }
+      }
+    }
+  )
+}
+
+test "each change refuses a body that it doesn't take" {
+  expect_no_change(
+    () => for route in served().filter(route => route.method != "GET") {
+      for body in [`{"ok":false}`, `{"ok":null}`, "false", "null", "[]", `""`, "no", " ", `{}{}`] {
+        expect admin().call(route.method, route.path, body).status() == 400
+      }
+    }
+  )
+}
+
+test "a change that takes no body treats an empty object as none" {
+  with_cluster(
+    _ => for route in served() {
+      if route.method == "GET" or routes_with_a_body.has(route.text) { continue }
+
+      // Nothing has this id, so each request finds what the last one did.
+      path = route.path.replace("1", "99")
+      for body in ["", `{}`, " \{ }\n"] {
+        expect admin().call(route.method, path, body).status() == 404
+      }
+    }
+  )
+}
+
+test "a caller who may not use a route is told that first" {
+  with_cluster(
+    cluster => for route in served() {
+      path = route.path.replace("1", "99")
+      for caller in [anonymous(), cluster.storage, cluster.ann] {
+        usual = caller.call(route.method, path, "").status()
+        expected = if usual is 401 | 403 { usual } else { 400 }
+        expect caller.call(route.method, "{path}?dry_run", "").status() == expected
+        if route.method == "GET" { continue }
+        expect caller.call(route.method, path, `{"ok":false}`).status() == expected
+      }
+    }
+  )
 }
