@@ -69,6 +69,8 @@ In a stall, a due list or the stuck list, a step that has failed since it was la
 
 A list has `items`, and a `next` to pass as `after` if there's more. Its `limit` is 500 at most. A change that's sent again with the same `Idempotency-Key` header isn't made twice, apart from a new token.
 
+Every route but `/healthz` refuses a query parameter that it doesn't take with 400, and names it in the `error`. So there's no dry run but a preview. A change that takes no body accepts only none or `{}`. A 401 or a 403 comes before either refusal.
+
 A refusal is JSON, with an `error` and often a `code`. With 409 that's `blocked`, `preview_changed`, `doomed`, `owner_doomed`, `not_due`, `confirmed`, `not_failed`, `not_doomed`, `same_agent`, `cycle`, `name_taken` or `first_admin`. With 422 it's `unknown_owner`, `unknown_agent`, `too_many_steps` or `cascade_too_large`.
 
 ## What's proved, checked and tested
@@ -103,6 +105,7 @@ Taking turns:
 - the SQL that loads a cascade, finds what holds an object, and saves the approved set and the outcome
 - that all that can go is gone, so a deletion never stalls without a step to name
 - that a due step is always offered to one agent, resting or listed as stuck, even once its agent is removed, and how its failures are counted
+- that each route refuses a parameter or a body that it doesn't take, though the compiler keeps a route from being added without that check
 - the replies, including previews, stalls, due steps, histories and a deletion's counts
 - that recorded times are in the order of the changes, the limits on a cascade's size, and that its cost stays in proportion when Postgres's statistics are old
 - that links form no cycle, and the lock itself

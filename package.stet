@@ -12,3 +12,6 @@ limits src/main.stet
   // Only an agent's routes may take a caller of any role.
   only src/cleanup may use http.SignedIn.admit
   nobody may use http.Anyone.admit
+
+  // Routes are added through src/routes, which refuses whatever a handler doesn't read.
+  only src/routes may use server/verbs, http.Router.reads, http.Router.writes

@@ -5,18 +5,18 @@ import sql { Row }
 import server/auth
 import server/db { Page, Tx }
 import server/http { Created }
-import server/verbs { Verbs }
 import ./access { Admin, Caller, Operator, Role }
 import ./inputs { Name, Paging }
+import ./routes
 import ./turns
 
 pub fn add_routes(edit router: http.Router<Caller>) {
-  router.read("GET /accounts", list)
-  router.change("POST /accounts", add)
-  router.change("DELETE /accounts/:id", remove)
+  routes.read(edit router, "GET /accounts", list)
+  routes.change(edit router, "POST /accounts", add)
+  routes.change(edit router, "DELETE /accounts/:id", remove)
 
   // A token is never stored, so a retry can't be sent the same one. It gets a new one.
-  router.change("POST /accounts/:id/token", replace_token, key: :ignored)
+  routes.change(edit router, "POST /accounts/:id/token", replace_token, key: :ignored)
 }
 
 data Account is Json, Row { id: Int, name: Text, role: Role }

@@ -5,20 +5,20 @@ import json { Json }
 import sql { Row }
 import server/db { Page, Tx }
 import server/http { SignedIn }
-import server/verbs { Verbs }
 import ./access { Caller, Objects, Steps }
 import ./failures
 import ./history
 import ./inputs { Paging, Reason, RestSeconds }
 import ./lifecycle
 import ./ownership
+import ./routes
 import ./steps { check_is_unfinished }
 import ./turns
 
 pub fn add_routes(edit router: http.Router<Caller>) {
-  router.read("GET /steps/due", list_due)
-  router.change("PUT /steps/:id/confirmation", confirm)
-  router.change("POST /steps/:id/failures", report_failure)
+  routes.read(edit router, "GET /steps/due", list_due)
+  routes.change(edit router, "PUT /steps/:id/confirmation", confirm)
+  routes.change(edit router, "POST /steps/:id/failures", report_failure)
 }
 
 // A step that a deletion is waiting for.

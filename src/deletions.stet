@@ -5,19 +5,19 @@ import sql { Row }
 import server/db { Page, Tx }
 import server/http { Created }
 import server/row
-import server/verbs { Verbs }
 import ./access { Caller, Operator }
 import ./inputs { Paging }
 import ./lifecycle
 import ./objects { Object }
 import ./previews { Confirmation }
+import ./routes
 import ./turns
 
 pub fn add_routes(edit router: http.Router<Caller>) {
-  router.change("POST /deletions", confirm)
-  router.read("GET /deletions", list)
-  router.read("GET /deletions/:id", show)
-  router.query("GET /deletions/:id/objects", list_objects)
+  routes.change(edit router, "POST /deletions", confirm)
+  routes.read(edit router, "GET /deletions", list)
+  routes.read(edit router, "GET /deletions/:id", show)
+  routes.query(edit router, "GET /deletions/:id/objects", list_objects)
 }
 
 type Status = running | finished

@@ -5,11 +5,13 @@ import json { Json }
 import sql { Row }
 import server/db { Page, Tx }
 import server/http
-import server/verbs { Verbs }
 import ./access { Caller, Operator }
 import ./inputs { Paging, Reason, RestSeconds }
+import ./routes
 
-pub fn add_routes(edit router: http.Router<Caller>) { router.query("GET /steps/:id/history", list) }
+pub fn add_routes(edit router: http.Router<Caller>) {
+  routes.query(edit router, "GET /steps/:id/history", list)
+}
 
 type Deed = failure | retry | handover | confirmation
 Deed is Json

@@ -6,21 +6,21 @@ import sql { Row }
 import server/db { Page, Tx }
 import server/http { Created }
 import server/row_ids { Id }
-import server/verbs { Verbs }
 import ./access { Caller, Objects, Operator }
 import ./database
 import ./inputs { Kind, Name, Namespace, Paging }
 import ./lifecycle { State }
 import ./ownership
+import ./routes
 import ./steps { NewStep, Step }
 import ./turns
 
 pub fn add_routes(edit router: http.Router<Caller>) {
-  router.change("POST /objects", register)
-  router.read("GET /objects", list)
-  router.query("GET /objects/:id", show)
-  router.change("PUT /objects/:id/protection", protect)
-  router.change("DELETE /objects/:id/protection", unprotect)
+  routes.change(edit router, "POST /objects", register)
+  routes.read(edit router, "GET /objects", list)
+  routes.query(edit router, "GET /objects/:id", show)
+  routes.change(edit router, "PUT /objects/:id/protection", protect)
+  routes.change(edit router, "DELETE /objects/:id/protection", unprotect)
 }
 
 pub data Object is Json, Row {

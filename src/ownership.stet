@@ -4,14 +4,14 @@ import error
 import sql { Row }
 import server/db { Tx }
 import server/http
-import server/verbs { Verbs }
 import ./access { Caller, Operator }
 import ./lifecycle { State }
+import ./routes
 import ./turns
 
 pub fn add_routes(edit router: http.Router<Caller>) {
-  router.change("PUT /objects/:id/owners/:owner_id", link)
-  router.change("DELETE /objects/:id/owners/:owner_id", unlink)
+  routes.change(edit router, "PUT /objects/:id/owners/:owner_id", link)
+  routes.change(edit router, "DELETE /objects/:id/owners/:owner_id", unlink)
 }
 
 pub data Relative is Row { id: Int }

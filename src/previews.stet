@@ -6,7 +6,6 @@ import sql { Row }
 import server/db { Tx }
 import server/http
 import server/row
-import server/verbs { Verbs }
 import ./access { Caller, Operator }
 import ./cascade { Cascade, Obstacle }
 import ./family { Family, Member }
@@ -14,10 +13,11 @@ import ./inputs { max_cascade_size }
 import ./lifecycle
 import ./objects { Object }
 import ./ownership { Relative }
+import ./routes
 import ./steps { Step }
 
 pub fn add_routes(edit router: http.Router<Caller>) {
-  router.query("GET /objects/:id/preview", preview)
+  routes.query(edit router, "GET /objects/:id/preview", preview)
 }
 
 data Loaded is Row { id: Int, is_protected: Bool, owner_ids: List<Int> }

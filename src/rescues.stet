@@ -4,21 +4,21 @@ import json { Json }
 import sql { Row }
 import server/db { Tx }
 import server/http
-import server/verbs { Verbs }
 import ./access { Caller, Operator }
 import ./deletions
 import ./history { Held }
 import ./inputs { Name, Reason }
 import ./lifecycle { State }
+import ./routes
 import ./stalls
 import ./steps
 import ./turns
 
 pub fn add_routes(edit router: http.Router<Caller>) {
-  router.change("POST /steps/:id/retry", retry)
-  router.change("POST /steps/:id/handover", hand_over)
-  router.change("POST /deletions/:id/retry", retry_stall)
-  router.change("POST /deletions/:id/handover", hand_over_stall)
+  routes.change(edit router, "POST /steps/:id/retry", retry)
+  routes.change(edit router, "POST /steps/:id/handover", hand_over)
+  routes.change(edit router, "POST /deletions/:id/retry", retry_stall)
+  routes.change(edit router, "POST /deletions/:id/handover", hand_over_stall)
 }
 
 data Target is Row { agent_id: Int, failure_count: Int, confirmed_at: Moment?, object_state: State }

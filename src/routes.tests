@@ -1,11 +1,11 @@
 import keys
-import server/scenarios { Reply, anonymous }
+import server/scenarios { anonymous }
 import server/test_db
 import ./scenes { admin, names_at, with_cluster }
 
 with scenarios, Keys, keys.KeyChecks = scenes.test_keys()
 
-fn refuses_parameter(reply: Reply, name: Str) -> Bool {
+fn refuses_parameter(reply: scenarios.Reply, name: Str) -> Bool {
   reply.status() == 400 and reply.text_at("error").contains(name)
 }
 
@@ -49,6 +49,34 @@ test "a body that says no is refused, and confirms or marks nothing" {
     expect cluster.storage.put(path, `{}`).status() == 204
     expect admin().get("/deletions/1").text_at("status") == "finished"
     expect cluster.storage.put(path, "").status() == 204
+  })
+}
+
+test "a parameter is known by its decoded name, wherever it stands" {
+  with_cluster(cluster => {
+    for query in ["", "&", "%6Cimit=1", "kind=App&&limit=1&", "name=a?b%26c=d"] {
+      expect cluster.ann.get("/objects?{query}").status() == 200
+    }
+
+    for query in ["dry%5Frun", "limit=1&dry_run", "dry_run&limit=0", "&dry_run=1&dry_run=2"] {
+      expect refuses_parameter(cluster.ann.get("/objects?{query}"), "dry_run")
+    }
+
+    for query in ["=1", "%FF", "%00%0A", "limit[]=1"] {
+      expect cluster.ann.get("/objects?{query}").status() == 400
+    }
+  })
+}
+
+test "a refusal doesn't use up an idempotency key, and a used key doesn't hide one" {
+  with_cluster(cluster => {
+    keyed = cluster.ann.with_header("idempotency-key", "mark api")
+    path = "/objects/{cluster.api}/protection"
+    for _ in 0..2 {
+      expect refuses_parameter(keyed.put("{path}?dry_run", ""), "dry_run")
+      expect keyed.put(path, "false").status() == 400
+      expect keyed.put(path, "").status() == 204
+    }
   })
 }
 

@@ -183,7 +183,8 @@ pub data Cluster {
 }
 
 // Starts with the admin `root`, the operator `ann` and the agent `storage`, whose ids are 2 to 4.
-// `web` owns `disk`, which has the step `snapshot`, and shares `tls`, which has `revoke`, with `api`.
+// `web` owns `disk`, which has the step `snapshot`, and shares `tls`, which has `revoke`, with
+// `api`.
 pub fn with_cluster(scene: fn(Cluster)) {
   with_server(() => {
     (root, ann) = (add_account("root", :admin), add_account("ann", :operator))

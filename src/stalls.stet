@@ -3,17 +3,17 @@ import error
 import sql
 import server/db { Page, Tx }
 import server/http
-import server/verbs { Verbs }
 import ./access { Caller, Operator }
 import ./cleanup { Listed, Standing }
 import ./deletions
 import ./inputs { Paging }
 import ./ownership { Relative }
+import ./routes
 
 pub fn add_routes(edit router: http.Router<Caller>) {
-  router.query("GET /objects/:id/stall", explain_object)
-  router.query("GET /deletions/:id/stall", explain_deletion)
-  router.read("GET /steps/stuck", list_stuck)
+  routes.query(edit router, "GET /objects/:id/stall", explain_object)
+  routes.query(edit router, "GET /deletions/:id/stall", explain_deletion)
+  routes.read(edit router, "GET /steps/stuck", list_stuck)
 }
 
 fn explain_object(_: Operator, edit tx: Tx, id: Int, paging: Paging) -> Page<Listed> {

@@ -6,15 +6,15 @@ import server/db { Tx }
 import server/http { Created }
 import server/row
 import server/row_ids { Id }
-import server/verbs { Verbs }
 import ./access { Caller, Operator, Steps }
 import ./inputs { Name, max_steps_per_object }
 import ./lifecycle
+import ./routes
 import ./turns
 
 pub fn add_routes(edit router: http.Router<Caller>) {
-  router.change("POST /objects/:id/steps", add_to_object)
-  router.change("DELETE /objects/:id/steps/:step_id", remove)
+  routes.change(edit router, "POST /objects/:id/steps", add_to_object)
+  routes.change(edit router, "DELETE /objects/:id/steps/:step_id", remove)
 }
 
 pub data NewStep is Json { name: Name, agent: Name }
