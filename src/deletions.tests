@@ -1,6 +1,7 @@
+import json
 import keys
 import server/scenarios { wait }
-import ./scenes { add, add_account, add_step, admin, inventory, names_at, with_server }
+import ./scenes { add, add_account, add_step, admin, inventory, names_at, refusal, with_server }
 
 with scenarios, Keys, keys.KeyChecks = scenes.test_keys()
 
@@ -111,5 +112,61 @@ test "a deletion is followed to its end, and keeps a record of what it covered" 
     expect ann.get("/deletions").int_at("items.size") == 2
     expect ann.get("/deletions/99").status() == 404
     expect ann.get("/deletions/99/objects").status() == 404
+  })
+}
+
+test "a confirmation is refused once a previewed step is removed, even if it's replaced" {
+  scenes.with_cluster(cluster => {
+    shown = scenes.preview(cluster.web)
+    expect cluster.ann.delete("/objects/{cluster.disk}/steps/{cluster.snapshot}").status() == 204
+    expect refusal(scenes.confirm(shown)) == "409 preview_changed"
+    expect inventory() == "web api disk tls" and scenes.deletion_count() == 0
+
+    new_step = add_step(cluster.disk, "snapshot", "storage").int_at("id")
+    expect refusal(scenes.confirm(shown)) == "409 preview_changed"
+    expect scenes.delete(cluster.web).status() == 201
+    stall = cluster.ann.get("/deletions/1/stall")
+    expect stall.int_at("items.size") == 1 and stall.int_at("items.0.id") == new_step
+  })
+}
+
+test "a new step makes a confirmation stale, a mark comes first, and a spared step doesn't count" {
+  scenes.with_cluster(cluster => {
+    shown = scenes.preview(cluster.web)
+    drain = add_step(cluster.web, "drain", "storage").int_at("id")
+    expect refusal(scenes.confirm(shown)) == "409 preview_changed"
+    _ = scenes.protect(cluster.disk)
+    expect refusal(scenes.confirm(shown)) == "409 blocked"
+
+    for path in [
+      "/objects/{cluster.disk}/protection",
+      "/objects/{cluster.web}/steps/{drain}",
+      "/objects/{cluster.tls}/steps/{cluster.revoke}",
+    ] {
+      expect cluster.ann.delete(path).status() == 204
+    }
+
+    without_steps = json.object()
+      .put("root_id", cluster.web)
+      .put("object_ids", [cluster.web, cluster.disk])
+      .finish()
+    expect cluster.ann.post("/deletions", without_steps).status() == 400
+    expect scenes.confirm(shown).status() == 201
+  })
+}
+
+test "a confirmation has the ids of its doomed objects' steps, which may be sent in any order" {
+  scenes.with_cluster(cluster => {
+    expect scenes.preview(cluster.web).json_at("confirmation")
+      == `{"root_id":1,"object_ids":[1,3],"step_ids":[1]}`
+
+    bare = scenes.preview(add("bare"))
+    expect bare.json_at("confirmation.step_ids") == "[]" and scenes.confirm(bare).status() == 201
+
+    expect add_step(cluster.web, "drain", "storage").int_at("id") == 3
+    for (step_ids, status) in [("null", 400), ("[]", 409), ("[1,2,3]", 409), ("[3,1]", 201)] {
+      body = `{"root_id":1,"object_ids":[3,1],"step_ids":STEPS}`.replace("STEPS", step_ids)
+      expect cluster.ann.post("/deletions", body).status() == status
+    }
   })
 }
