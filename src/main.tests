@@ -63,38 +63,34 @@ test "an unlinking that races a deletion either stops it or is refused" {
   )
 }
 
-// Like `race`, for a change to the steps of `web`, which starts with one. That doesn't make the
-// preview stale, so the deletion always starts. `check` is given the change's status, and the names
-// of the steps that the deletion then waits for.
-fn race_steps(other: concurrent fn(Int, Int) -> Reply, check: fn(Int, Text)) {
+// Like `race`, for a change to the steps of `web`, which starts with one. Just one of the two gets
+// its way, so a deletion that starts waits for the step that was previewed, and for no other.
+fn race_steps(other: concurrent fn(Int, Int) -> Reply, success: Int, steps_if_changed: Str) {
   with_server(() => {
     (_, web) = (add_account("dns", :agent), add("web"))
     step = add_step(web, "drain", "dns").int_at("id")
     shown = scenes.preview(web)
     (deletion, change) =
       simulate(only: [], () => tasks.all(() => scenes.confirm(shown), () => other(web, step)))
-    expect deletion.status() == 201
 
-    open = scenes.names_at(admin().get("/deletions/{deletion.int_at("id")}/stall"), "items")
-    expect inventory() == if open == "" { "" } else { "web" }
-    check(change.status(), open)
+    if deletion.status() == 201 {
+      expect scenes.refusal(change) == "409 doomed"
+      expect scenes.names_at(admin().get("/deletions/1/stall"), "items") == "drain"
+    } else {
+      expect scenes.refusal(deletion) == "409 preview_changed" and change.status() == success
+      expect scenes.names_at(scenes.preview(web), "doomed.0.steps") == steps_if_changed
+    }
+
+    expect inventory() == "web"
   })
 }
 
-test "a new step that races a deletion is either waited for or refused" {
-  race_steps(
-    (web, _) => add_step(web, "archive", "dns"),
-    (status, open) => {
-      expect (status, open) is (201, "archive drain") | (409, "drain")
-    },
-  )
+test "a new step that races a deletion either stops it or is refused" {
+  race_steps((web, _) => add_step(web, "archive", "dns"), 201, "drain archive")
 }
 
-test "a step's removal that races a deletion either lets it finish or is refused" {
-  race_steps(
-    (web, step) => admin().delete("/objects/{web}/steps/{step}"),
-    (status, open) => { expect (status, open) is (204, "") | (409, "drain") },
-  )
+test "a step's removal that races a deletion either stops it or is refused" {
+  race_steps((web, step) => admin().delete("/objects/{web}/steps/{step}"), 204, "")
 }
 
 test "two owners that are deleted at once don't both spare what they share" {

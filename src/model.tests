@@ -27,8 +27,8 @@ data Item {
 // A deletion's place in the model is also one less than its id.
 data Deletion { root: Int, slots: List<Int> }
 
-// What a preview would have doomed at the time, and the body that confirms it.
-data Preview { slots: List<Int>, confirmation: Text }
+// What a preview would have doomed at the time, their steps, and the body that confirms it.
+data Preview { slots: List<Int>, step_ids: List<Int>, confirmation: Text }
 
 // The model's clock only moves by two hours at a time, so a rest of an hour ends at its next move,
 // and one of a day outlasts the run.
@@ -370,13 +370,19 @@ fn Model.compare_preview(self, shown: Reply, root: Int) {
   }
 }
 
+fn Model.steps_on(self, slots: [Int]) -> List<Int> {
+  slots.flat_map(slot => @items[slot].open_step_ids).sorted()
+}
+
 fn Model.preview(edit self, root: Int) {
   shown = scenes.preview(root + 1)
   expect shown.status() == @status_for(root, 200)
   if shown.status() != 200 { return }
   @compare_preview(shown, root)
+  slots = @slots(slot => @would_vanish(slot, root))
   @previews[root] = Preview {
-    slots: @slots(slot => @would_vanish(slot, root)),
+    slots,
+    step_ids: @steps_on(slots),
     confirmation: shown.json_at("confirmation"),
   }
 }
@@ -393,7 +399,7 @@ fn Model.confirm(edit self, root: Int) {
   slots = @slots(slot => @would_vanish(slot, root))
   if slots.any(slot => @blocks(slot, root)) {
     expect reply.status() == 409 and reply.text_at("code") == "blocked"
-  } else if slots != previewed.slots {
+  } else if slots != previewed.slots or @steps_on(slots) != previewed.step_ids {
     expect reply.status() == 409 and reply.text_at("code") == "preview_changed"
   } else {
     expect reply.status() == 201
@@ -560,6 +566,30 @@ test "the server agrees with a plain inventory" (seed: u64, actions: Actions) {
     }
 
     model.run_to_the_end()
+  })
+}
+
+type StepEdit = add(Slot, Agent) | remove(u8)
+
+// A longer run seldom confirms a preview whose steps are all that has changed.
+test "the server agrees with a plain inventory when steps change after a preview" (
+  seed: u64,
+  change: StepEdit,
+) {
+  set_time_limit(5m)
+  with_server(() => {
+    var model = Model.drawn(seed)
+    match change {
+      :add(slot, agent) => model.add_step(slot, "late", agent)
+      :remove(pick) => model.remove_step(pick)
+    }
+
+    for root in 0..slot_count {
+      model.confirm(root)
+      model.remove_finished()
+    }
+
+    model.settle()
   })
 }
 
