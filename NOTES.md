@@ -7,7 +7,7 @@
 1. A cascade never removes an object that has a surviving owner.
 2. A cascade never removes an object that has a protection mark.
 3. An owner disappears only after its doomed dependents and its own cleanup are finished.
-4. A confirmed deletion covers exactly the previewed set, or it is refused.
+4. A confirmed deletion covers exactly the previewed objects and steps, or it is refused.
 5. A deletion never stalls without a reason: what can go is gone, and whatever stays names the unfinished steps at or below it.
 6. Only a confirmation by its current agent finishes a step, and only operators change the inventory. After a handover nothing from the old agent counts, even a request that was already waiting.
 7. Once a stored token has been replaced, nothing more is saved with it, even by a request that was already waiting.
@@ -32,7 +32,7 @@
 - A report, a retry or a handover of a finished step is refused as `confirmed`, whatever else is wrong with the step or the agent that's named. A handover looks at `not_doomed` next, then `unknown_agent`, then `same_agent`. Refusals and repeated confirmations add nothing to a history.
 - A stall has the stuck steps first, with the due ones first among those, then the other due ones, then the rest. So a step that changes between two pages can be on both or on neither. Reading again from the first page shows it.
 - A reason has 1 to 1,000 bytes of any text but a NUL, which Postgres can't store. A `retry_in` is 1 to 86,400 whole seconds.
-- A preview reserves nothing, and doesn't expire. Only a change to the set of objects makes it stale, and not one to their steps.
+- A preview reserves nothing, and doesn't expire. It's stale while its doomed objects or their steps aren't the ones that it named, even if a step was replaced by one just like it. The steps of spared objects don't matter, and `blocked` comes before `preview_changed`.
 - A blocked preview lists as `doomed` what would go once its blockers were cleared, so that includes the marked objects. Its `confirmation` is refused until then.
 - An object that loses its last owner by an operator's unlinking stays, with all that it owns.
 - Nothing may own itself, however indirectly, and a doomed object can't gain dependents.

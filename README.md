@@ -26,7 +26,7 @@ call $ADMIN_TOKEN POST /objects '{"kind": "Volume", "name": "disk", "owner_ids":
   "steps": [{"name": "snapshot", "agent": "storage"}]}'
 
 call $ADMIN_TOKEN GET /objects/1/preview     # disk and web are doomed, and api keeps tls
-call $ADMIN_TOKEN POST /deletions '{"root_id": 1, "object_ids": [1, 4]}'
+call $ADMIN_TOKEN POST /deletions '{"root_id": 1, "object_ids": [1, 4], "step_ids": [1]}'
 call $ADMIN_TOKEN GET /deletions/1/stall     # it's waiting for the snapshot
 
 call $AGENT GET /steps/due
@@ -51,7 +51,7 @@ Each takes a bearer token, apart from `GET /healthz`. An admin may also do all t
 | | `POST /objects/:id/steps` | Adds a step from a `name` and an `agent`, which is an account's name |
 | | `DELETE /objects/:id/steps/:step_id` | Removes a step |
 | | `GET /objects/:id/preview` | Shows the `doomed` with their `steps`, the `spared` with the owners that they're `kept_by`, the `blockers` with their `reasons`, and a `confirmation` |
-| | `POST /deletions` | Starts a deletion. The body is a preview's `confirmation` |
+| | `POST /deletions` | Starts a deletion. The body is a preview's `confirmation`: its `root_id`, and in any order the doomed `object_ids` and their `step_ids` |
 | | `GET /deletions`, `GET /deletions/:id` | Shows progress. The list takes a `status`, `running` or `finished` |
 | | `GET /deletions/:id/objects` | Lists all that it covers, including what's been removed |
 | | `GET /deletions/:id/stall`, `GET /objects/:id/stall` | Names the unfinished steps at and below it, with their agents and objects. Those that are stuck come first, and then those that are due |
@@ -77,9 +77,9 @@ A refusal is JSON, with an `error` and often a `code`. With 409 that's `blocked`
 **Proved.** The proofs cover the decisions that the server makes from what it has loaded, and which of its functions each route calls. They stop at the SQL: that the right rows are loaded and saved is only tested, apart from the checks at run time below.
 
 Deleting:
-- A cascade is worked out from the objects, owners and marks just as they were loaded, with none lost, changed or added.
+- A cascade is worked out from the objects, owners, marks and steps just as they were loaded, with none lost, changed or added.
 - It dooms its root and each object whose live owners are all doomed, and nothing else. An object that loses an owner and isn't doomed is spared, and is kept by exactly its other live owners. That a preview shows these answers is only tested.
-- A deletion starts only if the operator named exactly the doomed objects, and none of them has a protection mark or a surviving owner. It's started once, for that root and those objects, and only by `POST /deletions`. That the route accepts every such request within the size limits is only tested.
+- A deletion starts only if the operator named exactly the doomed objects and exactly their steps, and none of those objects has a protection mark or a surviving owner. It's started once, for that root and those objects, and only by `POST /deletions`. That the route accepts every such request within the size limits is only tested.
 - A doomed object is chosen for removal just when its steps are finished and each of its doomed dependents is chosen too. Finding the unfinished steps and the dependents is only tested.
 - Starting a deletion and finishing a step both call the code that removes objects, and no other route does. That this code makes the choice above, for the right objects, and removes just the chosen ones is only tested.
 

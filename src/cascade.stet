@@ -1,9 +1,13 @@
 // What deleting an object would take with it, what it would spare, and what stands in its way.
+import sql { Row }
 import ./family { Family, Member }
+
+// A step of one of a cascade's objects.
+pub data Cleanup is Row { id: Int, object_id: Int }
 
 // An object that the operator wants to delete, and everything below it. An owner that another
 // deletion has doomed keeps nothing alive, so it's left out of each member's `owner_ids`.
-pub data Cascade { root_id: Int, family: Family, protected_ids: Set<Int> }
+pub data Cascade { root_id: Int, family: Family, protected_ids: Set<Int>, steps: List<Cleanup> }
 
 // The root, and each object whose owners are all doomed. Protection marks don't count here, so that
 // a preview can show all that blocks a deletion at once.
@@ -31,6 +35,14 @@ pub fn Cascade.doomed_ids(self) -> Set<Int> {
 
 pub spec fn is_orphaned(member: Member, doomed: Set<Int>) -> Bool {
   member.owner_ids.size > 0 and every id in member.owner_ids { doomed.has(id) }
+}
+
+pub fn Cascade.step_ids(self, doomed: Set<Int>) -> Set<Int> {
+  claim every id: Int {
+    result.has(id) == any step in @steps { step.id == id and doomed.has(step.object_id) }
+  }
+
+  Set.of(@steps.filter(step => doomed.has(step.object_id)).map(step => step.id))
 }
 
 pub type Fate =
@@ -74,10 +86,11 @@ pub type Refusal = blocked | preview_changed
 // The objects that a deletion may doom. Only `Cascade.approve` makes one.
 pub type Approved { pub readonly root_id: Int, pub readonly ids: Set<Int> }
 
-pub fn Cascade.approve(self, previewed_ids: Set<Int>) -> Approved {
-  // It's refused just when a new preview would show a blocker, or another set of objects.
+pub fn Cascade.approve(self, previewed_ids: Set<Int>, previewed_step_ids: Set<Int>) -> Approved {
+  // It's refused just when a new preview would show a blocker, or other objects or steps.
   claim succeeds
     == (previewed_ids == @doomed_ids()
+      and previewed_step_ids == @step_ids(@doomed_ids())
       and every member in @family.members { @obstacles(member, @doomed_ids()).is_empty() })
   claim if succeeds { result.root_id == @root_id and result.ids == previewed_ids }
 
@@ -96,11 +109,22 @@ pub fn Cascade.approve(self, previewed_ids: Set<Int>) -> Approved {
     }
   }
 
+  // Nor is a previewed step left out, or one waited for that wasn't previewed.
+  claim if succeeds {
+    every id: Int {
+      previewed_step_ids.has(id)
+        == any step in @steps { step.id == id and result.ids.has(step.object_id) }
+    }
+  }
+
   doomed = @doomed_ids()
   if @family.members.any(member => not @obstacles(member, doomed).is_empty()) {
     fail Refusal.blocked
   }
 
-  if previewed_ids != doomed { fail Refusal.preview_changed }
+  if previewed_ids != doomed or previewed_step_ids != @step_ids(doomed) {
+    fail Refusal.preview_changed
+  }
+
   Approved { root_id: @root_id, ids: doomed }
 }

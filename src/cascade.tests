@@ -1,7 +1,7 @@
 // Each row is an object's id and its owners'.
 fn cascade(root_id: Int, rows: List<(Int, List<Int>)>, protected_ids: [Int] = []) -> Cascade {
   family = Family.of(rows.map(((id, owner_ids)) => Member { id, owner_ids }))
-  Cascade { root_id, family, protected_ids: Set.of(protected_ids) }
+  Cascade { root_id, family, protected_ids: Set.of(protected_ids), steps: [] }
 }
 
 fn Cascade.member(self, id: Int) -> Member {
@@ -37,11 +37,26 @@ test "a root is blocked by its own owner and its own mark" {
 
 test "only the exact set is approved, and only if nothing blocks it" {
   shared = cascade(1, [(1, []), (2, [1]), (3, [1, 99])])
-  expect shared.approve(Set.of([2, 1])).ids == Set.of([1, 2])
-  expect shared.approve(Set.of([1])) fails :preview_changed
-  expect shared.approve(Set.of([1, 3])) fails :preview_changed
-  expect shared.approve(Set.of([1, 2, 3])) fails :preview_changed
-  expect shared.approve(Set()) fails :preview_changed
-  expect cascade(1, [(1, []), (2, [1])], protected_ids: [2]).approve(Set.of([1, 2])) fails :blocked
-  expect cascade(1, [(1, [99])]).approve(Set.of([1])) fails :blocked
+  expect shared.approve(Set.of([2, 1]), Set()).ids == Set.of([1, 2])
+  expect shared.approve(Set.of([1]), Set()) fails :preview_changed
+  expect shared.approve(Set.of([1, 3]), Set()) fails :preview_changed
+  expect shared.approve(Set.of([1, 2, 3]), Set()) fails :preview_changed
+  expect shared.approve(Set(), Set()) fails :preview_changed
+  expect cascade(1, [(1, []), (2, [1])], protected_ids: [2])
+    .approve(Set.of([1, 2]), Set()) fails :blocked
+  expect cascade(1, [(1, [99])]).approve(Set.of([1]), Set()) fails :blocked
+}
+
+test "only the doomed objects' exact steps are approved, and a blocker comes first" {
+  var shared = cascade(1, [(1, []), (2, [1]), (3, [1, 99])])
+  shared.steps = [(7, 1), (8, 2), (9, 3)].map(((id, object_id)) => Cleanup { id, object_id })
+  doomed = Set.of([1, 2])
+  expect shared.approve(doomed, Set.of([8, 7])).ids == doomed
+  stale: List<List<Int>> = [[], [7], [7, 9], [7, 8, 9], [6, 7, 8]]
+  for step_ids in stale {
+    expect shared.approve(doomed, Set.of(step_ids)) fails :preview_changed
+  }
+
+  shared.protected_ids.add(2)
+  expect shared.approve(doomed, Set()) fails :blocked
 }

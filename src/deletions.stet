@@ -57,12 +57,13 @@ fn confirm(operator: Operator, edit tx: Tx, previewed: Confirmation) -> Created<
   claim lifecycle.doom.calls.size <= 1
   claim if succeeds { lifecycle.doom returned _ }
 
-  // Those are what the cascade dooms, as it was loaded during this call, and nothing in it blocks
-  // them.
+  // Those are what the cascade dooms, as it was loaded during this call. They have just the steps
+  // that the caller named, and nothing blocks them.
   claim before lifecycle.doom(_, _, approved) {
     any previews.load_cascade(_, _) returned loaded {
       approved.root_id == loaded.root_id
         and approved.ids == loaded.doomed_ids()
+        and previewed.step_ids == loaded.step_ids(loaded.doomed_ids())
         and every member in loaded.family.members {
           loaded.obstacles(member, loaded.doomed_ids()).is_empty()
         }
@@ -71,11 +72,11 @@ fn confirm(operator: Operator, edit tx: Tx, previewed: Confirmation) -> Created<
 
   turns.wait(edit tx, operator.caller.id)
   found = previews.load_cascade(edit tx, previewed.root_id)
-  approved = found.approve(previewed.object_ids) catch refusal {
+  approved = found.approve(previewed.object_ids, previewed.step_ids) catch refusal {
     fail match refusal {
       :blocked => error.conflict("a new preview shows what blocks this deletion", code: "blocked")
       :preview_changed => error.conflict(
-        "this deletion would now cover other objects, so preview it again",
+        "this deletion would now cover other objects or steps, so preview it again",
         code: "preview_changed",
       )
     }

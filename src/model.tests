@@ -380,6 +380,7 @@ fn Model.preview(edit self, root: Int) {
   if shown.status() != 200 { return }
   @compare_preview(shown, root)
   slots = @slots(slot => @would_vanish(slot, root))
+  expect shown.json_at("confirmation.step_ids") == json.encode(@steps_on(slots))
   @previews[root] = Preview {
     slots,
     step_ids: @steps_on(slots),

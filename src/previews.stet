@@ -7,7 +7,7 @@ import server/db { Tx }
 import server/http
 import server/row
 import ./access { Caller, Operator }
-import ./cascade { Cascade, Obstacle }
+import ./cascade { Cascade, Cleanup, Obstacle }
 import ./family { Family, Member }
 import ./inputs { max_cascade_size }
 import ./lifecycle
@@ -25,12 +25,16 @@ data Loaded is Row { id: Int, is_protected: Bool, owner_ids: List<Int> }
 // A doomed object has no live owner, so all that's below a live root is live too.
 pub fn load_cascade(edit tx: Tx, root_id: Int) -> Cascade {
   // It's made from the rows as they were read, and isn't changed afterward.
-  claim before cascade_of(id, rows) {
+  claim before cascade_of(id, rows, _) {
     id == root_id and any load_rows(_, _) returned loaded { identical(rows, loaded) }
   }
 
+  claim before cascade_of(_, _, cleanups) {
+    any load_steps(_, _) returned loaded { identical(cleanups, loaded) }
+  }
+
   claim if succeeds {
-    any cascade_of(_, _) returned made { identical(result, made) }
+    any cascade_of(_, _, _) returned made { identical(result, made) }
   }
 
   lifecycle.check_is_live(edit tx, root_id)
@@ -40,7 +44,7 @@ pub fn load_cascade(edit tx: Tx, root_id: Int) -> Cascade {
     code: "cascade_too_large",
   )
 
-  found = cascade_of(root_id, load_rows(edit tx, ids))
+  found = cascade_of(root_id, load_rows(edit tx, ids), load_steps(edit tx, ids))
 
   // The doomed objects above this cascade would wait for it, so one of its steps could remove all
   // of them at once. A doomed object gains no owners, so they can't grow later.
@@ -64,9 +68,15 @@ fn load_rows(edit tx: Tx, ids: [Int]) -> List<Loaded> {
     """)
 }
 
-fn cascade_of(root_id: Int, rows: [Loaded]) -> Cascade {
-  // The decisions are given every row's owners and mark, and nothing else.
-  claim result.root_id == root_id
+fn load_steps(edit tx: Tx, ids: [Int]) -> List<Cleanup> {
+  tx.all<Cleanup>(
+    "select id, object_id from {access.steps()} where object_id = any({ids}) order by id"
+  )
+}
+
+fn cascade_of(root_id: Int, rows: [Loaded], cleanups: [Cleanup]) -> Cascade {
+  // The decisions are given every row's owners and mark, and every step, and nothing else.
+  claim result.root_id == root_id and result.steps == cleanups
   claim every loaded in rows {
     any member in result.family.members { is_same(member, loaded) }
   }
@@ -83,6 +93,7 @@ fn cascade_of(root_id: Int, rows: [Loaded]) -> Cascade {
     root_id,
     family: Family.of(rows.map(loaded => Member { id: loaded.id, owner_ids: loaded.owner_ids })),
     protected_ids: Set.of(rows.filter(loaded => loaded.is_protected).map(loaded => loaded.id)),
+    steps: cleanups,
   }
 }
 
@@ -105,7 +116,7 @@ data Spared is Json { object: Flat<Object>, kept_by: List<Int> }
 data Blocker is Json { object: Flat<Object>, reasons: List<Obstacle> }
 
 // What `POST /deletions` takes, to carry a preview out.
-pub data Confirmation is Json { root_id: Int, object_ids: Set<Int> }
+pub data Confirmation is Json { root_id: Int, object_ids: Set<Int>, step_ids: Set<Int> }
 
 // Each list is in an order in which its objects could be removed, from the bottom up.
 data Preview is Json {
@@ -123,7 +134,8 @@ fn preview(_: Operator, edit tx: Tx, id: Int) -> Preview {
   objects_by_id = Map.of(rows, object => (object.id.value, object))
   steps_by_id = steps.by_object(edit tx, doomed.keys())
 
-  var shown = Preview { confirmation: Confirmation { root_id: id, object_ids: doomed } }
+  confirmation = Confirmation { root_id: id, object_ids: doomed, step_ids: found.step_ids(doomed) }
+  var shown = Preview { confirmation }
   for member in reverse found.family.members {
     object = Flat(objects_by_id.get(member.id) else panic("both reads see one snapshot"))
     reasons = found.obstacles(member, doomed)

@@ -27,7 +27,8 @@ with server(0) as first, server(1) as second, ThreadPoolExecutor(2) as pool:
 
     for number, (handover, change) in enumerate(itertools.product(HANDOVERS, CHANGES)):
         disk = admin.add(f"disk-{number}", steps=[{"name": "snapshot", "agent": "storage"}])
-        deletion = admin.ok("POST", "/deletions", {"root_id": disk["id"], "object_ids": [disk["id"]]})
+        confirmation = admin.ok("GET", f"/objects/{disk['id']}/preview")["confirmation"]
+        deletion = admin.ok("POST", "/deletions", confirmation)
         step = disk["steps"][0]["id"]
 
         with lock_held() as wait_for_queue:

@@ -63,9 +63,11 @@ def add_steps(ids, count):
 
 
 def expect_too_large(label, app, config):
+    step_ids = [step["id"] for step in Client(port).ok("GET", f"/objects/{config}")["steps"]]
+    confirmation = {"root_id": app, "object_ids": [app, config], "step_ids": step_ids}
     for status, reply in [
         Client(port).call("GET", f"/objects/{app}/preview"),
-        Client(port).call("POST", "/deletions", {"root_id": app, "object_ids": [app, config]}),
+        Client(port).call("POST", "/deletions", confirmation),
     ]:
         assert (status, reply.get("code")) == (422, "cascade_too_large"), (label, status)
 

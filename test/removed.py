@@ -40,14 +40,14 @@ with server(0) as first, server(1) as second, ThreadPoolExecutor(8) as pool:
     ann = admin.ok("POST", f"/accounts/{ANN}/token")["token"]
     admin.add("web", steps=[{"name": "drain", "agent": "dns"}, {"name": "wipe", "agent": "storage"}])
     admin.add("api")
-    admin.ok("POST", "/deletions", {"root_id": 1, "object_ids": [1]})
+    admin.ok("POST", "/deletions", {"root_id": 1, "object_ids": [1], "step_ids": [1, 2]})
     to_dns = {"agent": "dns", "reason": "away"}
 
     refused_behind_removal(ANN, [
         (401, ann, "POST", f"/accounts/{ANN}/token"),
         (401, ann, "POST", "/accounts", {"name": "ann", "role": "admin"}),
         (401, ann, "DELETE", f"/accounts/{STORAGE}"),
-        (401, ann, "POST", "/deletions", {"root_id": 2, "object_ids": [2]}),
+        (401, ann, "POST", "/deletions", {"root_id": 2, "object_ids": [2], "step_ids": []}),
         (404, ADMIN_TOKEN, "POST", f"/accounts/{ANN}/token"),
         (404, ADMIN_TOKEN, "DELETE", f"/accounts/{ANN}"),
     ])

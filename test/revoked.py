@@ -38,7 +38,7 @@ with server(0) as first, server(1) as second, ThreadPoolExecutor(2) as pool:
         (ANN, "DELETE", "/objects/2/owners/1", None),
         (ANN, "POST", "/objects/1/steps", {"name": "archive", "agent": "dns"}),
         (ANN, "DELETE", "/objects/1/steps/2", None),
-        (ANN, "POST", "/deletions", {"root_id": 1, "object_ids": [1]}),
+        (ANN, "POST", "/deletions", {"root_id": 1, "object_ids": [1], "step_ids": [1]}),
         (DNS, "POST", "/steps/1/failures", {"reason": "broken"}),
         (ANN, "POST", "/steps/1/retry", None),
         (DNS, "POST", "/steps/1/failures", {"reason": "still broken"}),
