@@ -1,6 +1,6 @@
 import keys
 import tasks
-import server/scenarios { TestClient, anonymous, kill, start }
+import server/scenarios { Reply, TestClient, anonymous, kill, start }
 import server/test_db
 import server/two_worlds
 import ./scenes {
@@ -70,6 +70,24 @@ test "someone whose token is being replaced can't race that to keep their access
     if stolen.status() == 201 {
       expect scenes.with_token("thief", stolen.text_at("token")).get("/accounts").status() == 401
     }
+  })
+}
+
+// A client with the token that a reply gave.
+fn holder_of(reply: Reply) -> TestClient { scenes.with_token("holder", reply.text_at("token")) }
+
+test "only the first admin gets a token for the first admin" {
+  scenes.with_cluster(cluster => {
+    stored = holder_of(admin().post("/accounts/1/token", ""))
+    expect cluster.root.post("/accounts/1/token", "").status() == 403
+    expect cluster.root.post("/accounts/1/token?dry_run", `{"ok":false}`).status() == 403
+    expect stored.get("/accounts").status() == 200
+
+    for id in [3, 2] {
+      expect cluster.root.post("/accounts/{id}/token", "").status() == 201
+    }
+
+    for first in [stored, admin()] { expect first.post("/accounts/1/token", "").status() == 201 }
   })
 }
 
