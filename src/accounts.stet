@@ -53,6 +53,11 @@ fn remove(admin: Admin, edit tx: Tx, id: Int) {
 
 // The account's last stored token stops working.
 fn replace_token(admin: Admin, edit tx: Tx, id: Int) -> http.Response {
+  // The first admin can't be removed, so nobody else may come to act as it.
+  claim before auth.new_token() {
+    id != access.first_admin_id or admin.id.account_id == access.first_admin_id
+  }
+
   turns.wait(edit tx, admin.id)
   token = auth.new_token()
   tx.must_change(
