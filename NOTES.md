@@ -16,6 +16,7 @@
 10. A removed account can do nothing more, and never comes back. Nothing is saved for it, even by a request that was already waiting.
 11. An account's id is never given to another.
 12. A request with a parameter or a body that its route doesn't take changes nothing.
+13. Only the first admin can get a token for the first admin.
 
 ## Other rules
 - A deletion is blocked if the object that the operator names has a surviving owner, until that's deleted or unlinked.

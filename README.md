@@ -40,7 +40,7 @@ Each takes a bearer token, apart from `GET /healthz`. An admin may also do all t
 | Who | Route | What it does |
 |-|-|-|
 | Admin | `POST /accounts` | Adds an account from a `name` and a `role`: `agent`, `operator` or `admin` |
-| | `POST /accounts/:id/token` | Gives it a new token, and ends the last one that this gave. ADMIN_TOKEN works until the setting is changed |
+| | `POST /accounts/:id/token` | Gives it a new token, and ends the last one that this gave. Only the first admin, whose id is 1, may ask for the first admin's. ADMIN_TOKEN works until the setting is changed |
 | | `DELETE /accounts/:id` | Removes any account but the first admin's, for good, and frees its name. An agent's unfinished steps stay, and are stuck once their objects are doomed |
 | Operator | `GET /accounts` | Lists the accounts that haven't been removed |
 | | `POST /objects` | Registers a `kind` and a `name`, with an optional `namespace`, `is_protected`, `owner_ids` and `steps` |
@@ -73,6 +73,13 @@ Every route but `/healthz` refuses a query parameter that it doesn't take with 4
 
 A refusal is JSON, with an `error` and often a `code`. With 409 that's `blocked`, `preview_changed`, `doomed`, `owner_doomed`, `not_due`, `confirmed`, `not_failed`, `not_doomed`, `same_agent`, `cycle`, `name_taken` or `first_admin`. With 422 it's `unknown_owner`, `unknown_agent`, `too_many_steps` or `cascade_too_large`.
 
+## Removing an admin who isn't trusted
+Removal ends that admin's own token. But it could have taken a token for any other account but the first admin's, or added accounts, and those go on working. So afterward, as the first admin:
+1. Change ADMIN_TOKEN on every copy, if they may have known it.
+2. Replace the first admin's stored token, by `POST /accounts/1/token`. They may have seen it, or taken it from an older build, which let any admin do so. Changing ADMIN_TOKEN doesn't end it.
+3. Remove each account in `GET /accounts` that you don't know, and replace every other admin's token. Until that's done, a token that they kept can take more. So repeat it until there's no new account, and each token that you were given still works.
+4. Replace every operator's and agent's token.
+
 ## What's proved, checked and tested
 **Proved.** The proofs cover the decisions that the server makes from what it has loaded, and which of its functions each route calls. They stop at the SQL: that the right rows are loaded and saved is only tested, apart from the checks at run time below.
 
@@ -87,6 +94,9 @@ Failures and rescues:
 - A report that succeeds records one failure, with the agent's reason, and no other route records one. The step rests as long as the agent asked, or is stuck if it gave no time or this is the fifth failure or later. The report first has to find a due step. That this is the reported step, with the right count of failures, is only tested.
 - No step is handed from an agent to itself.
 - A deletion's retry or handover answers with the number of steps that it chose to change. Choosing them is only tested.
+
+Tokens:
+- An admin is let into the token route just when the account isn't the first admin's, or the caller is the first admin. No other route calls the function that sends a token. That the new one is saved for that account alone is only tested.
 
 Taking turns:
 - A change waits for its turn before it writes, and before it reads anything but who its caller is. It then checks the caller's token again, and stops if that check fails. The lock and the check are themselves only tested.

@@ -5,6 +5,7 @@ import sql { Row }
 import server/auth
 import server/db { Page, Tx }
 import server/http { Created }
+import server/verbs
 import ./access { Admin, Caller, Operator, Role }
 import ./inputs { Name, Paging }
 import ./routes
@@ -51,17 +52,35 @@ fn remove(admin: Admin, edit tx: Tx, id: Int) {
     """)
 }
 
-// The account's last stored token stops working.
-fn replace_token(admin: Admin, edit tx: Tx, id: Int) -> http.Response {
-  // The first admin can't be removed, so nobody else may come to act as it.
-  claim before auth.new_token() {
-    id != access.first_admin_id or admin.id.account_id == access.first_admin_id
-  }
+// An admin who may give a token to the account in the path. The first admin can't be removed, so
+// nobody else may come to act as it. This is a caller so that its 403 comes before any 400.
+check TokenGiver { admin: Admin, account_id: Int }
+  where account_id != access.first_admin_id or admin.id.account_id == access.first_admin_id
 
-  turns.wait(edit tx, admin.id)
+data InPath { id: Int }
+
+TokenGiver is verbs.Caller<Caller> {
+  checks = ["the first admin, for its own token"]
+
+  fn admit(take by: Admin, given: InPath, edit _tx: verbs.NoDatabase) -> TokenGiver {
+    claim succeeds
+      == (given.id != access.first_admin_id or old by.id.account_id == access.first_admin_id)
+
+    if given.id == access.first_admin_id and by.id.account_id != access.first_admin_id {
+      fail error.forbidden("only the first admin can get a token for the first admin")
+    }
+
+    TokenGiver { admin: by, account_id: given.id }
+  }
+}
+
+// The account's last stored token stops working.
+fn replace_token(giver: TokenGiver, edit tx: Tx) -> http.Response {
+  turns.wait(edit tx, giver.admin.id)
   token = auth.new_token()
-  tx.must_change(
-    "update {access.accounts_for_admin(admin)} set token_hash = {token.hash} where id = {id}"
-  )
+  tx.must_change("""
+    update {access.accounts_for_admin(giver.admin)} set token_hash = {token.hash}
+    where id = {giver.account_id}
+    """)
   http.json_with_token(201, "token", token)
 }

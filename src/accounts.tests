@@ -80,6 +80,10 @@ test "only the first admin gets a token for the first admin" {
   scenes.with_cluster(cluster => {
     stored = holder_of(admin().post("/accounts/1/token", ""))
     expect cluster.root.post("/accounts/1/token", "").status() == 403
+    for id in ["01", "+1", "%31"] {
+      expect cluster.root.post("/accounts/{id}/token", "").status() == 403
+    }
+
     expect cluster.root.post("/accounts/1/token?dry_run", `{"ok":false}`).status() == 403
     expect stored.get("/accounts").status() == 200
 

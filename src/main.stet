@@ -52,7 +52,7 @@ claim never uses lifecycle.advance except [lifecycle.doom, cleanup.confirm]
 // So the claims of `cleanup.report_failure` cover every failure.
 claim never uses history.add_failure except [cleanup.report_failure]
 
-// So the claim of `accounts.replace_token` covers every token that's given out.
+// So it takes an `accounts.TokenGiver` to give a token out.
 claim never uses http.json_with_token except [accounts.replace_token]
 
 // No step is handed to the agent that it's taken from.
