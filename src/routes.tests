@@ -1,7 +1,7 @@
 import keys
 import server/scenarios { anonymous }
 import server/test_db
-import ./scenes { admin, names_at, with_cluster }
+import ./scenes { admin, names_at, served, with_cluster }
 
 with scenarios, Keys, keys.KeyChecks = scenes.test_keys()
 
@@ -83,19 +83,6 @@ test "a refusal doesn't use up an idempotency key, and a used key doesn't hide o
 // ## Every route
 // These find the routes by themselves, including any that are added later.
 
-// `text` is as in "GET /objects/:id", and `path` has a 1 for each id.
-data Served { text: Text, method: Text, path: Text }
-
-fn served() -> List<Served> {
-  found = scenarios.served_routes().filter(((_, pattern)) => pattern != "/healthz")
-  expect not found.is_empty()
-  found.map(((method, pattern)) => Served {
-    text: "{method} {pattern}",
-    method,
-    path: scenarios.fill_in_path(pattern, ["1"])[0],
-  })
-}
-
 // As README.md gives them.
 fn parameters_of(route: Str) -> List<Text> {
   match route {
@@ -109,16 +96,6 @@ fn parameters_of(route: Str) -> List<Text> {
     else => []
   }
 }
-
-const routes_with_a_body: List<Text> = [
-  "POST /accounts",
-  "POST /objects",
-  "POST /objects/:id/steps",
-  "POST /deletions",
-  "POST /deletions/:id/handover",
-  "POST /steps/:id/handover",
-  "POST /steps/:id/failures",
-]
 
 // Runs `send` on a cluster in which each id 1 is found, and checks that nothing was saved.
 fn expect_no_change(send: fn()) {
@@ -164,7 +141,7 @@ test "each change refuses a body that it doesn't take" {
 test "a change that takes no body treats an empty object as none" {
   with_cluster(
     _ => for route in served() {
-      if route.method == "GET" or routes_with_a_body.has(route.text) { continue }
+      if route.method == "GET" or route.sample_body() != "" { continue }
 
       // Nothing has this id, so each request finds what the last one did.
       path = route.path.replace("1", "99")

@@ -204,3 +204,31 @@ pub fn with_cluster(scene: fn(Cluster)) {
     })
   })
 }
+
+// `text` is as in "GET /objects/:id", and `path` has a 1 for each id.
+pub data Served { text: Text, method: Text, path: Text }
+
+// Each of the server's routes but the health check.
+pub fn served() -> List<Served> {
+  found = scenarios.served_routes().filter(((_, pattern)) => pattern != "/healthz")
+  expect not found.is_empty()
+  found.map(((method, pattern)) => Served {
+    text: "{method} {pattern}",
+    method,
+    path: scenarios.fill_in_path(pattern, ["1"])[0],
+  })
+}
+
+// A body that's well formed for the route. It's empty if the route takes none.
+pub fn Served.sample_body(self) -> Text {
+  match @text {
+    "POST /accounts" => `{"name":"eve","role":"agent"}`
+    "POST /objects" => `{"kind":"App","name":"pod"}`
+    "POST /objects/:id/steps" => `{"name":"drain","agent":"storage"}`
+    "POST /deletions" => `{"root_id":1,"object_ids":[1],"step_ids":[]}`
+    "POST /deletions/:id/handover" => `{"from":"storage","agent":"spare","reason":"retired"}`
+    "POST /steps/:id/handover" => `{"agent":"spare","reason":"retired"}`
+    "POST /steps/:id/failures" => `{"reason":"broken"}`
+    else => ""
+  }
+}

@@ -51,3 +51,22 @@ test "an operator's removal that's held up for 40 s still stops their deletion b
     expect scenes.inventory() == "web api disk tls" and scenes.deletion_count() == 0
   })
 }
+
+// This finds each route by itself, including any that are added later.
+test "every change waits two minutes for its turn, and then gives up having saved nothing" {
+  with_cluster(
+    _ => for route in scenes.served().filter(route => route.method != "GET") {
+      call = admin().with_timeout(3m).new_request(route.method, route.path, route.sample_body())
+      before = test_db.read_rows()
+      expect held_up(121s, [call])[0].status() == 503 and test_db.read_rows() == before
+      expect held_up(119s, [call])[0].status() is 201 | 204 | 404 | 409
+    }
+  )
+}
+
+test "changes wait as long when there are more of them than connections" {
+  with_cluster(cluster => {
+    mark = admin().with_timeout(3m).new_request("PUT", "/objects/{cluster.disk}/protection", "")
+    expect held_up(119s, List.filled(40, mark)).all(reply => reply.status() == 204)
+  })
+}
