@@ -17,6 +17,7 @@
 11. An account's id is never given to another.
 12. A request with a parameter or a body that its route doesn't take changes nothing.
 13. Only the first admin can get a token for the first admin.
+14. Every change waits for its turn as long as a deletion does.
 
 ## Other rules
 - A deletion is blocked if the object that the operator names has a surviving owner, until that's deleted or unlinked.
@@ -29,7 +30,7 @@
 - A resting or stuck step isn't offered. While it's due, its agent may still confirm it or report again, and the latest report decides. A step that stops being due keeps its failure, and its rest goes on running out.
 - A retry clears a step's failure and count. So does a handover, which gives a doomed object's step to another agent, due or not, under the same id and name.
 - A deletion's retry or handover covers its stall, and so the steps of other deletions that it's waiting for. It's all or nothing.
-- Neither has a limit. The largest cascade's takes about ten seconds, and other changes wait meanwhile. With later deletions' steps a stall can be larger: 196,000 steps took 40 s. At that rate, one of over half a million would pass the route's two minutes and change nothing, and the later deletions would have to be rescued first.
+- Neither has a limit. The largest cascade's takes about ten seconds, and other changes wait meanwhile. With later deletions' steps a stall can be larger: 196,000 steps took 40 s. At that rate, one of over half a million would pass a change's two minutes and change nothing, and the later deletions would have to be rescued first.
 - A report, a retry or a handover of a finished step is refused as `confirmed`, whatever else is wrong with the step or the agent that's named. A handover looks at `not_doomed` next, then `unknown_agent`, then `same_agent`. Refusals and repeated confirmations add nothing to a history.
 - A stall has the stuck steps first, with the due ones first among those, then the other due ones, then the rest. So a step that changes between two pages can be on both or on neither. Reading again from the first page shows it.
 - A reason has 1 to 1,000 bytes of any text but a NUL, which Postgres can't store. A `retry_in` is 1 to 86,400 whole seconds.

@@ -69,6 +69,8 @@ In a stall, a due list or the stuck list, a step that has failed since it was la
 
 A list has `items`, and a `next` to pass as `after` if there's more. Its `limit` is 500 at most. A change that's sent again with the same `Idempotency-Key` header isn't made twice, apart from a new token.
 
+Changes take turns. Every change has two minutes, for its wait and its work together, and then gets 503. So give a client a longer timeout than that, and send a mark or a removal again if it gets 503, since a later change may still get its turn.
+
 Every route but `/healthz` refuses a query parameter that it doesn't take with 400, and names it in the `error`. So there's no dry run but a preview. A change that takes no body accepts only none or `{}`. A 401 or a 403 comes before either refusal.
 
 A refusal is JSON, with an `error` and often a `code`. With 409 that's `blocked`, `preview_changed`, `doomed`, `owner_doomed`, `not_due`, `confirmed`, `not_failed`, `not_doomed`, `same_agent`, `cycle`, `name_taken` or `first_admin`. With 422 it's `unknown_owner`, `unknown_agent`, `too_many_steps` or `cascade_too_large`.
@@ -99,7 +101,7 @@ Tokens:
 - An admin is let into the token route just when the account isn't the first admin's, or the caller is the first admin. No other route calls the function that sends a token. That the new one is saved for that account alone is only tested.
 
 Taking turns:
-- A change waits for its turn before it writes, and before it reads anything but who its caller is. It then checks the caller's token again, and stops if that check fails. The lock and the check are themselves only tested.
+- A change waits for its turn before it writes, and before it reads anything but who its caller is. It then checks the caller's token again, and stops if that check fails. The lock, the check and how long a change waits are only tested.
 
 **Checked at run time.** Loaded objects are checked to be in order, with owners first. Whichever route sends it, Postgres refuses a change that:
 - dooms an object that has a mark or a live owner, even if it removes it at once

@@ -67,7 +67,8 @@ fn add_routes(edit router: http.Router<Caller>) {
   steps.add_routes(edit router)
   history.add_routes(edit router)
 
-  // These may go through a whole cascade.
+  // These may go through a whole cascade. The time limit is for the reads, since every change has
+  // `turns.time_limit`.
   router.with(http.Options { cpu: 2s, memory: 512 << 20, time_limit: 120s }, group => {
     previews.add_routes(edit group)
     deletions.add_routes(edit group)

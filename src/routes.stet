@@ -13,6 +13,7 @@ import server/repeats
 import server/row_ids { Searchable }
 import server/verbs { Outcome }
 import ./access { Caller }
+import ./turns
 
 // In each of these, W is the handler's first parameter, and `..A` stands for those that are read
 // from the request.
@@ -52,7 +53,8 @@ pub fn change<W: verbs.Caller<Caller>, A: record of Input + Part, R: Searchable 
   from handler
 
   use = router.use_of_keys<R>(key)
-  router.writes(route.planned, call => {
+  options = http.Options { time_limit: turns.time_limit }
+  router.with(options, group => group.writes(route.planned, call => {
     _ = let_in<W, A>(call)
     if not takes_body<A> { check_is_blank(call.sent().body()) }
     verbs.change_once<Router<Caller>, W, A, R, error.Error>(
@@ -61,7 +63,7 @@ pub fn change<W: verbs.Caller<Caller>, A: record of Input + Part, R: Searchable 
       use,
       (caller, tx) => handler(caller, edit tx, ..call.inputs<A>()),
     )
-  })
+  }))
 }
 
 // ## What a route refuses

@@ -5,6 +5,10 @@ import ./access { Caller }
 
 const lock_key = 1
 
+// How long a change has, for its wait and its work. If some had less, they'd be dropped from a long
+// queue while those behind them went ahead.
+pub const time_limit = 120s
+
 // Waits for the changes ahead of this one, and holds up later ones until the commit. So what a
 // change reads after this stays true. One of those ahead may have ended the caller's token.
 pub fn wait(edit tx: Tx, caller: Caller) {
