@@ -4,32 +4,15 @@
 This counts the rows that Postgres reads, since that doesn't depend on how busy the machine is.
 """
 import sys
-import time
 
 sys.dont_write_bytecode = True
-from service import Client, server, sql
+from service import Client, rows_read, server, sql
 
 COUNT = 1_000
 
 # Postgres rightly scans a table while it has a few hundred rows, which comes to about 650 here. If
 # it goes on scanning, that's thousands.
 MOST_READS_EACH = 1_000
-
-
-def rows_read():
-    """A connection only has to report its reads as it closes, so the server has to be stopped."""
-    deadline = time.monotonic() + 20
-    while sql("""
-        select count(*) from pg_stat_activity where datname = current_database()
-          and backend_type = 'client backend' and pid <> pg_backend_pid()
-        """) != "0":
-        assert time.monotonic() < deadline, "the server's connections didn't close"
-        time.sleep(0.1)
-
-    return int(sql("""
-        select (select sum(seq_tup_read) from pg_stat_user_tables)
-          + (select sum(idx_tup_read) from pg_stat_user_indexes)
-        """))
 
 
 def add_application(admin, name, count):

@@ -79,6 +79,22 @@ def sql(statements):
     return subprocess.check_output([*psql(), "-c", statements], text=True).strip()
 
 
+def rows_read():
+    """A connection only has to report its reads as it closes, so the server has to be stopped."""
+    deadline = time.monotonic() + 20
+    while sql("""
+        select count(*) from pg_stat_activity where datname = current_database()
+          and backend_type = 'client backend' and pid <> pg_backend_pid()
+        """) != "0":
+        assert time.monotonic() < deadline, "the server's connections didn't close"
+        time.sleep(0.1)
+
+    return int(sql("""
+        select (select sum(seq_tup_read) from pg_stat_user_tables)
+          + (select sum(idx_tup_read) from pg_stat_user_indexes)
+        """))
+
+
 def seed(first_id, count, links, steps="select 0, '' where false"):
     """Adds `count` objects, and the links and steps that the queries give.
 
