@@ -1,5 +1,6 @@
 import keys
 import server/scenarios { anonymous }
+import server/test_db
 import ./scenes { admin, names_at, with_server }
 
 with scenarios, Keys, keys.KeyChecks = scenes.test_keys()
@@ -41,5 +42,33 @@ test "a protection mark is set and lifted" {
     expect admin().delete("/objects/{id}/protection").status() == 204
     expect admin().get("/objects/{id}").json_at("is_protected") == "false"
     expect admin().put("/objects/99/protection", "").status() == 404
+  })
+}
+
+// Each of these is refused after it has taken an id.
+table Refused   | body: Str {
+  name_taken    | `{"kind":"App","name":"ns"}`
+  unknown_owner | `{"kind":"App","name":"pod","owner_ids":[0]}`
+  unknown_agent | `{"kind":"App","name":"pod","steps":[{"name":"drain","agent":"nobody"}]}`
+}
+
+// Postgres may scan all of the objects for each one if it expects far too few. There may be 20 more
+// than twice what it expects, and another 20 before that's looked at.
+test "Postgres's statistics keep up with registrations, however refusals fall between them" {
+  set_time_limit(5m)
+  (at_first, before_each, count) = (each(0, 1), each(0..5), 45)
+  with_server(() => {
+    _ = scenes.add("ns")
+    for n in 1..count {
+      refused = Refused.all[n % Refused.all.size]
+      for _ in 0..before_each + if n == 1 { at_first } else { 0 } {
+        expect admin().post("/objects", refused.body).text_at("code") == refused.name
+      }
+
+      _ = scenes.add("pod {n}")
+    }
+
+    shown = test_db.rows("select rows_expected('object_by_name')")[0][0]
+    expect shown?.to_int() is some(expected) and count <= 2 * expected + 40
   })
 }
