@@ -119,7 +119,7 @@ Taking turns:
 - that a due step is always offered to one agent, resting or listed as stuck, even once its agent is removed, and how its failures are counted
 - that each route refuses a parameter or a body that it doesn't take, though the compiler keeps a route from being added without that check
 - the replies, including previews, stalls, due steps, histories and a deletion's counts
-- that recorded times are in the order of the changes, the limits on a cascade's size, and that its cost stays in proportion when Postgres's statistics are old
+- that recorded times are in the order of the changes, the limits on a cascade's size, and that the cost of registering and deleting stays in proportion when Postgres's statistics are old, however refusals fall
 - that links form no cycle, and the lock itself
 - who may call what and confirm which step, even after a handover, though the compiler keeps a route from taking a caller of any role unless it's in src/cleanup.stet
 - that the second check of a token refuses one that was replaced, or whose account was removed

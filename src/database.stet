@@ -322,8 +322,17 @@ pub Migrations is db.Schema {
     db_rules.on_update("account_removal_is_final", "account", "old.removed_at is null"),
     db_rules.on_update("account_keeps_its_id", "account", "new.id = old.id"),
     db_rules.on_delete("account_keeps_its_row", "account", "false"),
+
+    // The objects' ids can't count registrations, since a refused one may use an id up.
+    db.step("create_registration_count", "create sequence registration_count"),
   ]
 }
 
 // Call this once a change can't be refused, since a rollback undoes only part of it.
 pub fn refresh_statistics(edit tx: Tx) { tx.execute("select refresh_statistics()") }
+
+// Refreshes them at every twentieth registration, which a preview can't do since it only reads.
+// Call this once the registration can't be refused, since a rollback doesn't undo the count.
+pub fn count_registration(edit tx: Tx) {
+  tx.execute("select refresh_statistics() where nextval('registration_count') % 20 = 0")
+}

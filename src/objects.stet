@@ -66,9 +66,7 @@ fn register(operator: Operator, edit tx: Tx, new: NewObject) -> Created<Detail> 
   // A new object owns nothing, so its links can't close a cycle.
   ownership.add_owners(edit tx, object.id.value, new.owner_ids)
   for step in new.steps { _ = steps.add(edit tx, object.id.value, step) }
-
-  // A preview can't do this for itself, since it only reads.
-  if object.id.value % 20 == 0 { database.refresh_statistics(edit tx) }
+  database.count_registration(edit tx)
   Created(detail(edit tx, object))
 }
 
