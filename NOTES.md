@@ -1,7 +1,7 @@
 # Notes
 
 ## Open questions
-- **Should removing an agent that has unfinished steps be refused?** It isn't, since the ticket refuses only the first admin. But nobody could be offered those steps, and rule 8 says that none is lost. So they count as stuck once their objects are doomed, until an operator hands them over. The admin gets no warning of that. Refusing would mean first replacing each of the agent's steps on live objects, one at a time.
+None.
 
 ## Rules that must always hold
 1. A cascade never removes an object that has a surviving owner.
@@ -43,8 +43,11 @@
 - An object's owners aren't limited. One with about 50,000 makes each of its owners too large to delete, and registering one with 130,000 holds up other changes for about 15 s.
 - A cascade has up to 50,000 objects, links and steps in all, counting what it spares. A larger one has to be split by unlinking. The largest takes about ten seconds to confirm, and other changes wait meanwhile. If enough of them queue to take all of a copy's connections, so do its previews and other reads of several statements.
 - The objects of running deletions that would come to wait for a new one have that limit too, between them, with their links and steps. Over it, the new one can't be previewed or confirmed until enough of them have gone, or been unlinked from it.
+- A change's two minutes run from when it arrives. Changes that queue for longer are dropped oldest first, and those behind them may still get their turn.
+- A read ignores a body. A change that takes none also accepts `{}` with white space in or around it. A parameter or a body that a route doesn't take is refused at once, even under an `Idempotency-Key` that's been used.
 - The first admin can have a stored token beside ADMIN_TOKEN. Replacing either doesn't end the other.
 - An admin can remove any account but the first admin's, including their own. That frees its name, but never its id. What it registered and confirmed stays, and steps and histories go on showing its name.
+- An agent can be removed while it has unfinished steps, since one that's been broken into has to go at once. The admin gets no warning of them.
 - A removed agent can't be given a step, but keeps those that it has. A new account with its name gets none of them.
 - A removed agent's unfinished step is stuck whenever its object is doomed, even if it was resting or is retried, until it's handed over. If it has no reported failure, it shows one with a `count` of 0 and the reason "its agent has been removed". That one isn't in its history, and retrying it gets `not_failed`.
 - A deletion's handover takes the steps of every agent that has had the name in `from`, removed or not, apart from those that `agent` already has. So the two names may be the same, if an agent of that name has been removed.
