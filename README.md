@@ -9,7 +9,7 @@ Postgres 14 or later has to be installed.
     stet run        # serves http://127.0.0.1:8080, on a development database
     stet release    # builds out/, which runs on the database that DATABASE_URL names
 
-HOST and PORT say where it listens, and HOSTS lists the names that it answers to. Any number of copies can share a database. A build from before accounts could be removed won't start on a database that this one has migrated. One that's still running can't add accounts, and takes removed agents for current ones, so stop it before removing any.
+HOST and PORT say where it listens, and HOSTS lists the names that it answers to. Any number of copies can share a database. A build from before accounts could be removed won't start on a database that this one has migrated. One that's still running can't add accounts, and takes removed agents for current ones, so stop it before removing any. One from before confirmations had `step_ids` still starts, but it refuses those, takes one without them, ignores unknown parameters and lets any admin take the first admin's token. So replace all of the copies together.
 
 In another shell with the same ADMIN_TOKEN, and with an empty database:
 
@@ -98,7 +98,7 @@ Failures and rescues:
 - A deletion's retry or handover answers with the number of steps that it chose to change. Choosing them is only tested.
 
 Tokens:
-- An admin is let into the token route just when the account isn't the first admin's, or the caller is the first admin. No other route calls the function that sends a token. That the new one is saved for that account alone is only tested.
+- The token route's check of an admin passes just when the account isn't the first admin's, or the caller is the first admin. No other route calls the function that sends a token. That the new one is saved for that account alone is only tested.
 
 Taking turns:
 - A change waits for its turn before it writes, and before it reads anything but who its caller is. It then checks the caller's token again, and stops if that check fails. The lock, the check and how long a change waits are only tested.
@@ -117,7 +117,7 @@ Taking turns:
 - the SQL that loads a cascade, finds what holds an object, and saves the approved set and the outcome
 - that all that can go is gone, so a deletion never stalls without a step to name
 - that a due step is always offered to one agent, resting or listed as stuck, even once its agent is removed, and how its failures are counted
-- that each route refuses a parameter or a body that it doesn't take, though the compiler keeps a route from being added without that check
+- that each route refuses a parameter or a body that it doesn't take, though the compiler keeps a handler from being added without that check
 - the replies, including previews, stalls, due steps, histories and a deletion's counts
 - that recorded times are in the order of the changes, the limits on a cascade's size, and that the cost of registering and deleting stays in proportion when Postgres's statistics are old, however refusals fall
 - that links form no cycle, and the lock itself
@@ -126,4 +126,4 @@ Taking turns:
 - that a removed account isn't listed and can't be given a step, and that its steps and histories are still shown
 - that a token isn't stored, and that no reply to another operator or agent depends on it
 
-Tests compare the server with a plain model, on inventories of six objects with two agents, stale previews, failures, rescues and removed agents. Others race each kind of edit against a deletion, an agent against a handover and admins against their removal, inject crashes and lost replies, and send bad writes straight to the database. The simulations try only some of the orders and faults. The scripts in test/ need Python 3 and psql. They race two copies of the built server, queue edits behind a deletion, an agent's changes behind a handover and changes behind their token's replacement or an account's removal, run the largest cascades, alone and overlapping, and rescue the one with the most steps.
+Tests compare the server with a plain model, on inventories of six objects with two agents, stale previews, failures, rescues and removed agents. Others call every route with stray parameters and bodies, hold each change up for two minutes, race each kind of edit against a deletion, an agent against a handover and admins against their removal, inject crashes and lost replies, and send bad writes straight to the database. The simulations try only some of the orders and faults. The scripts in test/ need Python 3 and psql. They race two copies of the built server, queue edits behind a deletion, an agent's changes behind a handover and changes behind their token's replacement or an account's removal, run the largest cascades, alone and overlapping, and rescue the one with the most steps.

@@ -15,3 +15,5 @@ limits src/main.stet
 
   // Routes are added through src/routes, which refuses whatever a handler doesn't read.
   only src/routes may use server/verbs, http.Router.reads, http.Router.writes
+  nobody may use http.Router.reads_with_access, http.Router.streams
+  nobody may use http.Router.streams_with_access, http.Router.writes_stream
