@@ -170,3 +170,33 @@ test "a confirmation has the ids of its doomed objects' steps, which may be sent
     }
   })
 }
+
+test "a key that confirmed one deletion can't confirm another, and still gets its first reply" {
+  scenes.with_cluster(cluster => {
+    keyed = cluster.ann.with_header("idempotency-key", "delete")
+    of_web = scenes.preview(cluster.web).json_at("confirmation")
+    first = keyed.post("/deletions", of_web)
+    expect first.status() == 201
+
+    of_api = scenes.preview(cluster.api).json_at("confirmation")
+    expect refusal(keyed.post("/deletions", of_api)) == "409 key_reused"
+    expect scenes.states() == ["web doomed", "api live", "disk doomed", "tls live"]
+
+    repeated = keyed.post("/deletions", of_web)
+    expect repeated.status() == 201 and repeated.body == first.body
+  })
+}
+
+test "a deletion doesn't grow when what it spared loses its other owner" {
+  scenes.with_cluster(cluster => {
+    deletion = scenes.delete(cluster.web).int_at("id")
+    expect scenes.unlink(cluster.tls, cluster.api).status() == 204
+    expect scenes.finish(cluster.storage, cluster.snapshot).status() == 204
+
+    ended = cluster.ann.get("/deletions/{deletion}")
+    expect ended.text_at("status") == "finished" and ended.int_at("object_count") == 2
+    tls = cluster.ann.get("/objects/{cluster.tls}")
+    expect tls.text_at("state") == "live" and tls.json_at("owner_ids") == "[]"
+    expect scenes.due(cluster.storage) == ""
+  })
+}

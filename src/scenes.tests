@@ -77,6 +77,12 @@ pub fn delete(id: Int) -> Reply { confirm(preview(id)) }
 // The names of the objects that haven't been removed, oldest first.
 pub fn inventory() -> Text { names_at(admin().get("/objects"), "items") }
 
+// The same objects with their states, as in ["web doomed", "api live"].
+pub fn states() -> List<Text> {
+  listed = json.parse(admin().get("/objects").body)
+  listed.at("items").items().map(object => "{object.at("name").text()} {object.at("state").text()}")
+}
+
 pub fn deletion_count() -> Int { admin().get("/deletions").int_at("items.size") }
 
 pub fn finish(agent: TestClient, step_id: Int) -> Reply {

@@ -1,0 +1,92 @@
+import json
+import keys
+import server/scenarios
+import ./scenes { admin, names_at, refusal, states, with_cluster, with_server }
+import ./steps { NewStep }
+
+with scenarios, Keys, keys.KeyChecks = scenes.test_keys()
+
+fn expect_untouched_cluster() {
+  expect states() == ["web live", "api live", "disk live", "tls live"]
+}
+
+test "an id can't be in a set twice" {
+  with_cluster(cluster => {
+    (web, disk, snapshot) = (cluster.web, cluster.disk, cluster.snapshot)
+    repeats: List<(List<Int>, List<Int>)> = [
+      ([web, disk, disk], [snapshot]),
+      ([web, disk], [snapshot, snapshot]),
+    ]
+    for (object_ids, step_ids) in repeats {
+      body =
+        json.object().put("root_id", web).put("object_ids", object_ids).put("step_ids", step_ids)
+      expect cluster.ann.post("/deletions", body.finish()).status() == 400
+    }
+
+    expect scenes.register("pod", [web, web]).status() == 400
+    expect_untouched_cluster()
+  })
+}
+
+test "a body's unknown field is refused by name" {
+  with_cluster(cluster => {
+    confirmation = scenes.preview(cluster.web).json_at("confirmation")
+    dry_run = confirmation.replace(`}`, `,"dry_run":true}`)
+    expect refusal(cluster.ann.post("/deletions", dry_run)) == "400 unknown_name"
+
+    marked = cluster.ann.post("/objects", `{"kind":"App","name":"pod","protected":true}`)
+    expect refusal(marked) == "400 unknown_name" and marked.text_at("field") == "protected"
+    expect_untouched_cluster()
+  })
+}
+
+fn pod_with_steps(owner_id: Int, names: [Name]) -> Text {
+  json.object()
+    .put("kind", "App")
+    .put("name", "pod")
+    .put("owner_ids", [owner_id])
+    .put("steps", names.map(name => NewStep { name, agent: "storage" }))
+    .finish()
+}
+
+test "an object is registered with up to a hundred steps of different names, or not at all" {
+  with_cluster(cluster => {
+    names: List<Name> = List.filled_by(101, n => "step {n}")
+    expect refusal(cluster.ann.post("/objects", pod_with_steps(cluster.web, names)))
+      == "422 too_many_steps"
+    expect_untouched_cluster()
+    expect refusal(cluster.ann.post("/objects", pod_with_steps(cluster.web, ["drain", "drain"])))
+      == "409 name_taken"
+    expect_untouched_cluster()
+
+    added = cluster.ann.post("/objects", pod_with_steps(cluster.web, names[..100]))
+    expect added.status() == 201 and added.int_at("steps.size") == 100
+  })
+}
+
+test "a kind or a name has up to 253 bytes, and a namespace 63" {
+  sizes = [(253, 63, 253, 201), (254, 63, 253, 400), (253, 64, 253, 400), (253, 63, 254, 400)]
+  with_server(
+    () => for (kind, namespace, name, status) in sizes {
+      body = json.object()
+        .put("kind", "k".repeat(kind))
+        .put("namespace", "s".repeat(namespace))
+        .put("name", "n".repeat(name))
+      expect admin().post("/objects", body.finish()).status() == status
+    }
+  )
+}
+
+test "a list refuses a bad limit, cursor or status, and ignores a body" {
+  with_cluster(cluster => {
+    for path in [
+      "/objects?limit=0", "/objects?limit=501", "/objects?after=zz", "/deletions?status=done",
+    ] {
+      expect cluster.ann.get(path).status() == 400
+    }
+
+    listed = cluster.ann.get("/objects?limit=500")
+    expect names_at(listed, "items") == "web api disk tls"
+    expect cluster.ann.call("GET", "/objects?limit=500", `{"name": "web"}`).body == listed.body
+  })
+}
