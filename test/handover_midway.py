@@ -8,12 +8,6 @@ from service import Client, seed, server
 HANDOVER = {"from": "storage", "agent": "spare", "reason": "storage is retired"}
 
 
-def delete(root_id):
-    """Returns the new deletion's path."""
-    confirmation = Client(port).ok("GET", f"/objects/{root_id}/preview")["confirmation"]
-    return f"/deletions/{Client(port).ok('POST', '/deletions', confirmation)['id']}"
-
-
 def all_ids(client, path):
     page = client.ok("GET", path)
     ids = [item["id"] for item in page["items"]]
@@ -23,23 +17,23 @@ def all_ids(client, path):
     return ids
 
 
-def confirm(agent, step_ids):
+def finish_all(agent, step_ids):
     for step_id in step_ids:
-        agent.ok("PUT", f"/steps/{step_id}/confirmation")
+        agent.finish(step_id)
 
 
 with server() as port:
     admin = Client(port)
-    tokens = {name: admin.add_agent(name) for name in ["storage", "spare"]}
-    storage, spare = Client(port, tokens["storage"]), Client(port, tokens["spare"])
+    agents = {name: admin.add_agent(name) for name in ["storage", "spare"]}
+    storage, spare = Client(port, agents["storage"].token), Client(port, agents["spare"].token)
 
     steps = [{"name": "wipe", "agent": "storage"}]
     live, unrelated = admin.add("live", steps=steps), admin.add("unrelated", steps=steps)
-    delete(unrelated["id"])
+    admin.delete(unrelated["id"])
     seed(100_000, 1_001, "select 100000, n from generate_series(100001, 101000) n",
          "select n, 'snapshot' from generate_series(100000, 101000) n")
-    deletion = delete(100_000)
-    confirm(storage, all_ids(storage, "/steps/due")[-10:])
+    deletion = f"/deletions/{Client(port).delete(100_000)['id']}"
+    finish_all(storage, all_ids(storage, "/steps/due")[-10:])
 
     assert admin.ok("POST", f"{deletion}/handover", HANDOVER) == {"count": 991}
     assert admin.ok("POST", f"{deletion}/handover", HANDOVER) == {"count": 0}
@@ -47,8 +41,8 @@ with server() as port:
     assert len(offered) == 990 and all_ids(storage, "/steps/due") == [unrelated["steps"][0]["id"]]
     assert admin.ok("GET", f"/objects/{live['id']}") == live
 
-    confirm(spare, offered)
+    finish_all(spare, offered)
     [last] = all_ids(spare, "/steps/due")
-    confirm(spare, [last])
+    finish_all(spare, [last])
     assert Client(port).ok("GET", deletion)["status"] == "finished"
     assert all_ids(Client(port), f"{deletion}/objects") == list(range(100_000, 101_001))

@@ -72,18 +72,13 @@ def expect_too_large(label, app, config):
         assert (status, reply.get("code")) == (422, "cascade_too_large"), (label, status)
 
 
-def delete(root_id):
-    shown = Client(port).ok("GET", f"/objects/{root_id}/preview")
-    return Client(port).ok("POST", "/deletions", shown["confirmation"])
-
-
 def confirm_steps(object_id):
     for step in Client(port).ok("GET", f"/objects/{object_id}")["steps"]:
-        Client(port, token).ok("PUT", f"/steps/{step['id']}/confirmation")
+        Client(port, dns.token).finish(step["id"])
 
 
 with server() as port:
-    token = Client(port).add_agent("dns")
+    dns = Client(port).add_agent("dns")
 
     # A chain of n counts as 2n + 1, with its step and its link to the config.
     chains = [add_running_chain(10_000) for _ in range(3)]
@@ -93,11 +88,11 @@ with server() as port:
     # They don't come to wait for an object that's spared again.
     [other] = add_live(1)
     Client(port).ok("PUT", f"/objects/{config}/owners/{other}")
-    assert delete(app)["object_count"] == 1
+    assert Client(port).delete(app)["object_count"] == 1
 
     # Unlinking it from one of them is a way out.
     Client(port).ok("DELETE", f"/objects/{config}/owners/{chains[0][-1]}")
-    assert delete(other)["object_count"] == 2
+    assert Client(port).delete(other)["object_count"] == 2
 
     upper, lower = add_running_chain(15_000), add_running_chain(15_000)
     unchecked(f"insert into link values ({upper[-1]}, {lower[0]})")
@@ -123,7 +118,7 @@ with server() as port:
     chain = add_running_chain(LIMIT // 2 - 1)
     add_steps(chain[-1:], 1)
     app, config = add_shared([chain[-1]])
-    deletion = delete(app)
+    deletion = Client(port).delete(app)
     confirm_steps(config)
     confirm_steps(chain[-1])
     for finished_id in [deletion["id"], chain[0]]:

@@ -10,39 +10,37 @@ HANDOVER = {"from": "storage", "agent": "spare", "reason": REASON}
 
 with server() as port:
     Client(port).add_agent("storage")
-    token = Client(port).add_agent("spare")
+    spare = Client(port).add_agent("spare")
 
     # A hundred steps on each object.
     seed(200_000, 490, "select 200000, n from generate_series(200001, 200489) n",
          """select n, rpad(s::text, 253, '"')
             from generate_series(200000, 200489) n, generate_series(1, 100) s""")
-    confirmation = Client(port).ok("GET", "/objects/200000/preview")["confirmation"]
-    deletion = f"/deletions/{Client(port).ok('POST', '/deletions', confirmation)['id']}"
-    assert timed("handover", Client(port), "POST", f"{deletion}/handover", HANDOVER)["count"] == 49_000
+    deletion = f"/deletions/{Client(port).delete(200_000)['id']}"
+    assert timed("handover", Client(port).ok, "POST", f"{deletion}/handover", HANDOVER)["count"] == 49_000
 
     # Every due step fails. Reporting them one by one takes minutes.
     sql(f"""
         insert into step_event (step_id, type, made_by, made_at, reason)
         select id, 'failure', agent_id, now(), '{REASON}' from step where object_id > 200000
         """)
-    spare = Client(port, token)
-    assert timed("due", spare, "GET", "/steps/due")["items"] == []
-    stuck = timed("stuck", Client(port), "GET", "/steps/stuck")["items"]
+    assert timed("due", Client(port, spare.token).ok, "GET", "/steps/due")["items"] == []
+    stuck = timed("stuck", Client(port).ok, "GET", "/steps/stuck")["items"]
     assert len(stuck) == 500 and stuck[0]["failure"]["reason"] == REASON
-    assert timed("stall", Client(port), "GET", f"{deletion}/stall")["items"][0]["failure"]["is_stuck"]
+    assert timed("stall", Client(port).ok, "GET", f"{deletion}/stall")["items"][0]["failure"]["is_stuck"]
 
     path = f"/steps/{stuck[0]['id']}"
-    timed("report", spare, "POST", f"{path}/failures", {"reason": REASON})
-    assert timed("retry", Client(port), "POST", f"{deletion}/retry")["count"] == 48_900
+    timed("report", Client(port, spare.token).ok, "POST", f"{path}/failures", {"reason": REASON})
+    assert timed("retry", Client(port).ok, "POST", f"{deletion}/retry")["count"] == 48_900
     assert Client(port).ok("GET", "/steps/stuck")["items"] == []
-    history = timed("history", Client(port), "GET", f"{path}/history")["items"]
+    history = timed("history", Client(port).ok, "GET", f"{path}/history")["items"]
     assert [entry["type"] for entry in history] == ["handover", "failure", "failure", "retry"]
 
     # The agent that has them all is removed, and a new one with its name takes them over.
-    timed("removal", Client(port), "DELETE", "/accounts/3")
-    assert len(timed("stuck", Client(port), "GET", "/steps/stuck")["items"]) == 500
-    token = Client(port).add_agent("spare")
+    timed("removal", Client(port).ok, "DELETE", f"/accounts/{spare.id}")
+    assert len(timed("stuck", Client(port).ok, "GET", "/steps/stuck")["items"]) == 500
+    namesake = Client(port).add_agent("spare")
     adoption = {**HANDOVER, "from": "spare"}
-    assert timed("handover", Client(port), "POST", f"{deletion}/handover", adoption)["count"] == 49_000
+    assert timed("handover", Client(port).ok, "POST", f"{deletion}/handover", adoption)["count"] == 49_000
     assert Client(port).ok("GET", "/steps/stuck")["items"] == []
-    assert len(timed("due", Client(port, token), "GET", "/steps/due")["items"]) == 500
+    assert len(timed("due", Client(port, namesake.token).ok, "GET", "/steps/due")["items"]) == 500

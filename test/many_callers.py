@@ -12,7 +12,7 @@ CALLERS, PODS_EACH = 16, 25
 with server(0) as first, server(1) as second, ThreadPoolExecutor(CALLERS) as pool:
     ports = [first, second]
     admin = Client(first)
-    tokens = [admin.add_agent(f"agent-{n}") for n in range(CALLERS)]
+    agents = [admin.add_agent(f"agent-{n}") for n in range(CALLERS)]
     web, api = admin.add("web")["id"], admin.add("api")["id"]
     admin.add("config", [web, api])
 
@@ -24,18 +24,16 @@ with server(0) as first, server(1) as second, ThreadPoolExecutor(CALLERS) as poo
             operator.add(f"disk-{n}-{count}", [pod], steps)
 
     def clean_up(n):
-        agent = Client(ports[n % 2], tokens[n])
+        agent = Client(ports[n % 2], agents[n].token)
         while due := agent.ok("GET", "/steps/due")["items"]:
             for step in due:
-                agent.ok("PUT", f"/steps/{step['id']}/confirmation")
+                agent.finish(step["id"])
 
     started = time.monotonic()
     list(pool.map(register, range(CALLERS)))
     print(f"registered in {time.monotonic() - started:.1f} s")
 
-    admin = Client(first)
-    confirmation = admin.ok("GET", f"/objects/{web}/preview")["confirmation"]
-    deletion = admin.ok("POST", "/deletions", confirmation)
+    deletion = Client(first).delete(web)
     assert deletion["remaining_count"] == 1 + 2 * CALLERS * PODS_EACH, deletion
 
     started = time.monotonic()

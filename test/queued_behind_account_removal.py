@@ -10,8 +10,6 @@ from concurrent.futures import ThreadPoolExecutor
 sys.dont_write_bytecode = True
 from service import ADMIN_TOKEN, Client, lock_held, server, sql
 
-DNS, STORAGE, ANN = 2, 3, 4  # two agents and an admin
-
 
 def saved_rows(removed_id):
     tables = [f"(select * from account where id <> {removed_id})", "object", "link", "step",
@@ -35,31 +33,31 @@ def refused_behind_removal(account, changes):
 
 with server(0) as first, server(1) as second, ThreadPoolExecutor(8) as pool:
     admin = Client(first)
-    dns, _ = admin.add_agent("dns"), admin.add_agent("storage")
-    admin.ok("POST", "/accounts", {"name": "ann", "role": "admin"})
-    ann = admin.ok("POST", f"/accounts/{ANN}/token")["token"]
-    admin.add("web", steps=[{"name": "drain", "agent": "dns"}, {"name": "wipe", "agent": "storage"}])
-    admin.add("api")
-    admin.ok("POST", "/deletions", {"root_id": 1, "object_ids": [1], "step_ids": [1, 2]})
+    dns, storage = admin.add_agent("dns"), admin.add_agent("storage")
+    ann = admin.add_account("ann", "admin")
+    steps = [{"name": "drain", "agent": "dns"}, {"name": "wipe", "agent": "storage"}]
+    web, api = admin.add("web", steps=steps), admin.add("api")["id"]
+    drain, wipe = (step["id"] for step in web["steps"])
+    deletion = admin.delete(web["id"])["id"]
     to_dns = {"agent": "dns", "reason": "away"}
 
-    refused_behind_removal(ANN, [
-        (401, ann, "POST", f"/accounts/{ANN}/token"),
-        (401, ann, "POST", "/accounts", {"name": "ann", "role": "admin"}),
-        (401, ann, "DELETE", f"/accounts/{STORAGE}"),
-        (401, ann, "POST", "/deletions", {"root_id": 2, "object_ids": [2], "step_ids": []}),
-        (404, ADMIN_TOKEN, "POST", f"/accounts/{ANN}/token"),
-        (404, ADMIN_TOKEN, "DELETE", f"/accounts/{ANN}"),
+    refused_behind_removal(ann.id, [
+        (401, ann.token, "POST", f"/accounts/{ann.id}/token"),
+        (401, ann.token, "POST", "/accounts", {"name": "ann", "role": "admin"}),
+        (401, ann.token, "DELETE", f"/accounts/{storage.id}"),
+        (401, ann.token, "POST", "/deletions", admin.preview(api)["confirmation"]),
+        (404, ADMIN_TOKEN, "POST", f"/accounts/{ann.id}/token"),
+        (404, ADMIN_TOKEN, "DELETE", f"/accounts/{ann.id}"),
     ])
-    refused_behind_removal(DNS, [
-        (401, dns, "PUT", "/steps/1/confirmation"),
-        (401, dns, "POST", "/steps/1/failures", {"reason": "broken"}),
-        (422, ADMIN_TOKEN, "POST", "/objects/2/steps", {"name": "drain", "agent": "dns"}),
-        (422, ADMIN_TOKEN, "POST", "/steps/2/handover", to_dns),
-        (422, ADMIN_TOKEN, "POST", "/deletions/1/handover", {"from": "storage", **to_dns}),
+    refused_behind_removal(dns.id, [
+        (401, dns.token, "PUT", f"/steps/{drain}/confirmation"),
+        (401, dns.token, "POST", f"/steps/{drain}/failures", {"reason": "broken"}),
+        (422, ADMIN_TOKEN, "POST", f"/objects/{api}/steps", {"name": "drain", "agent": "dns"}),
+        (422, ADMIN_TOKEN, "POST", f"/steps/{wipe}/handover", to_dns),
+        (422, ADMIN_TOKEN, "POST", f"/deletions/{deletion}/handover", {"from": "storage", **to_dns}),
     ])
 
     for port in [first, second]:
-        assert Client(port, ann).call("GET", "/objects")[0] == 401
-        assert Client(port, dns).call("GET", "/steps/due")[0] == 401
+        assert Client(port, ann.token).call("GET", "/objects")[0] == 401
+        assert Client(port, dns.token).call("GET", "/steps/due")[0] == 401
     assert [step["name"] for step in admin.ok("GET", "/steps/stuck")["items"]] == ["drain"]

@@ -26,10 +26,10 @@ with server(0) as first, server(1) as second, ThreadPoolExecutor(2) as pool:
         web = admin.add(f"web-{number}")["id"]
         disk = admin.add(f"disk-{number}", [web], [{"name": "detach", "agent": "storage"}])
         path = path.format(web=web, api=api, disk=disk["id"], step=disk["steps"][0]["id"])
-        confirmation = admin.ok("GET", f"/objects/{web}/preview")["confirmation"]
+        shown = admin.preview(web)
 
         with lock_held() as wait_for_queue:
-            deletion = pool.submit(Client(first).ok, "POST", "/deletions", confirmation)
+            deletion = pool.submit(Client(first).confirm, shown)
             wait_for_queue(1)
             edit = pool.submit(Client(second).call, method, path, body)
             wait_for_queue(2)

@@ -23,12 +23,11 @@ CHANGES = [
 
 with server(0) as first, server(1) as second, ThreadPoolExecutor(2) as pool:
     admin = Client(first)
-    storage, spare = (Client(second, admin.add_agent(name)) for name in ["storage", "spare"])
+    storage, spare = (Client(second, admin.add_agent(name).token) for name in ["storage", "spare"])
 
     for number, (handover, change) in enumerate(itertools.product(HANDOVERS, CHANGES)):
         disk = admin.add(f"disk-{number}", steps=[{"name": "snapshot", "agent": "storage"}])
-        confirmation = admin.ok("GET", f"/objects/{disk['id']}/preview")["confirmation"]
-        deletion = admin.ok("POST", "/deletions", confirmation)
+        deletion = admin.delete(disk["id"])
         step = disk["steps"][0]["id"]
 
         with lock_held() as wait_for_queue:
@@ -44,7 +43,7 @@ with server(0) as first, server(1) as second, ThreadPoolExecutor(2) as pool:
         [offered] = spare.ok("GET", "/steps/due")["items"]
         assert offered["id"] == step and "failure" not in offered, offered
 
-        spare.ok("PUT", f"/steps/{step}/confirmation")
+        spare.finish(step)
         history = admin.ok("GET", f"/steps/{step}/history")["items"]
         assert [(entry["type"], entry["by"]) for entry in history] == [
             ("handover", "admin"), ("confirmation", "spare")], history

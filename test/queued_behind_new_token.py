@@ -10,8 +10,6 @@ from concurrent.futures import ThreadPoolExecutor
 sys.dont_write_bytecode = True
 from service import Client, lock_held, server, sql
 
-DNS, ANN = 2, 3  # an agent and an admin
-
 
 def saved_rows():
     tables = ["(select id, name, role, removed_at from account)", "object", "link", "step",
@@ -21,40 +19,44 @@ def saved_rows():
 
 with server(0) as first, server(1) as second, ThreadPoolExecutor(2) as pool:
     admin = Client(first)
-    tokens = {DNS: admin.add_agent("dns")}
-    admin.ok("POST", "/accounts", {"name": "ann", "role": "admin"})
-    tokens[ANN] = admin.ok("POST", f"/accounts/{ANN}/token")["token"]
-    admin.add("web", steps=[{"name": "drain", "agent": "dns"}])
-    admin.add_agent("spare")
+    dns, ann = admin.add_agent("dns"), admin.add_account("ann", "admin")
+    spare = admin.add_agent("spare")
+    tokens = {account.id: account.token for account in [dns, ann]}
+    registered = admin.add("web", steps=[{"name": "drain", "agent": "dns"}])
+    web, drain = registered["id"], registered["steps"][0]["id"]
+
+    # The ids that the changes below will give out.
+    eve, api, archive, deletion = spare.id + 1, web + 1, drain + 1, 1
 
     for account, method, path, body in [
-        (ANN, "POST", "/accounts", {"name": "eve", "role": "admin"}),
-        (ANN, "POST", "/accounts/5/token", None),
-        (ANN, "DELETE", "/accounts/5", None),
-        (ANN, "POST", "/objects", {"kind": "App", "name": "api"}),
-        (ANN, "PUT", "/objects/1/protection", None),
-        (ANN, "DELETE", "/objects/1/protection", None),
-        (ANN, "PUT", "/objects/2/owners/1", None),
-        (ANN, "DELETE", "/objects/2/owners/1", None),
-        (ANN, "POST", "/objects/1/steps", {"name": "archive", "agent": "dns"}),
-        (ANN, "DELETE", "/objects/1/steps/2", None),
-        (ANN, "POST", "/deletions", {"root_id": 1, "object_ids": [1], "step_ids": [1]}),
-        (DNS, "POST", "/steps/1/failures", {"reason": "broken"}),
-        (ANN, "POST", "/steps/1/retry", None),
-        (DNS, "POST", "/steps/1/failures", {"reason": "still broken"}),
-        (ANN, "POST", "/deletions/1/retry", None),
-        (ANN, "POST", "/steps/1/handover", {"agent": "spare", "reason": "away"}),
-        (ANN, "POST", "/deletions/1/handover", {"from": "spare", "agent": "dns", "reason": "back"}),
-        (DNS, "PUT", "/steps/1/confirmation", None),
+        (ann.id, "POST", "/accounts", {"name": "eve", "role": "admin"}),
+        (ann.id, "POST", f"/accounts/{eve}/token", None),
+        (ann.id, "DELETE", f"/accounts/{eve}", None),
+        (ann.id, "POST", "/objects", {"kind": "App", "name": "api"}),
+        (ann.id, "PUT", f"/objects/{web}/protection", None),
+        (ann.id, "DELETE", f"/objects/{web}/protection", None),
+        (ann.id, "PUT", f"/objects/{api}/owners/{web}", None),
+        (ann.id, "DELETE", f"/objects/{api}/owners/{web}", None),
+        (ann.id, "POST", f"/objects/{web}/steps", {"name": "archive", "agent": "dns"}),
+        (ann.id, "DELETE", f"/objects/{web}/steps/{archive}", None),
+        (ann.id, "POST", "/deletions", admin.preview(web)["confirmation"]),
+        (dns.id, "POST", f"/steps/{drain}/failures", {"reason": "broken"}),
+        (ann.id, "POST", f"/steps/{drain}/retry", None),
+        (dns.id, "POST", f"/steps/{drain}/failures", {"reason": "still broken"}),
+        (ann.id, "POST", f"/deletions/{deletion}/retry", None),
+        (ann.id, "POST", f"/steps/{drain}/handover", {"agent": "spare", "reason": "away"}),
+        (ann.id, "POST", f"/deletions/{deletion}/handover",
+         {"from": "spare", "agent": "dns", "reason": "back"}),
+        (dns.id, "PUT", f"/steps/{drain}/confirmation", None),
     ]:
         before = saved_rows()
         with lock_held() as wait_for_queue:
-            replacement = pool.submit(Client(first).ok, "POST", f"/accounts/{account}/token")
+            replacement = pool.submit(Client(first).new_token, account)
             wait_for_queue(1)
             change = pool.submit(Client(second, tokens[account]).call, method, path, body)
             wait_for_queue(2)
 
-        tokens[account] = replacement.result()["token"]
+        tokens[account] = replacement.result()
         assert change.result()[0] == 401, (method, path, change.result())
 
         # Nothing was saved, and only the token was wrong.

@@ -7,11 +7,11 @@ sys.dont_write_bytecode = True
 from service import Client, lock_held, server, sql
 
 
-def after_waiting(client, method, path, body=None):
+def after_waiting(send, *arguments):
     """Makes a change wait for its turn, and returns a time at which it was still waiting."""
     with ThreadPoolExecutor(1) as pool:
         with lock_held() as wait_for_queue:
-            change = pool.submit(client.ok, method, path, body)
+            change = pool.submit(send, *arguments)
             wait_for_queue(1)
             waiting_at = sql("select clock_timestamp()")
         change.result()
@@ -24,20 +24,19 @@ def is_later(column, table, time):
 
 with server() as port:
     admin = Client(port)
-    agent = Client(port, admin.add_agent("dns"))
+    agent = Client(port, admin.add_agent("dns").token)
     admin.add_agent("spare")
     web = admin.add("web")["id"]
-    admin.add("pod", [web], [{"name": "drain", "agent": "dns"}])
-    confirmation = admin.ok("GET", f"/objects/{web}/preview")["confirmation"]
+    drain = admin.add("pod", [web], [{"name": "drain", "agent": "dns"}])["steps"][0]["id"]
 
-    before_deletion = after_waiting(admin, "POST", "/deletions", confirmation)
-    before_report = after_waiting(agent, "POST", "/steps/1/failures",
+    before_deletion = after_waiting(admin.confirm, admin.preview(web))
+    before_report = after_waiting(agent.ok, "POST", f"/steps/{drain}/failures",
                                   {"reason": "busy", "retry_in": 1})
-    before_retry = after_waiting(admin, "POST", "/steps/1/retry")
-    before_handover = after_waiting(admin, "POST", "/steps/1/handover",
+    before_retry = after_waiting(admin.ok, "POST", f"/steps/{drain}/retry")
+    before_handover = after_waiting(admin.ok, "POST", f"/steps/{drain}/handover",
                                     {"agent": "spare", "reason": "away"})
-    admin.ok("POST", "/steps/1/handover", {"agent": "dns", "reason": "back"})
-    before_step = after_waiting(agent, "PUT", "/steps/1/confirmation")
+    admin.ok("POST", f"/steps/{drain}/handover", {"agent": "dns", "reason": "back"})
+    before_step = after_waiting(agent.finish, drain)
     too_early = [f"{table}.{column}" for table, column, time in [
         ("deletion", "confirmed_at", before_deletion),
         ("step_event where type = 'failure'", "made_at", before_report),

@@ -1,4 +1,5 @@
 """What the scripts share: a running copy of the built server, a client for it, and its database."""
+import collections
 import contextlib
 import http.client
 import json
@@ -11,6 +12,8 @@ LOCK_KEY = 1  # as in src/turns.stet
 COUNT_WAITING = """
     select count(*) from pg_locks where not granted and pg_backend_pid() = any(pg_blocking_pids(pid))
     """
+
+Account = collections.namedtuple("Account", ["id", "token"])
 
 
 class Client:
@@ -31,14 +34,32 @@ class Client:
         assert status in (200, 201, 204), (method, path, status, reply)
         return reply
 
+    def add_account(self, name, role):
+        account_id = self.ok("POST", "/accounts", {"name": name, "role": role})["id"]
+        return Account(account_id, self.new_token(account_id))
+
     def add_agent(self, name):
-        """Returns the new agent's token."""
-        account = self.ok("POST", "/accounts", {"name": name, "role": "agent"})
-        return self.ok("POST", f"/accounts/{account['id']}/token")["token"]
+        return self.add_account(name, "agent")
+
+    def new_token(self, account_id):
+        return self.ok("POST", f"/accounts/{account_id}/token")["token"]
 
     def add(self, name, owner_ids=(), steps=()):
         body = {"kind": "App", "name": name, "owner_ids": list(owner_ids), "steps": list(steps)}
         return self.ok("POST", "/objects", body)
+
+    def preview(self, root_id):
+        return self.ok("GET", f"/objects/{root_id}/preview")
+
+    def confirm(self, preview):
+        """Returns the new deletion."""
+        return self.ok("POST", "/deletions", preview["confirmation"])
+
+    def delete(self, root_id):
+        return self.confirm(self.preview(root_id))
+
+    def finish(self, step_id):
+        self.ok("PUT", f"/steps/{step_id}/confirmation")
 
 
 @contextlib.contextmanager
@@ -115,9 +136,10 @@ def seed(first_id, count, links, steps="select 0, '' where false"):
         """)
 
 
-def timed(label, client, method, path, body=None):
+def timed(label, send, *arguments):
+    """Calls one of a client's methods, and prints how long that took."""
     started = time.monotonic()
-    reply = client.ok(method, path, body)
+    reply = send(*arguments)
     print(f"  {label}: {time.monotonic() - started:.2f} s", flush=True)
     return reply
 

@@ -23,19 +23,14 @@ def add_application(admin, name, count):
     return ids[0]
 
 
-def delete(admin, root_id):
-    confirmation = admin.ok("GET", f"/objects/{root_id}/preview")["confirmation"]
-    assert admin.ok("POST", "/deletions", confirmation)["status"] == "finished"
-
-
 def reads_each(name):
     """Registers an application and deletes it, through a server that has made its plans already."""
     before = rows_read()
     with server() as port:
         admin = Client(port)
-        for n in range(10):
-            delete(admin, add_application(admin, f"{name}-small-{n}", 3))
-        delete(admin, add_application(admin, name, COUNT))
+        for n, count in enumerate([3] * 10 + [COUNT]):
+            root_id = add_application(admin, f"{name}{n}", count)
+            assert admin.delete(root_id)["status"] == "finished"
     return (rows_read() - before) // COUNT
 
 
@@ -50,7 +45,7 @@ sql("analyze object, link, step")
 found["a few objects"] = reads_each("a")
 
 with server() as port:
-    delete(Client(port), tiny)
+    assert Client(port).delete(tiny)["status"] == "finished"
 sql("analyze object, link, step")
 found["nothing"] = reads_each("b")
 

@@ -33,8 +33,7 @@ def reads_each(refusals_first, refusals_each):
     reads = rows_read() - before
 
     with server() as port:
-        confirmation = Client(port).ok("GET", f"/objects/{owner}/preview")["confirmation"]
-        assert Client(port).ok("POST", "/deletions", confirmation)["status"] == "finished"
+        assert Client(port).delete(owner)["status"] == "finished"
     return reads // COUNT
 
 
