@@ -3,7 +3,8 @@
 import sys
 
 sys.dont_write_bytecode = True
-from service import Client, seed, server
+from database import seed
+from service import Client, server
 
 HANDOVER = {"from": "storage", "agent": "spare", "reason": "storage is retired"}
 

@@ -6,7 +6,8 @@ They're written straight into the database, since registering them one by one ta
 import sys
 
 sys.dont_write_bytecode = True
-from service import Client, seed, server, sql, timed
+from database import seed, sql
+from service import Client, server, timed
 
 LIMIT = 50_000  # objects, links and steps
 

@@ -7,7 +7,8 @@ import itertools
 import sys
 
 sys.dont_write_bytecode = True
-from service import Client, server, sql
+from database import sql
+from service import Client, server
 
 LIMIT = 50_000  # objects, links and steps
 first_ids = itertools.count(100_000, 100_000)

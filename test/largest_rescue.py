@@ -3,7 +3,8 @@
 import sys
 
 sys.dont_write_bytecode = True
-from service import Client, seed, server, sql, timed
+from database import seed, sql
+from service import Client, server, timed
 
 REASON = '"\n' * 500  # as long as it can be, and JSON doubles it
 HANDOVER = {"from": "storage", "agent": "spare", "reason": REASON}

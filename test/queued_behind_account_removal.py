@@ -5,33 +5,26 @@ The account is still there when each change arrives, so the change is only refus
 after it has had its turn.
 """
 import sys
-from concurrent.futures import ThreadPoolExecutor
 
 sys.dont_write_bytecode = True
-from service import ADMIN_TOKEN, Client, lock_held, server, sql
+from database import saved_rows
+from service import ADMIN_TOKEN, Client, server
+from turns import queue_behind
 
 
-def saved_rows(removed_id):
-    tables = [f"(select * from account where id <> {removed_id})", "object", "link", "step",
-              "step_event", "deletion"]
-    return [sql(f"select saved::text from {table} saved order by 1") for table in tables]
+def refused_behind_removal(account_id, changes):
+    """Each change is the status that it should get, a token, a method, a path and any body."""
+    before = saved_rows(account_id, "removed_at", "token_hash")
+    _, *replies = queue_behind(
+        (Client(first), "DELETE", f"/accounts/{account_id}"),
+        *[(Client(second, token), *call) for _, token, *call in changes])
+
+    for (expected, _, *call), (status, refusal) in zip(changes, replies):
+        assert status == expected, (call, status, refusal)
+    assert saved_rows(account_id, "removed_at", "token_hash") == before
 
 
-def refused_behind_removal(account, changes):
-    before = saved_rows(account)
-    with lock_held() as wait_for_queue:
-        removal = pool.submit(Client(first).ok, "DELETE", f"/accounts/{account}")
-        wait_for_queue(1)
-        replies = [pool.submit(Client(second, token).call, *call) for _, token, *call in changes]
-        wait_for_queue(1 + len(changes))
-
-    removal.result()
-    for (status, _, *call), reply in zip(changes, replies):
-        assert reply.result()[0] == status, (call, reply.result())
-    assert saved_rows(account) == before
-
-
-with server(0) as first, server(1) as second, ThreadPoolExecutor(8) as pool:
+with server(0) as first, server(1) as second:
     admin = Client(first)
     dns, storage = admin.add_agent("dns"), admin.add_agent("storage")
     ann = admin.add_account("ann", "admin")

@@ -2,15 +2,15 @@
 """Queues each kind of edit behind a deletion of its object, through two copies of the server.
 
 The object is still live when the edit arrives, so the edit is only refused if it looks after it has
-had its turn. This holds the lock itself until both are waiting, so the order is never left to luck.
+had its turn.
 """
 import sys
-from concurrent.futures import ThreadPoolExecutor
 
 sys.dont_write_bytecode = True
-from service import Client, lock_held, server
+from service import Client, server
+from turns import queue_behind
 
-with server(0) as first, server(1) as second, ThreadPoolExecutor(2) as pool:
+with server(0) as first, server(1) as second:
     admin = Client(first)
     admin.add_agent("storage")
     api = admin.add("api")["id"]
@@ -26,15 +26,10 @@ with server(0) as first, server(1) as second, ThreadPoolExecutor(2) as pool:
         web = admin.add(f"web-{number}")["id"]
         disk = admin.add(f"disk-{number}", [web], [{"name": "detach", "agent": "storage"}])
         path = path.format(web=web, api=api, disk=disk["id"], step=disk["steps"][0]["id"])
-        shown = admin.preview(web)
 
-        with lock_held() as wait_for_queue:
-            deletion = pool.submit(Client(first).confirm, shown)
-            wait_for_queue(1)
-            edit = pool.submit(Client(second).call, method, path, body)
-            wait_for_queue(2)
-
-        status, refusal = edit.result()
+        deletion, (status, refusal) = queue_behind(
+            (admin, "POST", "/deletions", admin.preview(web)["confirmation"]),
+            (Client(second), method, path, body))
         assert status == 409 and refusal["code"] == code, (method, path, status, refusal)
-        expected = dict(disk, state="doomed", deletion_id=deletion.result()["id"])
+        expected = dict(disk, state="doomed", deletion_id=deletion["id"])
         assert admin.ok("GET", f"/objects/{disk['id']}") == expected, (method, path)

@@ -6,22 +6,28 @@ after it has had its turn.
 """
 import itertools
 import sys
-from concurrent.futures import ThreadPoolExecutor
 
 sys.dont_write_bytecode = True
-from service import Client, lock_held, server
+from service import Client, server
+from turns import queue_behind
 
 TO_SPARE = {"agent": "spare", "reason": "storage is retired"}
 HANDOVERS = [
-    ("/steps/{step}/handover", TO_SPARE),
-    ("/deletions/{deletion}/handover", {"from": "storage", **TO_SPARE}),
+    ("POST", "/steps/{step}/handover", TO_SPARE),
+    ("POST", "/deletions/{deletion}/handover", {"from": "storage", **TO_SPARE}),
 ]
 CHANGES = [
     ("PUT", "/steps/{step}/confirmation", None),
     ("POST", "/steps/{step}/failures", {"reason": "broken"}),
 ]
 
-with server(0) as first, server(1) as second, ThreadPoolExecutor(2) as pool:
+
+def sent_by(client, request, ids):
+    method, path, body = request
+    return client, method, path.format(**ids), body
+
+
+with server(0) as first, server(1) as second:
     admin = Client(first)
     storage, spare = (Client(second, admin.add_agent(name).token) for name in ["storage", "spare"])
 
@@ -29,17 +35,10 @@ with server(0) as first, server(1) as second, ThreadPoolExecutor(2) as pool:
         disk = admin.add(f"disk-{number}", steps=[{"name": "snapshot", "agent": "storage"}])
         deletion = admin.delete(disk["id"])
         step = disk["steps"][0]["id"]
+        ids = {"step": step, "deletion": deletion["id"]}
 
-        with lock_held() as wait_for_queue:
-            path, body = handover
-            moved = pool.submit(admin.ok, "POST", path.format(step=step, deletion=deletion["id"]), body)
-            wait_for_queue(1)
-            method, path, body = change
-            late = pool.submit(storage.call, method, path.format(step=step), body)
-            wait_for_queue(2)
-
-        moved.result()
-        assert late.result()[0] == 404, (handover, change, late.result())
+        _, (status, refusal) = queue_behind(sent_by(admin, handover, ids), sent_by(storage, change, ids))
+        assert status == 404, (handover, change, status, refusal)
         [offered] = spare.ok("GET", "/steps/due")["items"]
         assert offered["id"] == step and "failure" not in offered, offered
 

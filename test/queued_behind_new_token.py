@@ -5,19 +5,13 @@ The token is still good when the change arrives, so the change is only refused i
 after it has had its turn.
 """
 import sys
-from concurrent.futures import ThreadPoolExecutor
 
 sys.dont_write_bytecode = True
-from service import Client, lock_held, server, sql
+from database import saved_rows
+from service import Client, server
+from turns import queue_behind
 
-
-def saved_rows():
-    tables = ["(select id, name, role, removed_at from account)", "object", "link", "step",
-              "step_event", "deletion"]
-    return [sql(f"select saved::text from {table} saved order by 1") for table in tables]
-
-
-with server(0) as first, server(1) as second, ThreadPoolExecutor(2) as pool:
+with server(0) as first, server(1) as second:
     admin = Client(first)
     dns, ann = admin.add_agent("dns"), admin.add_account("ann", "admin")
     spare = admin.add_agent("spare")
@@ -49,16 +43,13 @@ with server(0) as first, server(1) as second, ThreadPoolExecutor(2) as pool:
          {"from": "spare", "agent": "dns", "reason": "back"}),
         (dns.id, "PUT", f"/steps/{drain}/confirmation", None),
     ]:
-        before = saved_rows()
-        with lock_held() as wait_for_queue:
-            replacement = pool.submit(Client(first).new_token, account)
-            wait_for_queue(1)
-            change = pool.submit(Client(second, tokens[account]).call, method, path, body)
-            wait_for_queue(2)
-
-        tokens[account] = replacement.result()
-        assert change.result()[0] == 401, (method, path, change.result())
+        before = saved_rows(account, "token_hash")
+        replacement, (status, refusal) = queue_behind(
+            (admin, "POST", f"/accounts/{account}/token"),
+            (Client(second, tokens[account]), method, path, body))
+        tokens[account] = replacement["token"]
+        assert status == 401, (method, path, status, refusal)
 
         # Nothing was saved, and only the token was wrong.
-        assert saved_rows() == before, (method, path)
+        assert saved_rows(account, "token_hash") == before, (method, path)
         Client(second, tokens[account]).ok(method, path, body)

@@ -4,7 +4,9 @@ import sys
 from concurrent.futures import ThreadPoolExecutor
 
 sys.dont_write_bytecode = True
-from service import Client, lock_held, server, sql
+from database import sql
+from service import Client, server
+from turns import lock_held
 
 
 def after_waiting(send, *arguments):

@@ -6,7 +6,8 @@ This counts the rows that Postgres reads, since that doesn't depend on how busy 
 import sys
 
 sys.dont_write_bytecode = True
-from service import Client, rows_read, server, sql
+from database import rows_read, sql
+from service import Client, server
 
 REMOVED, COUNT = 250_000, 1_000
 
