@@ -38,21 +38,7 @@ def rows_read():
         """))
 
 
-def seed(first_id, count, links, steps="select 0, '' where false"):
-    """Adds `count` objects, and the links and steps that the queries give.
-
-    The names are as long as they can be, and made of quotes, which JSON doubles. All of the
-    objects are live, so they can't break a rule, and it's much quicker to leave those unchecked.
-    """
-    sql(f"""
-        alter table object disable trigger user;
-        alter table link disable trigger user;
-        insert into object (id, kind, namespace, name, is_protected)
-        select n, rpad('', 253, '"'), rpad('', 63, '"'),
-          rpad(n::text, 253, '"'), false
-        from generate_series({first_id}, {first_id + count - 1}) n;
-        insert into link (owner_id, dependent_id) {links};
-        insert into step (object_id, name, agent_id) select *, 2 from ({steps}) chosen;
-        alter table object enable trigger user;
-        alter table link enable trigger user
-        """)
+def stop_autovacuum():
+    """Keeps the inventory's statistics as they are, until the server or the script takes them again."""
+    for table in ["object", "link", "step"]:
+        sql(f"alter table {table} set (autovacuum_enabled = false)")

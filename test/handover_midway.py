@@ -3,7 +3,7 @@
 import sys
 
 sys.dont_write_bytecode = True
-from database import seed
+import seed
 from service import Client, server
 
 HANDOVER = {"from": "storage", "agent": "spare", "reason": "storage is retired"}
@@ -31,9 +31,10 @@ with server() as port:
     steps = [{"name": "wipe", "agent": "storage"}]
     live, unrelated = admin.add("live", steps=steps), admin.add("unrelated", steps=steps)
     admin.delete(unrelated["id"])
-    seed(100_000, 1_001, "select 100000, n from generate_series(100001, 101000) n",
-         "select n, 'snapshot' from generate_series(100000, 101000) n")
-    deletion = f"/deletions/{Client(port).delete(100_000)['id']}"
+    ids = seed.objects(100_000, 1_001)
+    seed.fan(ids)
+    seed.step_on_each(ids, "snapshot", agents["storage"])
+    deletion = f"/deletions/{Client(port).delete(ids[0])['id']}"
     finish_all(storage, all_ids(storage, "/steps/due")[-10:])
 
     assert admin.ok("POST", f"{deletion}/handover", HANDOVER) == {"count": 991}
@@ -46,4 +47,4 @@ with server() as port:
     [last] = all_ids(spare, "/steps/due")
     finish_all(spare, [last])
     assert Client(port).ok("GET", deletion)["status"] == "finished"
-    assert all_ids(Client(port), f"{deletion}/objects") == list(range(100_000, 101_001))
+    assert all_ids(Client(port), f"{deletion}/objects") == list(ids)

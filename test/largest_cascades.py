@@ -1,20 +1,20 @@
 #!/usr/bin/env python3
-"""Takes the largest cascades that the limits allow through each route that reads a whole one.
-
-They're written straight into the database, since registering them one by one takes minutes.
-"""
+"""Takes the largest cascades that the limits allow through each route that reads a whole one."""
 import sys
 
 sys.dont_write_bytecode = True
-from database import seed, sql
+import seed
+from database import sql
 from service import Client, server, timed
 
 LIMIT = 50_000  # objects, links and steps
 
 
-def time_deletion(root_id, expected_count):
+def time_deletion(ids):
+    """Deletes the first of these objects, which has to take all the rest."""
+    root_id = ids[0]
     shown = timed("preview", Client(port).preview, root_id)
-    assert len(shown["doomed"]) == expected_count and shown["doomed"][-1]["id"] == root_id
+    assert len(shown["doomed"]) == len(ids) and shown["doomed"][-1]["id"] == root_id
     deletion = timed("confirm", Client(port).confirm, shown)
     timed("objects", Client(port).ok, "GET", f"/deletions/{deletion['id']}/objects")
     return deletion
@@ -32,41 +32,42 @@ def confirm_one_step(deletion):
 
 with server() as port:
     agent = Client(port).add_agent('"' * 253)
-    count = LIMIT // 2
 
     print("one owner of all the rest")
-    seed(100_000, count, f"select 100000, n from generate_series(100001, {100_000 + count - 1}) n")
+    ids = seed.objects(100_000, LIMIT // 2)
+    seed.fan(ids)
     # Statistics with one owner and nothing doomed tempt Postgres into plans that take minutes.
     sql("analyze object, link, step")
-    extra = Client(port).add("one too many", [100_000])["id"]
-    status, refusal = Client(port).call("GET", "/objects/100000/preview")
+    extra = Client(port).add("one too many", [ids[0]])["id"]
+    status, refusal = Client(port).call("GET", f"/objects/{ids[0]}/preview")
     assert (status, refusal["code"]) == (422, "cascade_too_large")
-    Client(port).ok("DELETE", f"/objects/{extra}/owners/100000")
-    assert time_deletion(100_000, count)["status"] == "finished"
+    Client(port).ok("DELETE", f"/objects/{extra}/owners/{ids[0]}")
+    assert time_deletion(ids)["status"] == "finished"
 
     print("a chain, with a step at the bottom")
-    bottom = 200_000 + count - 1
-    seed(200_000, count, f"select n - 1, n from generate_series(200001, {bottom}) n",
-         f"select {bottom}, 'last'")
-    _, refusal = timed("cycle", Client(port).call, "PUT", f"/objects/200000/owners/{bottom}")
+    ids = seed.objects(200_000, LIMIT // 2)
+    seed.chain(ids)
+    seed.step_on_each(ids[-1:], "last", agent)
+    _, refusal = timed("cycle", Client(port).call, "PUT", f"/objects/{ids[0]}/owners/{ids[-1]}")
     assert refusal["code"] == "cycle"
-    deletion = time_deletion(200_000, count)
-    assert deletion["remaining_count"] == count
+    deletion = time_deletion(ids)
+    assert deletion["remaining_count"] == len(ids)
     assert confirm_one_step(deletion)["status"] == "finished"
 
     print("each object owns all the later ones")
-    seed(300_000, 315, """select a, b from generate_series(300000, 300314) a,
-        generate_series(a + 1, 300314) b""", "select 300314, 'last'")
-    assert confirm_one_step(time_deletion(300_000, 315))["status"] == "finished"
+    ids = seed.objects(300_000, 315)
+    seed.links(f"select a, b from {seed.series(ids)} a, generate_series(a + 1, {ids[-1]}) b")
+    seed.step_on_each(ids[-1:], "last", agent)
+    assert confirm_one_step(time_deletion(ids))["status"] == "finished"
 
     print("a hundred steps on each object")
-    seed(400_000, 490, "select 400000, n from generate_series(400001, 400489) n",
-         """select n, rpad(s::text, 253, '"')
-            from generate_series(400000, 400489) n, generate_series(1, 100) s""")
-    assert confirm_one_step(time_deletion(400_000, 490))["remaining_count"] == 490
+    ids = seed.objects(400_000, 490)
+    seed.fan(ids)
+    seed.many_steps_on_each(ids, 100, agent)
+    assert confirm_one_step(time_deletion(ids))["remaining_count"] == len(ids)
 
     print("a step on each of many objects")
-    count = LIMIT // 3
-    ids = f"generate_series(500001, {500_000 + count - 1}) n"
-    seed(500_000, count, f"select 500000, n from {ids}", f"select n, 'drain' from {ids}")
-    assert confirm_one_step(time_deletion(500_000, count))["remaining_count"] == count - 1
+    ids = seed.objects(500_000, LIMIT // 3)
+    seed.fan(ids)
+    seed.step_on_each(ids[1:], "drain", agent)
+    assert confirm_one_step(time_deletion(ids))["remaining_count"] == len(ids) - 1

@@ -7,60 +7,33 @@ import itertools
 import sys
 
 sys.dont_write_bytecode = True
-from database import sql
+import seed
 from service import Client, server
 
 LIMIT = 50_000  # objects, links and steps
 first_ids = itertools.count(100_000, 100_000)
 
 
-def unchecked(statements):
-    """Writes rows that keep the rules, without the minutes that it takes to check them."""
-    off, on = ("".join(f"alter table {table} {verb} trigger user;"
-                       for table in ["object", "link", "step", "deletion"])
-               for verb in ["disable", "enable"])
-    sql(f"{off} {statements}; {on}")
-
-
 def add_live(count):
     """Returns the ids of some new objects."""
-    first = next(first_ids)
-    unchecked(f"""
-        insert into object (id, kind, namespace, name, is_protected)
-        select n, 'App', '', n, false from generate_series({first}, {first + count - 1}) n
-        """)
-    return range(first, first + count)
+    return seed.objects(next(first_ids), count, seed.SHORT_NAMES)
 
 
 def add_running_chain(count):
     """Adds a deletion of a chain that has a step at its bottom, and returns the chain's ids."""
     ids = add_live(count)
-    unchecked(f"""
-        insert into link select n - 1, n from generate_series({ids[0] + 1}, {ids[-1]}) n;
-        insert into step (object_id, name, agent_id) values ({ids[-1]}, 'drain', 2);
-        insert into deletion (id, root_id, object_count, confirmed_by)
-        values ({ids[0]}, {ids[0]}, {count}, 1);
-        update object set deletion_id = {ids[0]} where id between {ids[0]} and {ids[-1]}
-        """)
+    seed.chain(ids)
+    seed.step_on_each(ids[-1:], "drain", dns)
+    seed.running_deletion(ids)
     return ids
 
 
 def add_shared(owner_ids):
     """Adds a live application, and a config with a step that it shares with these doomed owners."""
     app, config = add_live(2)
-    unchecked(f"""
-        insert into link select unnest(array{[app, *owner_ids]}), {config};
-        insert into step (object_id, name, agent_id) values ({config}, 'revoke', 2)
-        """)
+    seed.links(f"select unnest(array{[app, *owner_ids]}), {config}")
+    seed.step_on_each([config], "revoke", dns)
     return app, config
-
-
-def add_steps(ids, count):
-    """Gives each of these objects `count` more."""
-    unchecked(f"""
-        insert into step (object_id, name, agent_id) select n, gen_random_uuid(), 2
-        from generate_series({ids[0]}, {ids[-1]}) n, generate_series(1, {count})
-        """)
 
 
 def expect_too_large(label, app, config):
@@ -96,28 +69,25 @@ with server() as port:
     assert Client(port).delete(other)["object_count"] == 2
 
     upper, lower = add_running_chain(15_000), add_running_chain(15_000)
-    unchecked(f"insert into link values ({upper[-1]}, {lower[0]})")
+    seed.links(f"values ({upper[-1]}, {lower[0]})")
     expect_too_large("a deletion that waits for another", *add_shared([lower[-1]]))
 
     chain = add_running_chain(600)
-    add_steps(chain, 90)
+    seed.many_steps_on_each(chain, 90, dns)
     expect_too_large("many steps", *add_shared([chain[-1]]))
 
     chains, spared = [add_running_chain(100) for _ in range(2)], add_live(250)
     for chain in chains:
-        unchecked(f"""
-            insert into link select owner, dependent from generate_series({chain[0]}, {chain[-1]}) owner,
-              generate_series({spared[0]}, {spared[-1]}) dependent
-            """)
+        seed.links(f"select a, b from {seed.series(chain)} a, {seed.series(spared)} b")
     expect_too_large("many links to what they spare", *add_shared([chain[-1] for chain in chains]))
 
     chain = add_running_chain(LIMIT // 2 - 1)
-    add_steps(chain[-1:], 2)
+    seed.many_steps_on_each(chain[-1:], 2, dns)
     expect_too_large("one over the limit", *add_shared([chain[-1]]))
 
     # Exactly the limit is allowed, and all of it finishes.
     chain = add_running_chain(LIMIT // 2 - 1)
-    add_steps(chain[-1:], 1)
+    seed.many_steps_on_each(chain[-1:], 1, dns)
     app, config = add_shared([chain[-1]])
     deletion = Client(port).delete(app)
     confirm_steps(config)

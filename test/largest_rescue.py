@@ -3,27 +3,27 @@
 import sys
 
 sys.dont_write_bytecode = True
-from database import seed, sql
+import seed
+from database import sql
 from service import Client, server, timed
 
 REASON = '"\n' * 500  # as long as it can be, and JSON doubles it
 HANDOVER = {"from": "storage", "agent": "spare", "reason": REASON}
 
 with server() as port:
-    Client(port).add_agent("storage")
+    storage = Client(port).add_agent("storage")
     spare = Client(port).add_agent("spare")
 
-    # A hundred steps on each object.
-    seed(200_000, 490, "select 200000, n from generate_series(200001, 200489) n",
-         """select n, rpad(s::text, 253, '"')
-            from generate_series(200000, 200489) n, generate_series(1, 100) s""")
-    deletion = f"/deletions/{Client(port).delete(200_000)['id']}"
+    ids = seed.objects(200_000, 490)
+    seed.fan(ids)
+    seed.many_steps_on_each(ids, 100, storage)
+    deletion = f"/deletions/{Client(port).delete(ids[0])['id']}"
     assert timed("handover", Client(port).ok, "POST", f"{deletion}/handover", HANDOVER)["count"] == 49_000
 
     # Every due step fails. Reporting them one by one takes minutes.
     sql(f"""
         insert into step_event (step_id, type, made_by, made_at, reason)
-        select id, 'failure', agent_id, now(), '{REASON}' from step where object_id > 200000
+        select id, 'failure', agent_id, now(), '{REASON}' from step where object_id > {ids[0]}
         """)
     assert timed("due", Client(port, spare.token).ok, "GET", "/steps/due")["items"] == []
     stuck = timed("stuck", Client(port).ok, "GET", "/steps/stuck")["items"]

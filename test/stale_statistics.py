@@ -6,7 +6,7 @@ This counts the rows that Postgres reads, since that doesn't depend on how busy 
 import sys
 
 sys.dont_write_bytecode = True
-from database import rows_read, sql
+from database import rows_read, sql, stop_autovacuum
 from service import Client, server
 
 COUNT = 1_000
@@ -37,8 +37,7 @@ def reads_each(name):
 
 with server() as port:
     # Autovacuum may take a minute to notice new rows, and ignores them if they're under a tenth.
-    for table in ["object", "link", "step"]:
-        sql(f"alter table {table} set (autovacuum_enabled = false)")
+    stop_autovacuum()
     tiny = add_application(Client(port), "tiny", 20)
 
 found = {}

@@ -6,7 +6,8 @@ This counts the rows that Postgres reads, since that doesn't depend on how busy 
 import sys
 
 sys.dont_write_bytecode = True
-from database import rows_read, sql
+import seed
+from database import rows_read, sql, stop_autovacuum
 from service import Client, server
 
 REMOVED, COUNT = 250_000, 1_000
@@ -40,21 +41,8 @@ def reads_each(refusals_first, refusals_each):
 
 with server():
     # Autovacuum ignores new rows while they're under a tenth of a table.
-    for table in ["object", "link", "step"]:
-        sql(f"alter table {table} set (autovacuum_enabled = false)")
-
-    # Each removed object has its own deletion. It's much quicker to leave the rules unchecked.
-    sql(f"""
-        alter table object disable trigger user;
-        alter table deletion disable trigger user;
-        with deletions as (
-          insert into deletion (root_id, object_count, object_ids, confirmed_by)
-          select n, 1, array[n], 1 from generate_series(1, {REMOVED}) n returning id, root_id)
-        insert into object (id, kind, namespace, name, is_protected, deletion_id, removed_at)
-        select root_id, 'App', '', root_id, false, id, now() from deletions;
-        alter table object enable trigger user;
-        alter table deletion enable trigger user
-        """)
+    stop_autovacuum()
+    seed.removed_objects(range(1, REMOVED + 1))
 
 found = {refusals: reads_each(*refusals) for refusals in [(0, 1), (1, 1), (0, 3)]}
 print("rows read for each object, by the refusals at the start and before each:", found)
