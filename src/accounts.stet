@@ -84,3 +84,18 @@ fn replace_token(giver: TokenGiver, edit tx: Tx) -> http.Response {
     """)
   http.json_with_token(201, "token", token)
 }
+
+fn unknown_agent() -> error.Error {
+  error.new(422, "no agent has that name", code: "unknown_agent")
+}
+
+pub fn agent_named(edit tx: Tx, name: Name) -> Int {
+  tx.one<Int>("select id from {access.agents()} where name = {name}") else fail unknown_agent()
+}
+
+// A removed agent's steps go on showing its name, even once another account has that.
+pub fn agents_ever_named(edit tx: Tx, name: Name) -> List<Int> {
+  ids = tx.all<Int>("select id from {access.agents_with_removed()} where name = {name}")
+  if ids.is_empty() { fail unknown_agent() }
+  ids
+}

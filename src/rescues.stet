@@ -13,6 +13,7 @@ import ./routes
 import ./stalls
 import ./steps
 import ./turns
+import ./accounts
 
 pub fn add_routes(edit router: http.Router<Caller>) {
   routes.change(edit router, "POST /steps/:id/retry", retry)
@@ -44,7 +45,7 @@ fn retry(operator: Operator, edit tx: Tx, id: Int) {
 
 // Returns the id of the agent with this name, unless there's no other in `from_ids`.
 fn successor_id(edit tx: Tx, from_ids: [Int], name: Name) -> Int {
-  id = steps.agent_named(edit tx, name)
+  id = accounts.agent_named(edit tx, name)
   if from_ids.all(from_id => from_id == id) {
     fail error.conflict("a handover needs another agent", code: "same_agent")
   }
@@ -92,7 +93,7 @@ fn hand_over_stall(operator: Operator, edit tx: Tx, id: Int, handover: StallHand
 
   turns.wait(edit tx, operator.caller.id)
   root_id = deletions.root_id(edit tx, id)
-  from_ids = steps.agents_ever_named(edit tx, handover.from)
+  from_ids = accounts.agents_ever_named(edit tx, handover.from)
   to_id = successor_id(edit tx, from_ids, handover.agent)
 
   // The successor may have taken a removed agent's name, and then it keeps the steps that it has.

@@ -11,6 +11,7 @@ import ./inputs { Name, max_steps_per_object }
 import ./lifecycle
 import ./routes
 import ./turns
+import ./accounts
 
 pub fn add_routes(edit router: http.Router<Caller>) {
   routes.change(edit router, "POST /objects/:id/steps", add_to_object)
@@ -34,21 +35,6 @@ pub fn by_object(edit tx: Tx, object_ids: [Int]) -> Map<Int, List<Step>> {
   found
 }
 
-fn unknown_agent() -> error.Error {
-  error.new(422, "no agent has that name", code: "unknown_agent")
-}
-
-pub fn agent_named(edit tx: Tx, name: Name) -> Int {
-  tx.one<Int>("select id from {access.agents()} where name = {name}") else fail unknown_agent()
-}
-
-// A removed agent's steps go on showing its name, even once another account has that.
-pub fn agents_ever_named(edit tx: Tx, name: Name) -> List<Int> {
-  ids = tx.all<Int>("select id from {access.agents_with_removed()} where name = {name}")
-  if ids.is_empty() { fail unknown_agent() }
-  ids
-}
-
 pub fn check_is_unfinished(confirmed_at: Moment?) {
   if confirmed_at is not none {
     fail error.conflict("the step is finished", code: "confirmed")
@@ -56,7 +42,7 @@ pub fn check_is_unfinished(confirmed_at: Moment?) {
 }
 
 pub fn add(edit tx: Tx, object_id: Int, new: NewStep) -> Step {
-  agent_id = agent_named(edit tx, new.agent)
+  agent_id = accounts.agent_named(edit tx, new.agent)
   count = tx.one<Int>("select count(*) from {access.steps()} where object_id = {object_id}")
   if row.required(count) >= max_steps_per_object {
     fail error.new(
