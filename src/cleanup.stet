@@ -1,11 +1,11 @@
 // The routes by which agents find their due steps, and confirm them or report that they failed.
 import error
-import format { Flat }
 import json { Json }
 import sql { Row }
 import server/db { Page, Tx }
 import server/http { SignedIn }
-import ./access { Caller, Objects, Steps }
+import ./access { Caller }
+import ./awaited { AwaitedStep, ListedStep }
 import ./failures
 import ./history
 import ./inputs { Paging, Reason, RestSeconds }
@@ -21,81 +21,19 @@ pub fn add_routes(edit router: http.Router<Caller>) {
   routes.change(edit router, "POST /steps/:id/failures", report_failure)
 }
 
-// A step that a deletion is waiting for.
-pub data Unfinished is Json, Row {
-  id: Int,
-  name: Text,
-  agent: Text,
-  is_due: Bool,
-  deletion_id: Int?,
-  object_id: Int,
-  object_kind: Text,
-  object_namespace: Text,
-  object_name: Text,
-}
-
-// Such a step, and how it has fared since it was last retried or handed over.
-pub data Standing is Row {
-  step: Unfinished,
-  agent_id: Int,
-  failure_count: Int,
-  failure_reason: Text?,
-  is_stuck: Bool,
-  retry_at: Moment?,
-}
-
-pub data Failure is Json { reason: Text, count: Int, is_stuck: Bool, retry_at: Moment? }
-pub data Listed is Json { step: Flat<Unfinished>, failure: Failure? }
-
-fn Standing.failure(self) -> Failure? {
-  reason = try @failure_reason
-  Failure { reason, count: @failure_count, is_stuck: @is_stuck, retry_at: @retry_at }
-}
-
-pub fn listed(page: Page<Standing>) -> Page<Listed> {
-  items = page.items.map(each => Listed { step: Flat(each.step), failure: each.failure() })
-  Page { items, next: page.next }
-}
-
-// Cleanup goes from the bottom up, so a step is due once its object's doomed dependents have gone.
-// A removed agent's step can't be offered to anyone, so it's stuck whatever was reported.
-// The `offset 0` makes Postgres look up each object's steps, and not pair every step with it.
-pub fn unfinished(objects: sql.Rows<Objects>, steps: sql.Rows<Steps>) -> sql.Rows<Standing> {
-  """
-    select open.*, object.deletion_id, object.id as object_id, object.kind as object_kind,
-      object.namespace as object_namespace, object.name as object_name,
-      not exists (select from {access.links_to_doomed_dependents()} where owner_id = object.id)
-        as is_due
-    from {objects}, lateral (
-      select step.id, step.name, account.name as agent, step.agent_id, step.failure_count,
-        coalesce(step.failure_reason,
-          case when account.removed_at is not null then 'its agent has been removed' end)
-          as failure_reason,
-        account.removed_at is not null or (step.failure_count > 0 and step.retry_at is null)
-          as is_stuck,
-        case when account.removed_at is null then step.retry_at end as retry_at
-      from {steps} join {access.agents_with_removed()} on account.id = step.agent_id
-      where step.object_id = object.id and step.confirmed_at is null offset 0) open
-    where object.state = 'doomed'
-    """
-}
-
-fn list_due(agent: SignedIn<Caller>, paging: Paging) -> Page<Listed> {
-  own = unfinished(access.objects().read_only(), access.own_steps(agent).read_only())
-  offered = own.where("is_due and (failure_count = 0 or retry_at <= statement_timestamp())")
-  listed(db.page<Standing>(offered, "id", paging.page()))
+fn list_due(agent: SignedIn<Caller>, paging: Paging) -> Page<ListedStep> {
+  awaited.listed(db.page<AwaitedStep>(awaited.offered_to(agent), "id", paging.page()))
 }
 
 data Assigned is Row { id: Int, object_id: Int, confirmed_at: Moment? }
 
 // Fails unless the step is due. One that's resting or stuck may be, though it isn't offered.
-fn due_step(edit tx: Tx, agent: SignedIn<Caller>, assigned: Assigned) -> Standing {
-  claim if succeeds { result.step.is_due }
+fn due_step(edit tx: Tx, agent: SignedIn<Caller>, assigned: Assigned) -> AwaitedStep {
+  claim if succeeds { result.summary.is_due }
 
-  object = access.objects().where("object.id = {assigned.object_id}").read_only()
-  found = tx.find<Standing>(unfinished(object, access.own_steps(agent).read_only()), assigned.id)
+  found = tx.find<AwaitedStep>(awaited.own_on(agent, assigned.object_id), assigned.id)
     else fail error.conflict("the step's object isn't being deleted", code: "not_due")
-  if not found.step.is_due {
+  if not found.summary.is_due {
     fail error.conflict(
       "object {assigned.object_id} is waiting for its dependents",
       code: "not_due",
@@ -118,7 +56,7 @@ fn confirm(agent: SignedIn<Caller>, edit tx: Tx, id: Int) {
   assigned = error.found(tx.find<Assigned>(own, id))
   if assigned.confirmed_at is not none { return }
 
-  step = due_step(edit tx, agent, assigned).step
+  step = due_step(edit tx, agent, assigned).summary
   tx.must_change("update {own} set confirmed_at = statement_timestamp() where id = {id}")
   lifecycle.advance(edit tx, tx.all<Int>("select id from {ownership.at_or_above(step.object_id)}"))
 }

@@ -5,15 +5,15 @@ import sql { Row }
 import server/db { Tx }
 import server/http
 import ./access { Caller, Operator }
+import ./accounts
+import ./awaited
 import ./deletions
 import ./history { Held }
 import ./inputs { Name, Reason }
 import ./lifecycle { State }
 import ./routes
-import ./stalls
 import ./steps
 import ./turns
-import ./accounts
 
 pub fn add_routes(edit router: http.Router<Caller>) {
   routes.change(edit router, "POST /steps/:id/retry", retry)
@@ -77,7 +77,7 @@ fn retry_stall(operator: Operator, edit tx: Tx, id: Int) -> Changed {
 
   turns.wait(edit tx, operator.caller.id)
   root_id = deletions.root_id(edit tx, id)
-  stall = stalls.steps_below(edit tx, root_id)
+  stall = awaited.at_or_below(edit tx, root_id)
   step_ids = tx.all<Int>("select id from {stall} where failure_count > 0")
   history.add_retries(edit tx, operator, step_ids)
   Changed { count: step_ids.size }
@@ -97,7 +97,7 @@ fn hand_over_stall(operator: Operator, edit tx: Tx, id: Int, handover: StallHand
   to_id = successor_id(edit tx, from_ids, handover.agent)
 
   // The successor may have taken a removed agent's name, and then it keeps the steps that it has.
-  stall = stalls.steps_below(edit tx, root_id)
+  stall = awaited.at_or_below(edit tx, root_id)
   named = tx.all<Held>("select id, agent_id from {stall} where agent = {handover.from}")
   held = named.filter(step => step.agent_id != to_id)
   history.add_handovers(edit tx, operator, held, to_id, handover.reason)

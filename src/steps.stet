@@ -7,11 +7,11 @@ import server/http { Created }
 import server/row
 import server/row_ids { Id }
 import ./access { Caller, Operator, Steps }
+import ./accounts
 import ./inputs { Name, max_steps_per_object }
 import ./lifecycle
 import ./routes
 import ./turns
-import ./accounts
 
 pub fn add_routes(edit router: http.Router<Caller>) {
   routes.change(edit router, "POST /objects/:id/steps", add_to_object)
