@@ -3,11 +3,11 @@ import sql { Row }
 import ./family { Family, Member }
 
 // A step of one of a cascade's objects.
-pub data Cleanup is Row { id: Int, object_id: Int }
+pub data CascadeStep is Row { id: Int, object_id: Int }
 
 // An object that the operator wants to delete, and everything below it. An owner that another
 // deletion has doomed keeps nothing alive, so it's left out of each member's `owner_ids`.
-pub data Cascade { root_id: Int, family: Family, protected_ids: Set<Int>, steps: List<Cleanup> }
+pub data Cascade { root_id: Int, family: Family, protected_ids: Set<Int>, steps: List<CascadeStep> }
 
 // The root, and each object whose owners are all doomed. Protection marks don't count here, so that
 // a preview can show all that blocks a deletion at once.

@@ -49,7 +49,7 @@ test "only the exact set is approved, and only if nothing blocks it" {
 
 test "only the doomed objects' exact steps are approved, and a blocker comes first" {
   var shared = cascade(1, [(1, []), (2, [1]), (3, [1, 99])])
-  shared.steps = [(7, 1), (8, 2), (9, 3)].map(((id, object_id)) => Cleanup { id, object_id })
+  shared.steps = [(7, 1), (8, 2), (9, 3)].map(((id, object_id)) => CascadeStep { id, object_id })
   doomed = Set.of([1, 2])
   expect shared.approve(doomed, Set.of([8, 7])).ids == doomed
   stale: List<List<Int>> = [[], [7], [7, 9], [7, 8, 9], [6, 7, 8]]

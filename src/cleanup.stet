@@ -1,7 +1,6 @@
 // The routes by which agents find their due steps, and confirm them or report that they failed.
 import error
 import json { Json }
-import sql { Row }
 import server/db { Page, Tx }
 import server/http { SignedIn }
 import ./access { Caller }
@@ -12,7 +11,7 @@ import ./inputs { Paging, Reason, RestSeconds }
 import ./lifecycle
 import ./ownership
 import ./routes
-import ./steps { check_is_unfinished }
+import ./steps { StepStatus }
 import ./turns
 
 pub fn add_routes(edit router: http.Router<Caller>) {
@@ -25,19 +24,14 @@ fn list_due(agent: SignedIn<Caller>, paging: Paging) -> Page<ListedStep> {
   awaited.listed(db.page<AwaitedStep>(awaited.offered_to(agent), "id", paging.page()))
 }
 
-data Assigned is Row { id: Int, object_id: Int, confirmed_at: Moment? }
-
 // Fails unless the step is due. One that's resting or stuck may be, though it isn't offered.
-fn due_step(edit tx: Tx, agent: SignedIn<Caller>, assigned: Assigned) -> AwaitedStep {
+fn due_step(edit tx: Tx, agent: SignedIn<Caller>, step: StepStatus) -> AwaitedStep {
   claim if succeeds { result.summary.is_due }
 
-  found = tx.find<AwaitedStep>(awaited.own_on(agent, assigned.object_id), assigned.id)
+  found = tx.find<AwaitedStep>(awaited.own_on(agent, step.object_id), step.id)
     else fail error.conflict("the step's object isn't being deleted", code: "not_due")
   if not found.summary.is_due {
-    fail error.conflict(
-      "object {assigned.object_id} is waiting for its dependents",
-      code: "not_due",
-    )
+    fail error.conflict("object {step.object_id} is waiting for its dependents", code: "not_due")
   }
 
   found
@@ -53,12 +47,12 @@ fn confirm(agent: SignedIn<Caller>, edit tx: Tx, id: Int) {
 
   turns.wait(edit tx, agent.id)
   own = access.own_steps(agent)
-  assigned = error.found(tx.find<Assigned>(own, id))
-  if assigned.confirmed_at is not none { return }
+  step = steps.status_among(edit tx, own.read_only(), id)
+  if step.confirmed_at is not none { return }
 
-  step = due_step(edit tx, agent, assigned).summary
+  due = due_step(edit tx, agent, step).summary
   tx.must_change("update {own} set confirmed_at = statement_timestamp() where id = {id}")
-  lifecycle.advance(edit tx, tx.all<Int>("select id from {ownership.at_or_above(step.object_id)}"))
+  lifecycle.advance(edit tx, tx.all<Int>("select id from {ownership.at_or_above(due.object_id)}"))
 }
 
 data Report is Json { reason: Reason, retry_in: RestSeconds? = none }
@@ -74,8 +68,8 @@ fn report_failure(agent: SignedIn<Caller>, edit tx: Tx, id: Int, report: Report)
   claim history.add_failure.calls.size == if succeeds { 1 } else { 0 }
 
   turns.wait(edit tx, agent.id)
-  assigned = error.found(tx.find<Assigned>(access.own_steps(agent), id))
-  check_is_unfinished(assigned.confirmed_at)
-  rest = failures.rest(due_step(edit tx, agent, assigned).failure_count, report.retry_in)
+  step = steps.status_among(edit tx, access.own_steps(agent).read_only(), id)
+  step.check_is_unfinished()
+  rest = failures.rest(due_step(edit tx, agent, step).failure_count, report.retry_in)
   history.add_failure(edit tx, agent.id, id, report.reason, rest)
 }

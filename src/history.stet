@@ -80,9 +80,15 @@ pub fn add_retries(edit tx: Tx, operator: Operator, step_ids: [Int]) {
 }
 
 // A step, and the agent that it's to be taken from.
-pub data Held is Row { id: Int, agent_id: Int }
+pub data StepAssignment is Row { id: Int, agent_id: Int }
 
-pub fn add_handovers(edit tx: Tx, operator: Operator, steps: [Held], to_id: Int, reason: Reason) {
+pub fn add_handovers(
+  edit tx: Tx,
+  operator: Operator,
+  steps: [StepAssignment],
+  to_id: Int,
+  reason: Reason,
+) {
   (step_ids, from_ids) = (steps.map(step => step.id), steps.map(step => step.agent_id))
   tx.execute("""
     insert into {access.step_events()}

@@ -56,8 +56,8 @@ claim never uses history.add_failure except [cleanup.report_failure]
 claim never uses http.json_with_token except [accounts.replace_token]
 
 // No step is handed to the agent that it's taken from.
-claim before history.add_handovers(_, _, held, to_id, _) {
-  every step in held { step.agent_id != to_id }
+claim before history.add_handovers(_, _, moved, to_id, _) {
+  every step in moved { step.agent_id != to_id }
 }
 
 fn add_routes(edit router: http.Router<Caller>) {

@@ -7,7 +7,7 @@ import server/db { Tx }
 import server/http
 import server/row
 import ./access { Caller, Operator }
-import ./cascade { Cascade, Cleanup, Obstacle }
+import ./cascade { Cascade, CascadeStep, Obstacle }
 import ./family { Family, Member }
 import ./inputs { max_cascade_size }
 import ./lifecycle
@@ -29,8 +29,8 @@ pub fn load_cascade(edit tx: Tx, root_id: Int) -> Cascade {
     id == root_id and any load_rows(_, _) returned loaded { identical(rows, loaded) }
   }
 
-  claim before cascade_of(_, _, cleanups) {
-    any load_steps(_, _) returned loaded { identical(cleanups, loaded) }
+  claim before cascade_of(_, _, cascade_steps) {
+    any load_steps(_, _) returned loaded { identical(cascade_steps, loaded) }
   }
 
   claim if succeeds {
@@ -68,15 +68,15 @@ fn load_rows(edit tx: Tx, ids: [Int]) -> List<Loaded> {
     """)
 }
 
-fn load_steps(edit tx: Tx, ids: [Int]) -> List<Cleanup> {
-  tx.all<Cleanup>(
+fn load_steps(edit tx: Tx, ids: [Int]) -> List<CascadeStep> {
+  tx.all<CascadeStep>(
     "select id, object_id from {access.steps()} where object_id = any({ids}) order by id"
   )
 }
 
-fn cascade_of(root_id: Int, rows: [Loaded], cleanups: [Cleanup]) -> Cascade {
+fn cascade_of(root_id: Int, rows: [Loaded], cascade_steps: [CascadeStep]) -> Cascade {
   // The decisions are given every row's owners and mark, and every step, and nothing else.
-  claim result.root_id == root_id and result.steps == cleanups
+  claim result.root_id == root_id and result.steps == cascade_steps
   claim every loaded in rows {
     any member in result.family.members { is_same(member, loaded) }
   }
@@ -93,7 +93,7 @@ fn cascade_of(root_id: Int, rows: [Loaded], cleanups: [Cleanup]) -> Cascade {
     root_id,
     family: Family.of(rows.map(loaded => Member { id: loaded.id, owner_ids: loaded.owner_ids })),
     protected_ids: Set.of(rows.filter(loaded => loaded.is_protected).map(loaded => loaded.id)),
-    steps: cleanups,
+    steps: cascade_steps,
   }
 }
 

@@ -1,18 +1,16 @@
 // The routes by which operators get failed cleanup going again. None of them finishes a step.
 import error
 import json { Json }
-import sql { Row }
 import server/db { Tx }
 import server/http
 import ./access { Caller, Operator }
 import ./accounts
 import ./awaited
 import ./deletions
-import ./history { Held }
+import ./history { StepAssignment }
 import ./inputs { Name, Reason }
-import ./lifecycle { State }
 import ./routes
-import ./steps
+import ./steps { StepStatus }
 import ./turns
 
 pub fn add_routes(edit router: http.Router<Caller>) {
@@ -22,16 +20,10 @@ pub fn add_routes(edit router: http.Router<Caller>) {
   routes.change(edit router, "POST /deletions/:id/handover", hand_over_stall)
 }
 
-data Target is Row { agent_id: Int, failure_count: Int, confirmed_at: Moment?, object_state: State }
-
-fn unfinished_step(edit tx: Tx, id: Int) -> Target {
-  target = error.found(tx.one<Target>("""
-    select step.agent_id, step.failure_count, step.confirmed_at, object.state as object_state
-    from {access.steps()} join {access.objects_with_removed()} on object.id = step.object_id
-    where step.id = {id}
-    """))
-  steps.check_is_unfinished(target.confirmed_at)
-  target
+fn unfinished_step(edit tx: Tx, id: Int) -> StepStatus {
+  step = steps.status_among(edit tx, access.steps().read_only(), id)
+  step.check_is_unfinished()
+  step
 }
 
 fn retry(operator: Operator, edit tx: Tx, id: Int) {
@@ -57,14 +49,14 @@ data Handover is Json { agent: Name, reason: Reason }
 
 fn hand_over(operator: Operator, edit tx: Tx, id: Int, handover: Handover) {
   turns.wait(edit tx, operator.caller.id)
-  target = unfinished_step(edit tx, id)
-  if target.object_state != :doomed {
+  step = unfinished_step(edit tx, id)
+  if step.object_state != :doomed {
     fail error.conflict("the step's object isn't being deleted", code: "not_doomed")
   }
 
-  to_id = successor_id(edit tx, [target.agent_id], handover.agent)
-  held = Held { id, agent_id: target.agent_id }
-  history.add_handovers(edit tx, operator, [held], to_id, handover.reason)
+  to_id = successor_id(edit tx, [step.agent_id], handover.agent)
+  assignment = StepAssignment { id, agent_id: step.agent_id }
+  history.add_handovers(edit tx, operator, [assignment], to_id, handover.reason)
 }
 
 data Changed is Json { count: Int }
@@ -98,8 +90,8 @@ fn hand_over_stall(operator: Operator, edit tx: Tx, id: Int, handover: StallHand
 
   // The successor may have taken a removed agent's name, and then it keeps the steps that it has.
   stall = awaited.at_or_below(edit tx, root_id)
-  named = tx.all<Held>("select id, agent_id from {stall} where agent = {handover.from}")
-  held = named.filter(step => step.agent_id != to_id)
-  history.add_handovers(edit tx, operator, held, to_id, handover.reason)
-  Changed { count: held.size }
+  named = tx.all<StepAssignment>("select id, agent_id from {stall} where agent = {handover.from}")
+  moving = named.filter(step => step.agent_id != to_id)
+  history.add_handovers(edit tx, operator, moving, to_id, handover.reason)
+  Changed { count: moving.size }
 }

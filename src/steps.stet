@@ -9,7 +9,7 @@ import server/row_ids { Id }
 import ./access { Caller, Operator, Steps }
 import ./accounts
 import ./inputs { Name, max_steps_per_object }
-import ./lifecycle
+import ./lifecycle { State }
 import ./routes
 import ./turns
 
@@ -19,24 +19,47 @@ pub fn add_routes(edit router: http.Router<Caller>) {
 }
 
 pub data NewStep is Json { name: Name, agent: Name }
-pub data Step is Json, Row { id: Id<Steps>, name: Text, agent: Text, confirmed_at: Moment? }
 
-data Placed is Row { object_id: Int, step: Step }
+// A step as it's shown inside its object.
+pub data Step { id: Id<Steps>, object_id: Int = 0, name: Text, agent: Text, confirmed_at: Moment? }
+pub Step is Row
+pub Step is row_ids.Searchable
+pub Step is Json { skip object_id }
 
 // The steps of each of these objects that has any, oldest first.
 pub fn by_object(edit tx: Tx, object_ids: [Int]) -> Map<Int, List<Step>> {
-  rows = tx.all<Placed>("""
+  rows = tx.all<Step>("""
     select step.object_id, step.id, step.name, account.name as agent, step.confirmed_at
     from {access.steps()} join {access.agents_with_removed()} on account.id = step.agent_id
     where step.object_id = any({object_ids}) order by step.id
     """)
   var found = Map<Int, List<Step>>()
-  for placed in take rows { found.get_or_insert(placed.object_id, []).push(placed.step) }
+  for step in take rows { found.get_or_insert(step.object_id, []).push(step) }
   found
 }
 
-pub fn check_is_unfinished(confirmed_at: Moment?) {
-  if confirmed_at is not none {
+// What a change to one step looks at first, whatever has become of its object.
+pub data StepStatus is Row {
+  id: Int,
+  object_id: Int,
+  object_state: State,
+  agent_id: Int,
+  failure_count: Int,
+  confirmed_at: Moment?,
+}
+
+// Fails with 404 unless the step is one of these.
+pub fn status_among(edit tx: Tx, steps: sql.Rows<Steps>, id: Int) -> StepStatus {
+  error.found(tx.one<StepStatus>("""
+    select step.id, step.object_id, object.state as object_state, step.agent_id, step.failure_count,
+      step.confirmed_at
+    from {steps} join {access.objects_with_removed()} on object.id = step.object_id
+    where step.id = {id}
+    """))
+}
+
+pub fn StepStatus.check_is_unfinished(self) {
+  if @confirmed_at is not none {
     fail error.conflict("the step is finished", code: "confirmed")
   }
 }
@@ -58,7 +81,7 @@ pub fn add(edit tx: Tx, object_id: Int, new: NewStep) -> Step {
     on conflict (object_id, name) do nothing returning id
     """)
     else fail error.conflict("the object has a step of that name", code: "name_taken")
-  Step { id, name: new.name, agent: new.agent, confirmed_at: none }
+  Step { id, object_id, name: new.name, agent: new.agent, confirmed_at: none }
 }
 
 fn add_to_object(operator: Operator, edit tx: Tx, id: Int, new: NewStep) -> Created<Step> {
