@@ -15,7 +15,7 @@ test "only an admin hands out tokens, and a new token ends the last one" {
     expect ann.get("/accounts").json_at("items.1") == `{"id":2,"name":"ann","role":"operator"}`
     expect ann.post("/accounts", `{"name":"bo","role":"admin"}`).status() == 403
     expect ann.post("/accounts/2/token", "").status() == 403
-    expect admin().post("/accounts", `{"name":"ann","role":"agent"}`).status() == 409
+    expect refusal(admin().post("/accounts", `{"name":"ann","role":"agent"}`)) == "409 name_taken"
     expect admin().post("/accounts/9/token", "").status() == 404
     expect admin().post("/accounts/2/token", "").status() == 201
     expect ann.get("/accounts").status() == 401

@@ -1,7 +1,7 @@
 import keys
 import tasks
 import server/scenarios
-import ./scenes { add, add_account, add_step, admin, due, finish, inventory, with_server }
+import ./scenes { add, add_account, add_step, admin, due, finish, inventory, refusal, with_server }
 
 with scenarios, Keys, keys.KeyChecks = scenes.test_keys()
 
@@ -13,11 +13,11 @@ test "steps come due from the bottom up, and an object waits for all of its own"
     record = add_step(web, "record", "dns").int_at("id")
     snapshot = add_step(disk, "snapshot", "storage").int_at("id")
     detach = add_step(disk, "detach", "storage").int_at("id")
-    expect due(storage) == "" and finish(storage, detach).text_at("code") == "not_due"
+    expect due(storage) == "" and refusal(finish(storage, detach)) == "409 not_due"
 
     _ = scenes.delete(web)
     expect due(storage) == "snapshot detach" and due(dns) == ""
-    expect finish(dns, record).text_at("code") == "not_due"
+    expect refusal(finish(dns, record)) == "409 not_due"
     expect finish(storage, detach).status() == 204 and inventory() == "web pod disk"
     expect finish(storage, snapshot).status() == 204 and inventory() == "web"
     expect due(storage) == "" and due(dns) == "record"
@@ -47,7 +47,7 @@ test "an owner that's being deleted keeps nothing alive, and waits for what they
 
     expect scenes.delete(web).int_at("object_count") == 1 and due(dns) == "record"
     expect scenes.delete(api).int_at("object_count") == 2 and due(dns) == "revoke"
-    expect finish(dns, record).text_at("code") == "not_due"
+    expect refusal(finish(dns, record)) == "409 not_due"
     expect finish(dns, revoke).status() == 204 and inventory() == "web"
     expect finish(dns, record).status() == 204 and inventory() == ""
   })

@@ -304,7 +304,7 @@ test "a deletion that began before ids were recorded keeps to its count, and fin
     insert into deletion (root_id, object_count, confirmed_by) values (1, 2, 1);
     update object set deletion_id = 1 where id in (1, 2)
     """
-  scenes.with_upgraded_server(14, rows, () => {
+  scenes.with_upgraded_server(:before_recorded_ids, rows, () => {
     expect_refusal(
       "deletion_covers_what_was_confirmed",
       "update {access.objects()} set deletion_id = 1 where id = 3",

@@ -16,7 +16,7 @@ test "a deletion with no steps finishes at once, and spares what's still owned" 
     expect admin().get("/objects/{config}").json_at("owner_ids") == "[{api}]"
 
     // Its name is free again, and its id isn't.
-    expect add("web") != web and scenes.link(config, web).text_at("code") == "unknown_owner"
+    expect add("web") != web and refusal(scenes.link(config, web)) == "422 unknown_owner"
   })
 }
 
@@ -38,13 +38,13 @@ test "a confirmation is refused once the set has grown, shrunk or swapped an obj
     (web, api) = (add("web"), add("api"))
     alone = scenes.preview(web)
     first = add("first", [web])
-    expect scenes.confirm(alone).text_at("code") == "preview_changed"
+    expect refusal(scenes.confirm(alone)) == "409 preview_changed"
 
     with_first = scenes.preview(web)
     _ = scenes.link(first, api)
-    expect scenes.confirm(with_first).text_at("code") == "preview_changed"
+    expect refusal(scenes.confirm(with_first)) == "409 preview_changed"
     _ = add("second", [web])
-    expect scenes.confirm(with_first).text_at("code") == "preview_changed"
+    expect refusal(scenes.confirm(with_first)) == "409 preview_changed"
     expect inventory() == "web api first second"
   })
 }
@@ -55,9 +55,9 @@ test "a mark or an owner blocks a confirmation, even if it came after the previe
     disk = add("disk", [web])
     shown = scenes.preview(web)
     _ = scenes.protect(disk)
-    expect scenes.confirm(shown).text_at("code") == "blocked"
+    expect refusal(scenes.confirm(shown)) == "409 blocked"
     _ = (admin().delete("/objects/{disk}/protection"), scenes.link(web, release))
-    expect scenes.confirm(shown).text_at("code") == "blocked" and inventory() == "web release disk"
+    expect refusal(scenes.confirm(shown)) == "409 blocked" and inventory() == "web release disk"
 
     _ = scenes.unlink(web, release)
     expect scenes.confirm(shown).status() == 201 and inventory() == "release"
@@ -82,10 +82,10 @@ test "a doomed object can't be changed, or given dependents" {
       scenes.preview(pod),
       scenes.confirm(shown),
     ] {
-      expect refused.status() == 409 and refused.text_at("code") == "doomed"
+      expect refusal(refused) == "409 doomed"
     }
 
-    expect scenes.link(api, pod).text_at("code") == "owner_doomed"
+    expect refusal(scenes.link(api, pod)) == "409 owner_doomed"
   })
 }
 

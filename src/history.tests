@@ -111,7 +111,7 @@ test "a step that an older build confirmed shows that, and one that it left due 
     update object set deletion_id = 1;
     update step set confirmed_at = '2027-01-02 03:04:05+00' where id = 1
     """
-  scenes.with_upgraded_server(26, rows, () => {
+  scenes.with_upgraded_server(:before_step_events, rows, () => {
     expect admin().get("/steps/1/history").json_at("items")
       == `[{"type":"confirmation","by":"storage","at":"2027-01-02T03:04:05.000Z"}]`
 

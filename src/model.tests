@@ -4,7 +4,7 @@ import json
 import keys
 import random
 import server/scenarios { Reply, TestClient }
-import ./scenes { admin, with_server }
+import ./scenes { admin, refusal, with_server }
 
 with scenarios, Keys, keys.KeyChecks = scenes.test_keys()
 
@@ -399,9 +399,9 @@ fn Model.confirm(edit self, root: Int) {
 
   slots = @slots(slot => @would_vanish(slot, root))
   if slots.any(slot => @blocks(slot, root)) {
-    expect reply.status() == 409 and reply.text_at("code") == "blocked"
+    expect refusal(reply) == "409 blocked"
   } else if slots != previewed.slots or @steps_on(slots) != previewed.step_ids {
-    expect reply.status() == 409 and reply.text_at("code") == "preview_changed"
+    expect refusal(reply) == "409 preview_changed"
   } else {
     expect reply.status() == 201
     for slot in slots { @items[slot].phase = :doomed }

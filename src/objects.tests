@@ -1,7 +1,7 @@
 import keys
 import server/scenarios { anonymous }
 import server/test_db
-import ./scenes { admin, names_at, with_server }
+import ./scenes { admin, names_at, refusal, with_server }
 
 with scenarios, Keys, keys.KeyChecks = scenes.test_keys()
 
@@ -10,7 +10,7 @@ test "a name is taken once for each kind and namespace" {
     web = `{"kind":"App","namespace":"shop","name":"web"}`
     expect anonymous().post("/objects", web).status() == 401
     expect admin().post("/objects", web).status() == 201
-    expect admin().post("/objects", web).text_at("code") == "name_taken"
+    expect refusal(admin().post("/objects", web)) == "409 name_taken"
     expect admin().post("/objects", web.replace("App", "Service")).status() == 201
     expect admin().post("/objects", web.replace("shop", "blog")).status() == 201
     expect admin().post("/objects", web.replace("web", "")).status() == 400
@@ -46,10 +46,10 @@ test "a protection mark is set and lifted" {
 }
 
 // Each of these is refused after it has taken an id.
-table Refused   | body: Str {
-  name_taken    | `{"kind":"App","name":"ns"}`
-  unknown_owner | `{"kind":"App","name":"pod","owner_ids":[0]}`
-  unknown_agent | `{"kind":"App","name":"pod","steps":[{"name":"drain","agent":"nobody"}]}`
+table Refused   | status: Int | body: Str {
+  name_taken    | 409         | `{"kind":"App","name":"ns"}`
+  unknown_owner | 422         | `{"kind":"App","name":"pod","owner_ids":[0]}`
+  unknown_agent | 422         | `{"kind":"App","name":"pod","steps":[{"name":"drain","agent":"nobody"}]}`
 }
 
 // Postgres may scan all of the objects for each one if it expects far too few. There may be 20 more
@@ -62,7 +62,7 @@ test "Postgres's statistics keep up with registrations, however refusals fall be
     for n in 1..count {
       refused = Refused.all[n % Refused.all.size]
       for _ in 0..before_each + if n == 1 { at_first } else { 0 } {
-        expect admin().post("/objects", refused.body).text_at("code") == refused.name
+        expect refusal(admin().post("/objects", refused.body)) == "{refused.status} {refused.name}"
       }
 
       _ = scenes.add("pod {n}")

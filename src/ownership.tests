@@ -1,7 +1,7 @@
 import keys
 import tasks
 import server/scenarios
-import ./scenes { add, admin, names_at, with_server }
+import ./scenes { add, admin, names_at, refusal, with_server }
 
 with scenarios, Keys, keys.KeyChecks = scenes.test_keys()
 
@@ -22,11 +22,11 @@ test "an object gains and loses owners" {
 test "an owner has to be registered first" {
   with_server(() => {
     owns_itself = admin().post("/objects", `{"kind":"App","name":"web","owner_ids":[1]}`)
-    expect owns_itself.text_at("code") == "unknown_owner"
+    expect refusal(owns_itself) == "422 unknown_owner"
     expect admin().get("/objects").int_at("items.size") == 0
 
     web = add("web")
-    expect scenes.link(web, 99).text_at("code") == "unknown_owner"
+    expect refusal(scenes.link(web, 99)) == "422 unknown_owner"
     expect scenes.link(99, web).status() == 404
   })
 }
@@ -35,8 +35,8 @@ test "nothing owns itself, however indirectly" {
   with_server(() => {
     web = add("web")
     pod = add("pod", [add("replicas", [web])])
-    expect scenes.link(web, web).text_at("code") == "cycle"
-    expect scenes.link(web, pod).text_at("code") == "cycle"
+    expect refusal(scenes.link(web, web)) == "409 cycle"
+    expect refusal(scenes.link(web, pod)) == "409 cycle"
     expect scenes.link(pod, web).status() == 204
   })
 }

@@ -19,9 +19,17 @@ pub fn test_keys() -> FakeKeys {
 
 pub fn with_server(scene: fn()) { test_db.run(main.main, database.Migrations.steps, scene) }
 
-// Starts on a database that an older build left, with only its first migrations and these rows.
-pub fn with_upgraded_server(migration_count: Int, rows: Sql, scene: fn()) {
-  test_db.run(main.main, database.Migrations.steps[..migration_count], inserts: [rows], scene)
+// Builds whose databases this one has to take over, and how many of the migrations each had. The
+// first recorded only a deletion's count, and not its objects' ids. The second had no failures,
+// handovers or histories.
+pub table OlderBuild  | migration_count: Int {
+  before_recorded_ids | 14
+  before_step_events  | 26
+}
+
+// Starts on a database that an older build left with these rows.
+pub fn with_upgraded_server(build: OlderBuild, rows: Sql, scene: fn()) {
+  test_db.run(main.main, database.Migrations.steps[..build.migration_count], inserts: [rows], scene)
 }
 
 pub fn with_token(name: Str, token: Str) -> TestClient {

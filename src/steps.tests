@@ -1,6 +1,6 @@
 import keys
 import server/scenarios
-import ./scenes { add_account, add_step, admin, names_at, with_server }
+import ./scenes { add_account, add_step, admin, names_at, refusal, with_server }
 
 with scenarios, Keys, keys.KeyChecks = scenes.test_keys()
 
@@ -12,7 +12,7 @@ test "an object is registered with steps, and gains and loses others" {
     (disk, snapshot) = (added.int_at("id"), added.int_at("steps.0.id"))
     expect added.text_at("steps.0.agent") == "storage"
     expect add_step(disk, "detach", "storage").status() == 201
-    expect add_step(disk, "detach", "storage").text_at("code") == "name_taken"
+    expect refusal(add_step(disk, "detach", "storage")) == "409 name_taken"
     expect names_at(admin().get("/objects/{disk}"), "steps") == "snapshot detach"
 
     expect admin().delete("/objects/{scenes.add("web")}/steps/{snapshot}").status() == 404
@@ -25,8 +25,8 @@ test "a step needs an object and an agent" {
   with_server(() => {
     _ = (add_account("ann", :operator), add_account("dns", :agent))
     web = scenes.add("web")
-    expect add_step(web, "drain", "nobody").text_at("code") == "unknown_agent"
-    expect add_step(web, "drain", "ann").text_at("code") == "unknown_agent"
+    expect refusal(add_step(web, "drain", "nobody")) == "422 unknown_agent"
+    expect refusal(add_step(web, "drain", "ann")) == "422 unknown_agent"
     expect add_step(99, "drain", "dns").status() == 404
   })
 }
@@ -47,6 +47,6 @@ test "an object has a hundred steps at most" {
     _ = add_account("dns", :agent)
     web = scenes.add("web")
     for n in 0..100 { expect add_step(web, "step {n}", "dns").status() == 201 }
-    expect add_step(web, "one more", "dns").text_at("code") == "too_many_steps"
+    expect refusal(add_step(web, "one more", "dns")) == "422 too_many_steps"
   })
 }
