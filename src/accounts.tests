@@ -1,10 +1,11 @@
 import keys
 import tasks
-import server/scenarios { Reply, TestClient, anonymous, kill, start }
+import server/scenarios { anonymous, kill, start }
 import server/test_db
 import server/two_worlds
 import ./scenes {
-  add_account, add_step, admin, due, names_at, refusal, remove_account, with_server,
+  Account, add_account, add_step, admin, due, names_at, refusal, remove_account, unknown_id,
+  with_server,
 }
 
 with scenarios, Keys, keys.KeyChecks = scenes.test_keys()
@@ -14,10 +15,10 @@ test "only an admin hands out tokens, and a new token ends the last one" {
     ann = add_account("ann", :operator)
     expect ann.get("/accounts").json_at("items.1") == `{"id":2,"name":"ann","role":"operator"}`
     expect ann.post("/accounts", `{"name":"bo","role":"admin"}`).status() == 403
-    expect ann.post("/accounts/2/token", "").status() == 403
+    expect ann.replace_token(ann.id).status() == 403
     expect refusal(admin().post("/accounts", `{"name":"ann","role":"agent"}`)) == "409 name_taken"
-    expect admin().post("/accounts/9/token", "").status() == 404
-    expect admin().post("/accounts/2/token", "").status() == 201
+    expect admin().replace_token(unknown_id).status() == 404
+    expect admin().replace_token(ann.id).status() == 201
     expect ann.get("/accounts").status() == 401
   })
 }
@@ -33,11 +34,11 @@ test "an operator registers objects, and an agent doesn't" {
 test "a token is in one reply, and isn't stored" {
   with_server(() => {
     id = admin().post("/accounts", `{"name":"dns","role":"agent"}`).int_at("id")
-    keyed = admin().with_header("idempotency-key", "a token for dns")
-    token = keyed.post("/accounts/{id}/token", "").text_at("token")
+    keyed = admin().with_key("a token for dns")
+    token = keyed.replace_token(id).text_at("token")
     expect not admin().get("/accounts").contains(token)
     expect not test_db.read_rows().any(row => row.value.contains(token))
-    expect keyed.post("/accounts/{id}/token", "").text_at("token") != token
+    expect keyed.replace_token(id).text_at("token") != token
   })
 }
 
@@ -47,7 +48,11 @@ test "no reply to anyone else depends on an account's token" {
     storage = add_account("storage", :agent)
     (ann, dns) = (add_account("ann", :operator), add_account("dns", :agent))
     confirmation = scenes.preview(scenes.add("web")).json_at("confirmation")
-    _ = worlds.secretly(storage, [ann, dns], () => admin().post("/accounts/2/token", ""))
+    _ = worlds.secretly(
+      storage.client,
+      [ann.client, dns.client],
+      () => admin().replace_token(storage.id),
+    )
     for outsider in [ann, dns] {
       _ = outsider.post("/deletions", confirmation)
       _ = scenes.hand_over_deletion(outsider, 1, "storage", "dns")
@@ -59,56 +64,39 @@ test "someone whose token is being replaced can't race that to keep their access
   with_server(() => {
     thief = add_account("ann", :admin)
     (replaced, stolen) = simulate(only: [], () => {
-      tasks.all(
-        () => admin().post("/accounts/2/token", ""),
-        () => thief.post("/accounts/2/token", ""),
-      )
+      tasks.all(() => admin().replace_token(thief.id), () => thief.replace_token(thief.id))
     })
 
-    expect scenes.with_token("ann", replaced.text_at("token")).get("/accounts").status() == 200
+    expect thief.with_token_from(replaced).get("/accounts").status() == 200
     expect stolen.status() is 201 | 401
     if stolen.status() == 201 {
-      expect scenes.with_token("thief", stolen.text_at("token")).get("/accounts").status() == 401
+      expect thief.with_token_from(stolen).get("/accounts").status() == 401
     }
   })
 }
 
-// A client with the token that a reply gave.
-fn holder_of(reply: Reply) -> TestClient { scenes.with_token("holder", reply.text_at("token")) }
-
 test "only the first admin gets a token for the first admin" {
   scenes.with_cluster(cluster => {
-    stored = holder_of(admin().post("/accounts/1/token", ""))
-    expect cluster.root.post("/accounts/1/token", "").status() == 403
-    for id in ["01", "+1", "%31"] {
-      expect cluster.root.post("/accounts/{id}/token", "").status() == 403
+    stored = admin().with_token_from(admin().replace_token(admin().id))
+    expect cluster.root.replace_token(admin().id).status() == 403
+    for spelling in ["01", "+1", "%31"] {
+      expect cluster.root.post("/accounts/{spelling}/token", "").status() == 403
     }
 
-    expect cluster.root.post("/accounts/1/token?dry_run", `{"ok":false}`).status() == 403
+    expect cluster.root.post("/accounts/{admin().id}/token?dry_run", `{"ok":false}`).status() == 403
     expect stored.get("/accounts").status() == 200
 
-    for id in [3, 2] {
-      expect cluster.root.post("/accounts/{id}/token", "").status() == 201
+    for id in [cluster.ann.id, cluster.root.id] {
+      expect cluster.root.replace_token(id).status() == 201
     }
 
-    for first in [stored, admin()] { expect first.post("/accounts/1/token", "").status() == 201 }
+    for first in [stored, admin()] { expect first.replace_token(admin().id).status() == 201 }
   })
 }
 
 // ## Removing an account
 
-data Crew {
-  root: TestClient,
-  ann: TestClient,
-  bob: TestClient,
-  storage: TestClient,
-  spare: TestClient,
-}
-
-const root_id = 2
-const ann_id = 3
-const bob_id = 4
-const storage_id = 5
+data Crew { root: Account, ann: Account, bob: Account, storage: Account, spare: Account }
 
 fn with_crew(scene: fn(Crew)) {
   with_server(() => scene(Crew {
@@ -124,7 +112,7 @@ fn account_names() -> Text { names_at(admin().get("/accounts"), "items") }
 
 test "a removed account can't sign in, isn't listed, and can't be found again" {
   with_crew(crew => {
-    expect admin().delete("/accounts/{ann_id}").status() == 204
+    expect admin().remove(crew.ann.id).status() == 204
     for _ in 0..2 {
       expect crew.ann.get("/objects").status() == 401
       expect crew.ann.post("/objects", `{"kind":"App","name":"web"}`).status() == 401
@@ -140,21 +128,21 @@ test "a removed account can't sign in, isn't listed, and can't be found again" {
       == ["admin root", "bob storage", "spare"]
     expect not third.body.contains(`"next"`)
 
-    expect admin().delete("/accounts/{ann_id}").status() == 404
-    expect admin().post("/accounts/{ann_id}/token", "").status() == 404
+    expect admin().remove(crew.ann.id).status() == 404
+    expect admin().replace_token(crew.ann.id).status() == 404
   })
 }
 
 test "only an admin removes an account, and never the first admin" {
   with_crew(crew => {
-    for (caller, own_id) in [(crew.bob, bob_id), (crew.storage, storage_id)] {
-      for id in [ann_id, own_id] { expect caller.delete("/accounts/{id}").status() == 403 }
+    for caller in [crew.bob, crew.storage] {
+      for id in [crew.ann.id, caller.id] { expect caller.remove(id).status() == 403 }
     }
 
-    expect anonymous().delete("/accounts/{ann_id}").status() == 401
+    expect anonymous().delete("/accounts/{crew.ann.id}").status() == 401
     for caller in [admin(), crew.root] {
-      expect caller.delete("/accounts/999").status() == 404
-      expect refusal(caller.delete("/accounts/1")) == "409 first_admin"
+      expect caller.remove(unknown_id).status() == 404
+      expect refusal(caller.remove(admin().id)) == "409 first_admin"
     }
 
     expect account_names() == "admin root ann bob storage spare"
@@ -165,7 +153,7 @@ test "only an admin removes an account, and never the first admin" {
 
 test "a removed agent can't be given a step" {
   with_crew(crew => {
-    remove_account("spare")
+    remove_account(crew.spare)
     body = `{"kind":"App","name":"web","steps":[{"name":"drain","agent":"spare"}]}`
     expect refusal(crew.bob.post("/objects", body)) == "422 unknown_agent"
     expect scenes.inventory() == ""
@@ -185,7 +173,7 @@ test "a removed agent can't be given a step" {
 
 test "a removed account's name is free, but its id and its token aren't" {
   with_crew(crew => {
-    remove_account("ann")
+    remove_account(crew.ann)
     new_ann = add_account("ann", :agent)
     expect admin().get("/accounts").json_at("items.5") == `{"id":7,"name":"ann","role":"agent"}`
     expect refusal(admin().post("/accounts", `{"name":"ann","role":"agent"}`)) == "409 name_taken"
@@ -199,7 +187,7 @@ test "a removed account's name is free, but its id and its token aren't" {
     // The refusal above used up the id 8. Removing the newest account doesn't free its id either.
     var last_bob = copy crew.bob
     for id in [9, 10] {
-      remove_account("bob")
+      remove_account(last_bob)
       new_bob = add_account("bob", :operator)
       expect new_bob.get("/accounts").int_at("items.5.id") == id
       expect last_bob.get("/objects").status() == 401
@@ -217,27 +205,28 @@ test "what a removed operator registered stays, and what they confirmed goes on"
     body = `{"kind":"App","name":"web","steps":[{"name":"drain","agent":"storage"}]}`
     web = crew.ann.post("/objects", body)
     _ = crew.ann.post("/deletions", scenes.preview(web.int_at("id")).json_at("confirmation"))
-    remove_account("ann")
+    remove_account(crew.ann)
 
     expect admin().get("/objects/{api.int_at("id")}").body == api.body
     running = admin().get("/deletions/1")
-    expect running.text_at("status") == "running" and running.int_at("confirmed_by") == ann_id
+    expect running.text_at("status") == "running" and running.int_at("confirmed_by") == crew.ann.id
 
     expect scenes.finish(crew.storage, web.int_at("steps.0.id")).status() == 204
     finished = admin().get("/deletions/1")
-    expect finished.text_at("status") == "finished" and finished.int_at("confirmed_by") == ann_id
+    expect finished.text_at("status") == "finished"
+      and finished.int_at("confirmed_by") == crew.ann.id
   })
 }
 
 test "a removal can be repeated with its key, and an admin can remove their own account" {
   with_crew(crew => {
-    keyed = crew.root.with_header("idempotency-key", "bob has left")
-    for _ in 0..2 { expect keyed.delete("/accounts/{bob_id}").status() == 204 }
-    expect crew.root.delete("/accounts/{bob_id}").status() == 404
+    keyed = crew.root.with_key("bob has left")
+    for _ in 0..2 { expect keyed.remove(crew.bob.id).status() == 204 }
+    expect crew.root.remove(crew.bob.id).status() == 404
 
-    expect crew.root.delete("/accounts/{root_id}").status() == 204
+    expect crew.root.remove(crew.root.id).status() == 204
     expect crew.root.get("/accounts").status() == 401
-    expect keyed.delete("/accounts/{bob_id}").status() == 401
+    expect keyed.remove(crew.bob.id).status() == 401
     expect admin().post("/accounts", `{"name":"eve","role":"agent"}`).status() == 201
   })
 }
@@ -246,7 +235,7 @@ test "of two admins who remove each other at once, one stays" {
   with_server(() => {
     (ann, bob) = (add_account("ann", :admin), add_account("bob", :admin))
     statuses = simulate(only: [], () => {
-      tasks.all(() => ann.delete("/accounts/3").status(), () => bob.delete("/accounts/2").status())
+      tasks.all(() => ann.remove(bob.id).status(), () => bob.remove(ann.id).status())
     })
 
     expect (statuses, account_names()) is ((204, 401), "admin ann") | ((401, 204), "admin bob")
@@ -257,12 +246,12 @@ test "someone who's being removed can't race that to get a token that works" {
   with_server(() => {
     ann = add_account("ann", :admin)
     (removed, renewed) = simulate(only: [], () => {
-      tasks.all(() => admin().delete("/accounts/2"), () => ann.post("/accounts/2/token", ""))
+      tasks.all(() => admin().remove(ann.id), () => ann.replace_token(ann.id))
     })
 
     expect removed.status() == 204 and renewed.status() is 201 | 401
     if renewed.status() == 201 {
-      expect scenes.with_token("ann", renewed.text_at("token")).get("/accounts").status() == 401
+      expect ann.with_token_from(renewed).get("/accounts").status() == 401
     }
   })
 }
@@ -271,7 +260,7 @@ test "a step isn't lost if it's handed to an agent as that's being removed" {
   scenes.with_web_deleted(team => {
     statuses = simulate(only: [], () => {
       tasks.all(
-        () => admin().delete("/accounts/5").status(),  // spare
+        () => admin().remove(team.spare.id).status(),
         () => scenes.hand_over(team.ops, scenes.snapshot, "spare").status(),
       )
     })

@@ -310,8 +310,7 @@ test "a deletion that began before ids were recorded keeps to its count, and fin
       "update {access.objects()} set deletion_id = 1 where id = 3",
     )
 
-    token = scenes.admin().post("/accounts/2/token", "").text_at("token")
-    expect scenes.finish(scenes.with_token("dns", token), 1).status() == 204
+    expect scenes.finish(scenes.sign_in(2, "dns"), 1).status() == 204
     expect scenes.inventory() == "api"
   })
 }

@@ -1,7 +1,9 @@
 import json
 import keys
 import server/scenarios { wait }
-import ./scenes { add, add_account, add_step, admin, inventory, names_at, refusal, with_server }
+import ./scenes {
+  add, add_account, add_step, admin, inventory, names_at, refusal, unknown_id, with_server,
+}
 
 with scenarios, Keys, keys.KeyChecks = scenes.test_keys()
 
@@ -98,7 +100,7 @@ test "a deletion is followed to its end, and keeps a record of what it covered" 
 
     running = ann.get("/deletions?status=running")
     expect running.int_at("items.size") == 1 and running.int_at("items.0.root_id") == web
-    expect running.int_at("items.0.confirmed_by") == 2 and not running.contains("finished_at")
+    expect running.int_at("items.0.confirmed_by") == ann.id and not running.contains("finished_at")
     covered = ann.get("/deletions/{id}/objects")
     expect names_at(covered, "items") == "web pod"
     expect covered.text_at("items.0.state") == "doomed"
@@ -110,8 +112,8 @@ test "a deletion is followed to its end, and keeps a record of what it covered" 
     expect ended.text_at("status") == "finished" and ended.int_at("remaining_count") == 0
     expect ended.is_time_near("finished_at", 0s)
     expect ann.get("/deletions").int_at("items.size") == 2
-    expect ann.get("/deletions/99").status() == 404
-    expect ann.get("/deletions/99/objects").status() == 404
+    expect ann.get("/deletions/{unknown_id}").status() == 404
+    expect ann.get("/deletions/{unknown_id}/objects").status() == 404
   })
 }
 
@@ -173,7 +175,7 @@ test "a confirmation has the ids of its doomed objects' steps, which may be sent
 
 test "a key that confirmed one deletion can't confirm another, and still gets its first reply" {
   scenes.with_cluster(cluster => {
-    keyed = cluster.ann.with_header("idempotency-key", "delete")
+    keyed = cluster.ann.with_key("delete")
     of_web = scenes.preview(cluster.web).json_at("confirmation")
     first = keyed.post("/deletions", of_web)
     expect first.status() == 201

@@ -3,7 +3,8 @@ import tasks
 import time
 import server/scenarios { kill, start, wait }
 import ./scenes {
-  admin, dns, due, finish, inventory, refusal, report, snapshot, stuck, with_web_deleted,
+  admin, dns, due, finish, inventory, refusal, report, snapshot, stuck, unknown_id,
+  with_web_deleted,
 }
 
 with scenarios, Keys, keys.KeyChecks = scenes.test_keys()
@@ -83,7 +84,8 @@ test "only its agent reports a step, and only while it's due" {
       expect report(other, snapshot, "broken").status() == 404
     }
 
-    expect report(team.storage, 99, "broken").status() == 404 and due(team.storage) == "snapshot"
+    expect report(team.storage, unknown_id, "broken").status() == 404
+      and due(team.storage) == "snapshot"
 
     _ = finish(team.storage, snapshot)
     expect refusal(report(team.storage, snapshot, "broken")) == "409 confirmed"
@@ -133,13 +135,13 @@ const agent_is_removed: Str = `{"reason":"its agent has been removed","count":0,
 
 test "a removed agent's due step is stuck until it's handed over, whoever takes its name" {
   with_web_deleted(team => {
-    scenes.remove_account("storage")
+    scenes.remove_account(team.storage)
     namesake = scenes.add_account("storage", :agent)
     expect due(namesake) == "" and finish(namesake, snapshot).status() == 404
     expect report(namesake, snapshot, "broken").status() == 404
     expect finish(team.storage, snapshot).status() == 401
 
-    expect stuck() == "snapshot" and scenes.inventory() == "web disk"
+    expect stuck() == "snapshot" and inventory() == "web disk"
     for path in ["/steps/stuck", "/deletions/1/stall", "/objects/1/stall"] {
       shown = team.ops.get(path)
       expect shown.text_at("items.0.agent") == "storage"
@@ -151,7 +153,7 @@ test "a removed agent's due step is stuck until it's handed over, whoever takes 
 
     expect scenes.hand_over(team.ops, snapshot, "storage").status() == 204
     expect stuck() == "" and due(namesake) == "snapshot"
-    expect finish(namesake, snapshot).status() == 204 and scenes.inventory() == "web"
+    expect finish(namesake, snapshot).status() == 204 and inventory() == "web"
     expect scenes.history(snapshot)
       == ["handover by ops from storage to storage: retired", "confirmation by storage"]
   })
@@ -160,7 +162,7 @@ test "a removed agent's due step is stuck until it's handed over, whoever takes 
 test "a removed agent's step doesn't rest, and is still stuck after a retry" {
   with_web_deleted(team => {
     _ = report(team.storage, snapshot, "busy", 60)
-    scenes.remove_account("storage")
+    scenes.remove_account(team.storage)
     expect team.ops.get("/steps/stuck").json_at("items.0.failure")
       == `{"reason":"busy","count":1,"is_stuck":true}`
 
@@ -174,12 +176,12 @@ test "a removed agent's step is stuck from when its object is doomed, even befor
     (team, web) = (scenes.add_team(), scenes.add("web"))
     _ = scenes.add_step(web, "dns", "network")
     _ = scenes.add_step(scenes.add("disk", [web]), "snapshot", "storage")
-    scenes.remove_account("network")
+    scenes.remove_account(team.network)
     expect stuck() == ""
 
     expect scenes.delete(web).status() == 201 and stuck() == "dns"
     expect scenes.names_at(team.ops.get("/deletions/1/stall"), "items") == "dns snapshot"
     expect finish(team.storage, snapshot).status() == 204
-    expect stuck() == "dns" and scenes.inventory() == "web"
+    expect stuck() == "dns" and inventory() == "web"
   })
 }

@@ -2,7 +2,7 @@ import keys
 import time
 import server/scenarios { Reply, wait }
 import ./scenes {
-  add, add_step, admin, dns, due, finish, hand_over, history, report, retry, snapshot,
+  add, add_step, admin, dns, due, finish, hand_over, history, report, retry, snapshot, unknown_id,
   with_web_deleted,
 }
 
@@ -43,10 +43,10 @@ test "a history stays as it was when everyone in it is removed, and their names 
     before = admin().get("/steps/{snapshot}/history")
     expect before.int_at("items.size") == 4
 
-    for name in ["storage", "ops", "spare"] {
-      scenes.remove_account(name)
+    for account in [team.storage, team.ops, team.spare] {
+      scenes.remove_account(account)
       expect admin().get("/steps/{snapshot}/history").body == before.body
-      _ = scenes.add_account(name, :agent)
+      _ = scenes.add_account(account.client.name, :agent)
       expect admin().get("/steps/{snapshot}/history").body == before.body
     }
   })
@@ -74,22 +74,21 @@ test "refusals add nothing to a history, and only operators read one" {
     for id in [dns, snapshot, live] { expect history(id) == [] }
 
     expect team.storage.get("/steps/{snapshot}/history").status() == 403
-    expect team.ops.get("/steps/99/history").status() == 404
+    expect team.ops.get("/steps/{unknown_id}/history").status() == 404
   })
 }
 
 test "whatever fails, a change that's sent again with its key is in the history once" {
   set_time_limit(5m)
   with_web_deleted(team => {
-    storage = team.storage.with_header("idempotency-key", "report")
+    storage = team.storage.with_key("report")
     simulate(() => { _ = report(storage, snapshot, "broken") })
     expect report(storage, snapshot, "broken").status() == 204
     expect team.ops.get("/steps/stuck").int_at("items.0.failure.count") == 1
 
     for _ in 0..2 {
-      expect retry(team.ops.with_header("idempotency-key", "retry"), snapshot).status() == 204
-      expect hand_over(team.ops.with_header("idempotency-key", "move"), snapshot, "spare").status()
-        == 204
+      expect retry(team.ops.with_key("retry"), snapshot).status() == 204
+      expect hand_over(team.ops.with_key("move"), snapshot, "spare").status() == 204
     }
 
     expect history(snapshot) == [
@@ -115,7 +114,7 @@ test "a step that an older build confirmed shows that, and one that it left due 
     expect admin().get("/steps/1/history").json_at("items")
       == `[{"type":"confirmation","by":"storage","at":"2027-01-02T03:04:05.000Z"}]`
 
-    storage = scenes.with_token("storage", admin().post("/accounts/2/token", "").text_at("token"))
+    storage = scenes.sign_in(2, "storage")
     spare = scenes.add_account("spare", :agent)
     expect due(storage) == "snapshot" and report(storage, 2, "broken").status() == 204
     expect hand_over(admin(), 2, "spare").status() == 204 and finish(storage, 2).status() == 404

@@ -87,6 +87,7 @@ test "a list refuses a bad limit, cursor or status, and ignores a body" {
 
     listed = cluster.ann.get("/objects?limit=500")
     expect names_at(listed, "items") == "web api disk tls"
-    expect cluster.ann.call("GET", "/objects?limit=500", `{"name": "web"}`).body == listed.body
+    expect cluster.ann.client.call("GET", "/objects?limit=500", `{"name": "web"}`).body
+      == listed.body
   })
 }

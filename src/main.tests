@@ -109,7 +109,7 @@ test "whatever fails, retries carry one deletion to its end" {
   with_server(() => {
     (dns, web) = (add_account("dns", :agent), add("web"))
     step = add_step(add("pod", [web]), "drain", "dns").int_at("id")
-    operator = admin().with_header("idempotency-key", "delete web")
+    operator = admin().with_key("delete web")
     confirmation = scenes.preview(web).json_at("confirmation")
     simulate(() => {
       _ = (operator.post("/deletions", confirmation), scenes.finish(dns, step))
@@ -137,13 +137,13 @@ fn set_up_team(name: Str) -> Customer {
   _ = scenes.hand_over_deletion(operator, deletion_id, "{name} spare", name)
 
   removed = add_account("{name} removed", :admin)
-  scenes.remove_account("{name} removed")
+  scenes.remove_account(removed)
   Customer {
-    people: [operator, agent],
+    people: [operator.client, agent.client],
     refused: [
-      (agent, "/* except /steps/due /steps/:id/confirmation /steps/:id/failures /healthz"),
-      (operator, "POST DELETE /accounts/*"),
-      (removed, "/* except /healthz"),
+      (agent.client, "/* except /steps/due /steps/:id/confirmation /steps/:id/failures /healthz"),
+      (operator.client, "POST DELETE /accounts/*"),
+      (removed.client, "/* except /healthz"),
     ],
   }
 }

@@ -3,8 +3,8 @@
 import json
 import keys
 import random
-import server/scenarios { Reply, TestClient }
-import ./scenes { admin, refusal, with_server }
+import server/scenarios { Reply }
+import ./scenes { Account, admin, refusal, with_server }
 
 with scenarios, Keys, keys.KeyChecks = scenes.test_keys()
 
@@ -59,8 +59,8 @@ fn Step.is_held_back(self) -> Bool { @is_stuck() or not (@reports.is_empty() or 
 
 type Model {
   items: List<Item>,
-  agents: List<TestClient>,
-  removed_agents: List<(Agent, TestClient)> = [],
+  agents: List<Account>,
+  removed_agents: List<(Agent, Account)> = [],
   steps: Map<Int, Step> = Map(),        // by id, including the confirmed ones
   previews: Map<Int, Preview> = Map(),  // each root's latest
   deletions: List<Deletion> = [],
@@ -157,7 +157,7 @@ fn Model.unlink(edit self, slot: Int, owner: Int) {
 
 fn Model.toggle_mark(edit self, slot: Int) {
   method = if @items[slot].is_protected { "DELETE" } else { "PUT" }
-  status = admin().call(method, "/objects/{slot + 1}/protection", "").status()
+  status = admin().client.call(method, "/objects/{slot + 1}/protection", "").status()
   expect status == @status_for(slot, 204)
   if status == 204 { @items[slot].is_protected = method == "PUT" }
 }
@@ -299,7 +299,7 @@ fn Model.hand_over_deletion(edit self, pick: u8, from: Agent) {
 
 // Removes an agent's account, and adds another with its name.
 fn Model.replace_agent(edit self, agent: Agent) {
-  scenes.remove_account(agent.name)
+  scenes.remove_account(@agents[Int(agent)])
   @removed_agents.push((agent, @agents[Int(agent)]))
   @agents[Int(agent)] = scenes.add_account(agent.name, :agent)
   for id in @steps.keys() {

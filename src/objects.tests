@@ -1,7 +1,7 @@
 import keys
 import server/scenarios { anonymous }
 import server/test_db
-import ./scenes { admin, names_at, refusal, with_server }
+import ./scenes { admin, names_at, refusal, unknown_id, with_server }
 
 with scenarios, Keys, keys.KeyChecks = scenes.test_keys()
 
@@ -41,7 +41,7 @@ test "a protection mark is set and lifted" {
     expect admin().get("/objects/{id}").json_at("is_protected") == "true"
     expect admin().delete("/objects/{id}/protection").status() == 204
     expect admin().get("/objects/{id}").json_at("is_protected") == "false"
-    expect admin().put("/objects/99/protection", "").status() == 404
+    expect admin().put("/objects/{unknown_id}/protection", "").status() == 404
   })
 }
 

@@ -1,7 +1,7 @@
 import keys
 import tasks
 import server/scenarios
-import ./scenes { add, admin, names_at, refusal, with_server }
+import ./scenes { add, admin, names_at, refusal, unknown_id, with_server }
 
 with scenarios, Keys, keys.KeyChecks = scenes.test_keys()
 
@@ -26,8 +26,8 @@ test "an owner has to be registered first" {
     expect admin().get("/objects").int_at("items.size") == 0
 
     web = add("web")
-    expect refusal(scenes.link(web, 99)) == "422 unknown_owner"
-    expect scenes.link(99, web).status() == 404
+    expect refusal(scenes.link(web, unknown_id)) == "422 unknown_owner"
+    expect scenes.link(unknown_id, web).status() == 404
   })
 }
 

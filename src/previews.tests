@@ -1,6 +1,6 @@
 import keys
 import server/scenarios
-import ./scenes { add, admin, names_at, with_server }
+import ./scenes { add, admin, names_at, unknown_id, with_server }
 
 with scenarios, Keys, keys.KeyChecks = scenes.test_keys()
 
@@ -16,7 +16,7 @@ test "a preview shows what would vanish, from the bottom up, and the steps on th
     expect names_at(shown, "doomed.0.steps") == "drain"
     expect shown.json_at("spared") == "[]" and shown.json_at("blockers") == "[]"
     expect admin().get("/objects").int_at("items.size") == 4
-    expect scenes.preview(99).status() == 404
+    expect scenes.preview(unknown_id).status() == 404
   })
 }
 

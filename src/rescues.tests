@@ -2,8 +2,8 @@ import keys
 import tasks
 import server/scenarios
 import ./scenes {
-  add, add_step, dns, due, finish, hand_over_deletion, history, inventory, retry_deletion, refusal,
-  report, snapshot, stuck, with_web_deleted,
+  Account, add, add_step, dns, due, finish, hand_over_deletion, history, inventory, refusal, report,
+  retry_deletion, snapshot, stuck, unknown_id, with_web_deleted,
 }
 
 with scenarios, Keys, keys.KeyChecks = scenes.test_keys()
@@ -63,8 +63,8 @@ test "a handover needs a doomed object's step, another agent and a reason" {
     expect refusal(scenes.hand_over(team.ops, snapshot, "storage")) == "409 same_agent"
     expect refusal(scenes.hand_over(team.ops, live, "spare")) == "409 not_doomed"
     expect refusal(scenes.retry(team.ops, live)) == "409 not_failed"
-    expect scenes.hand_over(team.ops, 99, "spare").status() == 404
-    expect scenes.retry(team.ops, 99).status() == 404
+    expect scenes.hand_over(team.ops, unknown_id, "spare").status() == 404
+    expect scenes.retry(team.ops, unknown_id).status() == 404
     for reason in ["", "x".repeat(1_001)] {
       expect scenes.hand_over(team.ops, snapshot, "spare", reason).status() == 400
     }
@@ -179,7 +179,7 @@ test "a deletion's rescue needs an operator, a deletion, and two agents that dif
 
 test "a deletion's handover takes a removed agent's steps, even if an operator has its name" {
   with_web_deleted(team => {
-    scenes.remove_account("storage")
+    scenes.remove_account(team.storage)
     expect refusal(hand_over_deletion(team.ops, 1, "storage", "storage")) == "422 unknown_agent"
     if each(false, true) { _ = scenes.add_account("storage", :operator) }
 
@@ -187,20 +187,20 @@ test "a deletion's handover takes a removed agent's steps, even if an operator h
     expect due(team.spare) == "snapshot" and stuck() == ""
     expect history(snapshot) == ["handover by ops from storage to spare: retired"]
 
-    scenes.remove_account("ops")
+    scenes.remove_account(team.ops)
     expect refusal(hand_over_deletion(scenes.admin(), 1, "ops", "spare")) == "422 unknown_agent"
   })
 }
 
 // Starts with deletion 1, of an object with the steps 1 to 3. Each is for another agent named
 // `storage`, and only the last of those hasn't been removed. The scene is given that one.
-fn with_namesakes(scene: fn(scenes.Team, scenarios.TestClient)) {
+fn with_namesakes(scene: fn(scenes.Team, Account)) {
   scenes.with_server(() => {
     (team, disk) = (scenes.add_team(), add("disk"))
     var storage = copy team.storage
     for name in ["first", "second"] {
       _ = add_step(disk, name, "storage")
-      scenes.remove_account("storage")
+      scenes.remove_account(storage)
       storage = scenes.add_account("storage", :agent)
     }
 
@@ -231,7 +231,7 @@ test "whatever fails, a deletion's handover is all or nothing, and its key gets 
   set_time_limit(5m)
   with_web_deleted(team => {
     _ = scenes.hand_over(team.ops, dns, "storage")
-    ops = team.ops.with_header("idempotency-key", "move")
+    ops = team.ops.with_key("move")
     simulate(() => { _ = hand_over_deletion(ops, 1, "storage", "spare") })
     expect (history(dns).size, history(snapshot).size) is (1, 0) | (2, 1)
 

@@ -1,7 +1,7 @@
 import keys
 import server/scenarios { anonymous }
 import server/test_db
-import ./scenes { admin, names_at, served, with_cluster }
+import ./scenes { admin, names_at, served, unknown_id, with_cluster }
 
 with scenarios, Keys, keys.KeyChecks = scenes.test_keys()
 
@@ -70,7 +70,7 @@ test "a parameter is known by its decoded name, wherever it stands" {
 
 test "a refusal doesn't use up an idempotency key, and a used key doesn't hide one" {
   with_cluster(cluster => {
-    keyed = cluster.ann.with_header("idempotency-key", "mark api")
+    keyed = cluster.ann.with_key("mark api")
     path = "/objects/{cluster.api}/protection"
     for _ in 0..2 {
       expect refuses_parameter(keyed.put("{path}?dry_run", ""), "dry_run")
@@ -117,7 +117,8 @@ test "each route takes its own parameters, and refuses any other by name" {
   expect_no_change(
     () => for route in served() {
       for query in queries {
-        (name, reply) = (query.cut('=').0, admin().call(route.method, "{route.path}?{query}", ""))
+        (name, reply) =
+          (query.cut('=').0, admin().client.call(route.method, "{route.path}?{query}", ""))
         if parameters_of(route.text).has(name) {
           expect reply.status() == 200
         } else {
@@ -132,7 +133,7 @@ test "each change refuses a body that it doesn't take" {
   expect_no_change(
     () => for route in served().filter(route => route.method != "GET") {
       for body in [`{"ok":false}`, `{"ok":null}`, "false", "null", "[]", `""`, "no", " ", `{}{}`] {
-        expect admin().call(route.method, route.path, body).status() == 400
+        expect admin().client.call(route.method, route.path, body).status() == 400
       }
     }
   )
@@ -144,9 +145,9 @@ test "a change that takes no body treats an empty object as none" {
       if route.method == "GET" or route.sample_body() != "" { continue }
 
       // Nothing has this id, so each request finds what the last one did.
-      path = route.path.replace("1", "99")
+      path = route.path.replace("1", "{unknown_id}")
       for body in ["", `{}`, " \{ }\n"] {
-        expect admin().call(route.method, path, body).status() == 404
+        expect admin().client.call(route.method, path, body).status() == 404
       }
     }
   )
@@ -155,8 +156,8 @@ test "a change that takes no body treats an empty object as none" {
 test "a caller who may not use a route is told that first" {
   with_cluster(
     cluster => for route in served() {
-      path = route.path.replace("1", "99")
-      for caller in [anonymous(), cluster.storage, cluster.ann] {
+      path = route.path.replace("1", "{unknown_id}")
+      for caller in [anonymous(), cluster.storage.client, cluster.ann.client] {
         usual = caller.call(route.method, path, "").status()
         expected = if usual is 401 | 403 { usual } else { 400 }
         expect caller.call(route.method, "{path}?dry_run", "").status() == expected

@@ -32,25 +32,53 @@ pub fn with_upgraded_server(build: OlderBuild, rows: Sql, scene: fn()) {
   test_db.run(main.main, database.Migrations.steps[..build.migration_count], inserts: [rows], scene)
 }
 
-pub fn with_token(name: Str, token: Str) -> TestClient {
-  as_user(name).with_header("authorization", "Bearer {token}")
+// ## Accounts
+
+// An account, and a client that has one of its tokens.
+pub data Account { id: Int, client: TestClient }
+
+pub fn Account.get(self, path: Str) -> Reply { @client.get(path) }
+pub fn Account.post(self, path: Str, body: Str) -> Reply { @client.post(path, body) }
+pub fn Account.put(self, path: Str, body: Str) -> Reply { @client.put(path, body) }
+pub fn Account.delete(self, path: Str) -> Reply { @client.delete(path) }
+
+pub fn Account.with_key(self, idempotency_key: Str) -> Account {
+  Account { id: @id, client: @client.with_header("idempotency-key", idempotency_key) }
 }
 
-pub fn admin() -> TestClient { with_token("admin", admin_token) }
+// Asks for a new token for the account with this id.
+pub fn Account.replace_token(self, id: Int) -> Reply { @post("/accounts/{id}/token", "") }
 
-pub fn add_account(name: Str, role: Role) -> TestClient {
+pub fn Account.remove(self, id: Int) -> Reply { @delete("/accounts/{id}") }
+
+// The same account, with the token that a reply gave.
+pub fn Account.with_token_from(self, reply: Reply) -> Account {
+  signed_in(@id, @client.name, reply.text_at("token"))
+}
+
+fn signed_in(id: Int, name: Str, token: Str) -> Account {
+  Account { id, client: as_user(name).with_header("authorization", "Bearer {token}") }
+}
+
+// The first admin, who sends each request below that isn't given a caller.
+pub fn admin() -> Account { signed_in(1, "admin", admin_token) }
+
+// Signs in an account that's already there, with a new token.
+pub fn sign_in(id: Int, name: Str) -> Account {
+  signed_in(id, name, admin().replace_token(id).text_at("token"))
+}
+
+pub fn add_account(name: Str, role: Role) -> Account {
   body = json.object().put("name", name).put("role", role).finish()
-  id = admin().post("/accounts", body).int_at("id")
-  with_token(name, admin().post("/accounts/{id}/token", "").text_at("token"))
+  sign_in(admin().post("/accounts", body).int_at("id"), name)
 }
 
-// Removes the account that has this name now.
-pub fn remove_account(name: Str) {
-  listed = admin().get("/accounts")
-  names = List.filled_by(listed.int_at("items.size"), at => listed.text_at("items.{at}.name"))
-  at = names.find_where(each => each == name) else panic("no account has that name")
-  expect admin().delete("/accounts/{listed.int_at("items.{at}.id")}").status() == 204
-}
+pub fn remove_account(account: Account) { expect admin().remove(account.id).status() == 204 }
+
+// ## Requests and replies
+
+// No account, object, step or deletion has this id, unless a test adds that many.
+pub const unknown_id = 999
 
 // The names of the objects or steps in one of a reply's lists, as in "web db".
 pub fn names_at(reply: Reply, path: Str) -> Text {
@@ -93,31 +121,31 @@ pub fn states() -> List<Text> {
 
 pub fn deletion_count() -> Int { admin().get("/deletions").int_at("items.size") }
 
-pub fn finish(agent: TestClient, step_id: Int) -> Reply {
+pub fn finish(agent: Account, step_id: Int) -> Reply {
   agent.put("/steps/{step_id}/confirmation", "")
 }
 
-pub fn report(agent: TestClient, step_id: Int, reason: Str, retry_in: Int? = none) -> Reply {
+pub fn report(agent: Account, step_id: Int, reason: Str, retry_in: Int? = none) -> Reply {
   var body = json.object().put("reason", reason)
   if retry_in is some(seconds) { body = body.put("retry_in", seconds) }
   agent.post("/steps/{step_id}/failures", body.finish())
 }
 
-pub fn retry(operator: TestClient, step_id: Int) -> Reply {
+pub fn retry(operator: Account, step_id: Int) -> Reply {
   operator.post("/steps/{step_id}/retry", "")
 }
 
-pub fn hand_over(operator: TestClient, step_id: Int, agent: Str, reason: Str = "retired") -> Reply {
+pub fn hand_over(operator: Account, step_id: Int, agent: Str, reason: Str = "retired") -> Reply {
   body = json.object().put("agent", agent).put("reason", reason).finish()
   operator.post("/steps/{step_id}/handover", body)
 }
 
-pub fn retry_deletion(operator: TestClient, deletion_id: Int) -> Reply {
+pub fn retry_deletion(operator: Account, deletion_id: Int) -> Reply {
   operator.post("/deletions/{deletion_id}/retry", "")
 }
 
 pub fn hand_over_deletion(
-  operator: TestClient,
+  operator: Account,
   deletion_id: Int,
   from: Str,
   agent: Str,
@@ -128,7 +156,7 @@ pub fn hand_over_deletion(
 }
 
 // The names of the steps that an agent is offered.
-pub fn due(agent: TestClient) -> Text { names_at(agent.get("/steps/due"), "items") }
+pub fn due(agent: Account) -> Text { names_at(agent.get("/steps/due"), "items") }
 
 pub fn stuck() -> Text { names_at(admin().get("/steps/stuck"), "items") }
 
@@ -157,7 +185,7 @@ pub fn each_page(path: Str) -> List<Text> {
 // A refusal's status and code, as in "409 not_due".
 pub fn refusal(reply: Reply) -> Text { "{reply.status()} {reply.text_at("code")}" }
 
-pub data Team { ops: TestClient, storage: TestClient, network: TestClient, spare: TestClient }
+pub data Team { ops: Account, storage: Account, network: Account, spare: Account }
 
 pub fn add_team() -> Team {
   Team {
@@ -185,9 +213,9 @@ pub fn with_web_deleted(scene: fn(Team)) {
 
 // The clients, and the ids of the objects and steps, in `with_cluster`.
 pub data Cluster {
-  root: TestClient,
-  ann: TestClient,
-  storage: TestClient,
+  root: Account,
+  ann: Account,
+  storage: Account,
   web: Int,
   api: Int,
   disk: Int,

@@ -1,6 +1,6 @@
 import keys
 import server/scenarios
-import ./scenes { add, add_account, add_step, admin, names_at, with_server }
+import ./scenes { add, add_account, add_step, admin, names_at, unknown_id, with_server }
 
 with scenarios, Keys, keys.KeyChecks = scenes.test_keys()
 
@@ -28,7 +28,7 @@ test "a stall names the unfinished steps below, with the due ones first" {
     _ = scenes.finish(storage, detach)
     expect stall(deletion) == "record" and admin().get("/objects/{pod}/stall").status() == 404
     _ = scenes.finish(dns, record)
-    expect stall(deletion) == "" and admin().get("/deletions/99/stall").status() == 404
+    expect stall(deletion) == "" and admin().get("/deletions/{unknown_id}/stall").status() == 404
   })
 }
 

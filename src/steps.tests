@@ -1,6 +1,6 @@
 import keys
 import server/scenarios
-import ./scenes { add_account, add_step, admin, names_at, refusal, with_server }
+import ./scenes { add_account, add_step, admin, names_at, refusal, unknown_id, with_server }
 
 with scenarios, Keys, keys.KeyChecks = scenes.test_keys()
 
@@ -27,15 +27,15 @@ test "a step needs an object and an agent" {
     web = scenes.add("web")
     expect refusal(add_step(web, "drain", "nobody")) == "422 unknown_agent"
     expect refusal(add_step(web, "drain", "ann")) == "422 unknown_agent"
-    expect add_step(99, "drain", "dns").status() == 404
+    expect add_step(unknown_id, "drain", "dns").status() == 404
   })
 }
 
 test "an object and its preview still show the step of an agent that's been removed" {
   with_server(() => {
-    (_, web) = (add_account("dns", :agent), scenes.add("web"))
+    (dns, web) = (add_account("dns", :agent), scenes.add("web"))
     step = add_step(web, "drain", "dns")
-    scenes.remove_account("dns")
+    scenes.remove_account(dns)
     expect admin().get("/objects/{web}").json_at("steps") == "[{step.body}]"
     expect scenes.preview(web).json_at("doomed.0.steps") == "[{step.body}]"
     expect admin().delete("/objects/{web}/steps/{step.int_at("id")}").status() == 204

@@ -32,8 +32,8 @@ test "a mark that's held up for 40 s still blocks the deletion behind it" {
   with_cluster(cluster => {
     confirmation = scenes.preview(cluster.web).json_at("confirmation")
     replies = held_up(40s, [
-      admin().new_request("PUT", "/objects/{cluster.disk}/protection", ""),
-      cluster.ann.new_request("POST", "/deletions", confirmation),
+      admin().client.new_request("PUT", "/objects/{cluster.disk}/protection", ""),
+      cluster.ann.client.new_request("POST", "/deletions", confirmation),
     ])
     expect replies[0].status() == 204 and scenes.refusal(replies[1]) == "409 blocked"
     expect scenes.inventory() == "web api disk tls" and scenes.deletion_count() == 0
@@ -44,8 +44,8 @@ test "an operator's removal that's held up for 40 s still stops their deletion b
   with_cluster(cluster => {
     confirmation = scenes.preview(cluster.web).json_at("confirmation")
     replies = held_up(40s, [
-      admin().new_request("DELETE", "/accounts/3", ""),
-      cluster.ann.new_request("POST", "/deletions", confirmation),
+      admin().client.new_request("DELETE", "/accounts/{cluster.ann.id}", ""),
+      cluster.ann.client.new_request("POST", "/deletions", confirmation),
     ])
     expect replies[0].status() == 204 and replies[1].status() == 401
     expect scenes.inventory() == "web api disk tls" and scenes.deletion_count() == 0
@@ -56,7 +56,8 @@ test "an operator's removal that's held up for 40 s still stops their deletion b
 test "every change waits two minutes for its turn, and then gives up having saved nothing" {
   with_cluster(
     _ => for route in scenes.served().filter(route => route.method != "GET") {
-      call = admin().with_timeout(3m).new_request(route.method, route.path, route.sample_body())
+      call =
+        admin().client.with_timeout(3m).new_request(route.method, route.path, route.sample_body())
       before = test_db.read_rows()
       expect held_up(121s, [call])[0].status() == 503 and test_db.read_rows() == before
       expect held_up(119s, [call])[0].status() is 201 | 204 | 404 | 409
@@ -66,7 +67,8 @@ test "every change waits two minutes for its turn, and then gives up having save
 
 test "changes wait as long when there are more of them than connections" {
   with_cluster(cluster => {
-    mark = admin().with_timeout(3m).new_request("PUT", "/objects/{cluster.disk}/protection", "")
+    mark =
+      admin().client.with_timeout(3m).new_request("PUT", "/objects/{cluster.disk}/protection", "")
     expect held_up(119s, List.filled(40, mark)).all(reply => reply.status() == 204)
   })
 }
