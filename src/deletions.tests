@@ -118,69 +118,67 @@ test "a deletion is followed to its end, and keeps a record of what it covered" 
 }
 
 test "a confirmation is refused once a previewed step is removed, even if it's replaced" {
-  scenes.with_cluster(cluster => {
-    shown = scenes.preview(cluster.web)
-    expect cluster.ann.delete("/objects/{cluster.disk}/steps/{cluster.snapshot}").status() == 204
+  scenes.with_cluster((cast, ids) => {
+    shown = scenes.preview(ids.web)
+    expect cast.ann.delete("/objects/{ids.disk}/steps/{ids.snapshot}").status() == 204
     expect refusal(scenes.confirm(shown)) == "409 preview_changed"
     expect inventory() == "web api disk tls" and scenes.deletion_count() == 0
 
-    new_step = add_step(cluster.disk, "snapshot", "storage").int_at("id")
+    new_step = add_step(ids.disk, "snapshot", "storage").int_at("id")
     expect refusal(scenes.confirm(shown)) == "409 preview_changed"
-    expect scenes.delete(cluster.web).status() == 201
-    stall = cluster.ann.get("/deletions/1/stall")
+    expect scenes.delete(ids.web).status() == 201
+    stall = cast.ann.get("/deletions/1/stall")
     expect stall.int_at("items.size") == 1 and stall.int_at("items.0.id") == new_step
   })
 }
 
 test "a new step makes a confirmation stale, a mark comes first, and a spared step doesn't count" {
-  scenes.with_cluster(cluster => {
-    shown = scenes.preview(cluster.web)
-    drain = add_step(cluster.web, "drain", "storage").int_at("id")
+  scenes.with_cluster((cast, ids) => {
+    shown = scenes.preview(ids.web)
+    drain = add_step(ids.web, "drain", "storage").int_at("id")
     expect refusal(scenes.confirm(shown)) == "409 preview_changed"
-    _ = scenes.protect(cluster.disk)
+    _ = scenes.protect(ids.disk)
     expect refusal(scenes.confirm(shown)) == "409 blocked"
 
     for path in [
-      "/objects/{cluster.disk}/protection",
-      "/objects/{cluster.web}/steps/{drain}",
-      "/objects/{cluster.tls}/steps/{cluster.revoke}",
+      "/objects/{ids.disk}/protection",
+      "/objects/{ids.web}/steps/{drain}",
+      "/objects/{ids.tls}/steps/{ids.revoke}",
     ] {
-      expect cluster.ann.delete(path).status() == 204
+      expect cast.ann.delete(path).status() == 204
     }
 
-    without_steps = json.object()
-      .put("root_id", cluster.web)
-      .put("object_ids", [cluster.web, cluster.disk])
-      .finish()
-    expect cluster.ann.post("/deletions", without_steps).status() == 400
+    without_steps =
+      json.object().put("root_id", ids.web).put("object_ids", [ids.web, ids.disk]).finish()
+    expect cast.ann.post("/deletions", without_steps).status() == 400
     expect scenes.confirm(shown).status() == 201
   })
 }
 
 test "a confirmation has the ids of its doomed objects' steps, which may be sent in any order" {
-  scenes.with_cluster(cluster => {
-    expect scenes.preview(cluster.web).json_at("confirmation")
+  scenes.with_cluster((cast, ids) => {
+    expect scenes.preview(ids.web).json_at("confirmation")
       == `{"root_id":1,"object_ids":[1,3],"step_ids":[1]}`
 
     bare = scenes.preview(add("bare"))
     expect bare.json_at("confirmation.step_ids") == "[]" and scenes.confirm(bare).status() == 201
 
-    expect add_step(cluster.web, "drain", "storage").int_at("id") == 3
+    expect add_step(ids.web, "drain", "storage").int_at("id") == 3
     for (step_ids, status) in [("null", 400), ("[]", 409), ("[1,2,3]", 409), ("[3,1]", 201)] {
       body = `{"root_id":1,"object_ids":[3,1],"step_ids":STEPS}`.replace("STEPS", step_ids)
-      expect cluster.ann.post("/deletions", body).status() == status
+      expect cast.ann.post("/deletions", body).status() == status
     }
   })
 }
 
 test "a key that confirmed one deletion can't confirm another, and still gets its first reply" {
-  scenes.with_cluster(cluster => {
-    keyed = cluster.ann.with_key("delete")
-    of_web = scenes.preview(cluster.web).json_at("confirmation")
+  scenes.with_cluster((cast, ids) => {
+    keyed = cast.ann.with_key("delete")
+    of_web = scenes.preview(ids.web).json_at("confirmation")
     first = keyed.post("/deletions", of_web)
     expect first.status() == 201
 
-    of_api = scenes.preview(cluster.api).json_at("confirmation")
+    of_api = scenes.preview(ids.api).json_at("confirmation")
     expect refusal(keyed.post("/deletions", of_api)) == "409 key_reused"
     expect scenes.states() == ["web doomed", "api live", "disk doomed", "tls live"]
 
@@ -190,15 +188,15 @@ test "a key that confirmed one deletion can't confirm another, and still gets it
 }
 
 test "a deletion doesn't grow when what it spared loses its other owner" {
-  scenes.with_cluster(cluster => {
-    deletion = scenes.delete(cluster.web).int_at("id")
-    expect scenes.unlink(cluster.tls, cluster.api).status() == 204
-    expect scenes.finish(cluster.storage, cluster.snapshot).status() == 204
+  scenes.with_cluster((cast, ids) => {
+    deletion = scenes.delete(ids.web).int_at("id")
+    expect scenes.unlink(ids.tls, ids.api).status() == 204
+    expect scenes.finish(cast.storage, ids.snapshot).status() == 204
 
-    ended = cluster.ann.get("/deletions/{deletion}")
+    ended = cast.ann.get("/deletions/{deletion}")
     expect ended.text_at("status") == "finished" and ended.int_at("object_count") == 2
-    tls = cluster.ann.get("/objects/{cluster.tls}")
+    tls = cast.ann.get("/objects/{ids.tls}")
     expect tls.text_at("state") == "live" and tls.json_at("owner_ids") == "[]"
-    expect scenes.due(cluster.storage) == ""
+    expect scenes.due(cast.storage) == ""
   })
 }

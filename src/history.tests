@@ -2,7 +2,7 @@ import keys
 import time
 import server/scenarios { Reply, wait }
 import ./scenes {
-  add, add_step, admin, dns, due, finish, hand_over, history, report, retry, snapshot, unknown_id,
+  add, add_step, admin, due, finish, hand_over, history, report, retry, unknown_id,
   with_web_deleted,
 }
 
@@ -13,88 +13,92 @@ fn moment_at(reply: Reply, path: Str) -> Moment {
 }
 
 test "a history has all that was done to a step, in order, even once its object has gone" {
-  with_web_deleted(team => {
-    _ = report(team.storage, snapshot, "quota exceeded")
-    _ = hand_over(team.ops, snapshot, "spare", "storage is retired")
-    _ = (finish(team.storage, snapshot), report(team.storage, snapshot, "broken"))
-    _ = (finish(team.spare, snapshot), finish(team.spare, snapshot), retry(team.ops, snapshot))
-    _ = (hand_over(team.ops, snapshot, "network"), report(team.spare, snapshot, "broken"))
+  with_web_deleted((cast, ids) => {
+    _ = report(cast.storage, ids.snapshot, "quota exceeded")
+    _ = hand_over(cast.ann, ids.snapshot, "spare", "storage is retired")
+    _ = (finish(cast.storage, ids.snapshot), report(cast.storage, ids.snapshot, "broken"))
+    _ = (
+      finish(cast.spare, ids.snapshot),
+      finish(cast.spare, ids.snapshot),
+      retry(cast.ann, ids.snapshot),
+    )
+    _ = (hand_over(cast.ann, ids.snapshot, "dns"), report(cast.spare, ids.snapshot, "broken"))
 
-    path = "/steps/{snapshot}/history"
-    shown = team.ops.get(path)
+    path = "/steps/{ids.snapshot}/history"
+    shown = cast.ann.get(path)
     times = [0, 1, 2].map(at => shown.json_at("items.{at}.at"))
     expect scenes.each_page(path) == [
       `{"type":"failure","by":"storage","at":` + times[0] + `,"reason":"quota exceeded"}`,
-      `{"type":"handover","by":"ops","at":`
+      `{"type":"handover","by":"ann","at":`
         + times[1]
         + `,"reason":"storage is retired","from":"storage","agent":"spare"}`,
       `{"type":"confirmation","by":"spare","at":` + times[2] + `}`,
     ]
 
     expect [0, 1, 2].map(at => moment_at(shown, "items.{at}.at")).is_sorted()
-    expect scenes.inventory() == "web" and history(dns) == []
+    expect scenes.inventory() == "web" and history(ids.record) == []
   })
 }
 
 test "a history stays as it was when everyone in it is removed, and their names are taken" {
-  with_web_deleted(team => {
-    _ = (report(team.storage, snapshot, "broken"), retry(team.ops, snapshot))
-    _ = (hand_over(team.ops, snapshot, "spare"), finish(team.spare, snapshot))
-    before = admin().get("/steps/{snapshot}/history")
+  with_web_deleted((cast, ids) => {
+    _ = (report(cast.storage, ids.snapshot, "broken"), retry(cast.ann, ids.snapshot))
+    _ = (hand_over(cast.ann, ids.snapshot, "spare"), finish(cast.spare, ids.snapshot))
+    before = admin().get("/steps/{ids.snapshot}/history")
     expect before.int_at("items.size") == 4
 
-    for account in [team.storage, team.ops, team.spare] {
+    for account in [cast.storage, cast.ann, cast.spare] {
       scenes.remove_account(account)
-      expect admin().get("/steps/{snapshot}/history").body == before.body
+      expect admin().get("/steps/{ids.snapshot}/history").body == before.body
       _ = scenes.add_account(account.client.name, :agent)
-      expect admin().get("/steps/{snapshot}/history").body == before.body
+      expect admin().get("/steps/{ids.snapshot}/history").body == before.body
     }
   })
 }
 
 test "a rest runs from the time of its report, and a retry leaves that in the history" {
-  with_web_deleted(team => {
-    _ = report(team.storage, snapshot, "busy", 2)
-    reported_at = moment_at(team.ops.get("/steps/{snapshot}/history"), "items.0.at")
-    expect moment_at(team.ops.get("/deletions/1/stall"), "items.0.failure.retry_at")
+  with_web_deleted((cast, ids) => {
+    _ = report(cast.storage, ids.snapshot, "busy", 2)
+    reported_at = moment_at(cast.ann.get("/steps/{ids.snapshot}/history"), "items.0.at")
+    expect moment_at(cast.ann.get("/deletions/{ids.deletion}/stall"), "items.0.failure.retry_at")
       == reported_at + 2s
 
-    _ = (retry(team.ops, snapshot), retry(team.ops, snapshot))
-    expect history(snapshot) == ["failure by storage: busy", "retry by ops"]
+    _ = (retry(cast.ann, ids.snapshot), retry(cast.ann, ids.snapshot))
+    expect history(ids.snapshot) == ["failure by storage: busy", "retry by ann"]
   })
 }
 
 test "refusals add nothing to a history, and only operators read one" {
-  with_web_deleted(team => {
-    live = add_step(add("api"), "drain", "network").int_at("id")
-    _ = (report(team.network, dns, "broken"), report(team.network, snapshot, "broken"))
-    _ = (report(team.storage, snapshot, "busy", 0), retry(team.ops, snapshot))
-    _ = (hand_over(team.ops, snapshot, "ops"), hand_over(team.ops, snapshot, "storage"))
-    _ = (hand_over(team.ops, live, "spare"), finish(team.network, dns))
-    for id in [dns, snapshot, live] { expect history(id) == [] }
+  with_web_deleted((cast, ids) => {
+    live = add_step(add("api"), "drain", "dns").int_at("id")
+    _ = (report(cast.dns, ids.record, "broken"), report(cast.dns, ids.snapshot, "broken"))
+    _ = (report(cast.storage, ids.snapshot, "busy", 0), retry(cast.ann, ids.snapshot))
+    _ = (hand_over(cast.ann, ids.snapshot, "ann"), hand_over(cast.ann, ids.snapshot, "storage"))
+    _ = (hand_over(cast.ann, live, "spare"), finish(cast.dns, ids.record))
+    for id in [ids.record, ids.snapshot, live] { expect history(id) == [] }
 
-    expect team.storage.get("/steps/{snapshot}/history").status() == 403
-    expect team.ops.get("/steps/{unknown_id}/history").status() == 404
+    expect cast.storage.get("/steps/{ids.snapshot}/history").status() == 403
+    expect cast.ann.get("/steps/{unknown_id}/history").status() == 404
   })
 }
 
 test "whatever fails, a change that's sent again with its key is in the history once" {
   set_time_limit(5m)
-  with_web_deleted(team => {
-    storage = team.storage.with_key("report")
-    simulate(() => { _ = report(storage, snapshot, "broken") })
-    expect report(storage, snapshot, "broken").status() == 204
-    expect team.ops.get("/steps/stuck").int_at("items.0.failure.count") == 1
+  with_web_deleted((cast, ids) => {
+    storage = cast.storage.with_key("report")
+    simulate(() => { _ = report(storage, ids.snapshot, "broken") })
+    expect report(storage, ids.snapshot, "broken").status() == 204
+    expect cast.ann.get("/steps/stuck").int_at("items.0.failure.count") == 1
 
     for _ in 0..2 {
-      expect retry(team.ops.with_key("retry"), snapshot).status() == 204
-      expect hand_over(team.ops.with_key("move"), snapshot, "spare").status() == 204
+      expect retry(cast.ann.with_key("retry"), ids.snapshot).status() == 204
+      expect hand_over(cast.ann.with_key("move"), ids.snapshot, "spare").status() == 204
     }
 
-    expect history(snapshot) == [
+    expect history(ids.snapshot) == [
       "failure by storage: broken",
-      "retry by ops",
-      "handover by ops from storage to spare: retired",
+      "retry by ann",
+      "handover by ann from storage to spare: retired",
     ]
   })
 }

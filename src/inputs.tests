@@ -11,8 +11,8 @@ fn expect_untouched_cluster() {
 }
 
 test "an id can't be in a set twice" {
-  with_cluster(cluster => {
-    (web, disk, snapshot) = (cluster.web, cluster.disk, cluster.snapshot)
+  with_cluster((cast, ids) => {
+    (web, disk, snapshot) = (ids.web, ids.disk, ids.snapshot)
     repeats: List<(List<Int>, List<Int>)> = [
       ([web, disk, disk], [snapshot]),
       ([web, disk], [snapshot, snapshot]),
@@ -20,7 +20,7 @@ test "an id can't be in a set twice" {
     for (object_ids, step_ids) in repeats {
       body =
         json.object().put("root_id", web).put("object_ids", object_ids).put("step_ids", step_ids)
-      expect cluster.ann.post("/deletions", body.finish()).status() == 400
+      expect cast.ann.post("/deletions", body.finish()).status() == 400
     }
 
     expect scenes.register("pod", [web, web]).status() == 400
@@ -29,12 +29,12 @@ test "an id can't be in a set twice" {
 }
 
 test "a body's unknown field is refused by name" {
-  with_cluster(cluster => {
-    confirmation = scenes.preview(cluster.web).json_at("confirmation")
+  with_cluster((cast, ids) => {
+    confirmation = scenes.preview(ids.web).json_at("confirmation")
     dry_run = confirmation.replace(`}`, `,"dry_run":true}`)
-    expect refusal(cluster.ann.post("/deletions", dry_run)) == "400 unknown_name"
+    expect refusal(cast.ann.post("/deletions", dry_run)) == "400 unknown_name"
 
-    marked = cluster.ann.post("/objects", `{"kind":"App","name":"pod","protected":true}`)
+    marked = cast.ann.post("/objects", `{"kind":"App","name":"pod","protected":true}`)
     expect refusal(marked) == "400 unknown_name" and marked.text_at("field") == "protected"
     expect_untouched_cluster()
   })
@@ -50,16 +50,16 @@ fn pod_with_steps(owner_id: Int, names: [Name]) -> Text {
 }
 
 test "an object is registered with up to a hundred steps of different names, or not at all" {
-  with_cluster(cluster => {
+  with_cluster((cast, ids) => {
     names: List<Name> = List.filled_by(101, n => "step {n}")
-    expect refusal(cluster.ann.post("/objects", pod_with_steps(cluster.web, names)))
+    expect refusal(cast.ann.post("/objects", pod_with_steps(ids.web, names)))
       == "422 too_many_steps"
     expect_untouched_cluster()
-    expect refusal(cluster.ann.post("/objects", pod_with_steps(cluster.web, ["drain", "drain"])))
+    expect refusal(cast.ann.post("/objects", pod_with_steps(ids.web, ["drain", "drain"])))
       == "409 name_taken"
     expect_untouched_cluster()
 
-    added = cluster.ann.post("/objects", pod_with_steps(cluster.web, names[..100]))
+    added = cast.ann.post("/objects", pod_with_steps(ids.web, names[..100]))
     expect added.status() == 201 and added.int_at("steps.size") == 100
   })
 }
@@ -78,16 +78,15 @@ test "a kind or a name has up to 253 bytes, and a namespace 63" {
 }
 
 test "a list refuses a bad limit, cursor or status, and ignores a body" {
-  with_cluster(cluster => {
+  with_cluster((cast, _) => {
     for path in [
       "/objects?limit=0", "/objects?limit=501", "/objects?after=zz", "/deletions?status=done",
     ] {
-      expect cluster.ann.get(path).status() == 400
+      expect cast.ann.get(path).status() == 400
     }
 
-    listed = cluster.ann.get("/objects?limit=500")
+    listed = cast.ann.get("/objects?limit=500")
     expect names_at(listed, "items") == "web api disk tls"
-    expect cluster.ann.client.call("GET", "/objects?limit=500", `{"name": "web"}`).body
-      == listed.body
+    expect cast.ann.client.call("GET", "/objects?limit=500", `{"name": "web"}`).body == listed.body
   })
 }

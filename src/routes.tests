@@ -10,68 +10,68 @@ fn refuses_parameter(reply: scenarios.Reply, name: Str) -> Bool {
 }
 
 test "a dry run is refused, and deletes nothing" {
-  with_cluster(cluster => {
-    body = scenes.preview(cluster.web).json_at("confirmation")
+  with_cluster((cast, ids) => {
+    body = scenes.preview(ids.web).json_at("confirmation")
     for query in ["dry_run=true", "dryRun=All", "dry_run"] {
-      expect refuses_parameter(cluster.ann.post("/deletions?{query}", body), query.cut('=').0)
+      expect refuses_parameter(cast.ann.post("/deletions?{query}", body), query.cut('=').0)
     }
 
-    expect cluster.storage.post("/deletions?dry_run=true", body).status() == 403
+    expect cast.storage.post("/deletions?dry_run=true", body).status() == 403
     expect anonymous().post("/deletions?dry_run=true", body).status() == 401
     expect scenes.deletion_count() == 0
   })
 }
 
 test "a read refuses a parameter that it doesn't take, and a health check doesn't" {
-  with_cluster(cluster => {
-    expect refuses_parameter(cluster.ann.get("/objects?state=doomed"), "state")
-    expect refuses_parameter(cluster.ann.get("/objects?namspace=a"), "namspace")
-    expect refuses_parameter(cluster.ann.get("/objects/1/preview?limit=1"), "limit")
+  with_cluster((cast, _) => {
+    expect refuses_parameter(cast.ann.get("/objects?state=doomed"), "state")
+    expect refuses_parameter(cast.ann.get("/objects?namspace=a"), "namspace")
+    expect refuses_parameter(cast.ann.get("/objects/1/preview?limit=1"), "limit")
 
-    first = cluster.ann.get("/objects?kind=App&limit=2")
-    second = cluster.ann.get("/objects?kind=App&limit=2&after={first.text_at("next")}")
+    first = cast.ann.get("/objects?kind=App&limit=2")
+    second = cast.ann.get("/objects?kind=App&limit=2&after={first.text_at("next")}")
     expect names_at(first, "items") == "web api" and names_at(second, "items") == "disk tls"
     expect anonymous().get("/healthz?probe=1").status() == 200
   })
 }
 
 test "a body that says no is refused, and confirms or marks nothing" {
-  with_cluster(cluster => {
-    expect scenes.delete(cluster.web).status() == 201
-    path = "/steps/{cluster.snapshot}/confirmation"
-    expect cluster.storage.put(path, `{"ok": false}`).status() == 400
-    expect scenes.due(cluster.storage) == "snapshot"
+  with_cluster((cast, ids) => {
+    expect scenes.delete(ids.web).status() == 201
+    path = "/steps/{ids.snapshot}/confirmation"
+    expect cast.storage.put(path, `{"ok": false}`).status() == 400
+    expect scenes.due(cast.storage) == "snapshot"
 
-    api = "/objects/{cluster.api}"
-    expect cluster.ann.put("{api}/protection", `{"is_protected": false}`).status() == 400
-    expect cluster.ann.get(api).json_at("is_protected") == "false"
+    api = "/objects/{ids.api}"
+    expect cast.ann.put("{api}/protection", `{"is_protected": false}`).status() == 400
+    expect cast.ann.get(api).json_at("is_protected") == "false"
 
-    expect cluster.storage.put(path, `{}`).status() == 204
+    expect cast.storage.put(path, `{}`).status() == 204
     expect admin().get("/deletions/1").text_at("status") == "finished"
-    expect cluster.storage.put(path, "").status() == 204
+    expect cast.storage.put(path, "").status() == 204
   })
 }
 
 test "a parameter is known by its decoded name, wherever it stands" {
-  with_cluster(cluster => {
+  with_cluster((cast, _) => {
     for query in ["", "&", "%6Cimit=1", "kind=App&&limit=1&", "name=a?b%26c=d"] {
-      expect cluster.ann.get("/objects?{query}").status() == 200
+      expect cast.ann.get("/objects?{query}").status() == 200
     }
 
     for query in ["dry%5Frun", "limit=1&dry_run", "dry_run&limit=0", "&dry_run=1&dry_run=2"] {
-      expect refuses_parameter(cluster.ann.get("/objects?{query}"), "dry_run")
+      expect refuses_parameter(cast.ann.get("/objects?{query}"), "dry_run")
     }
 
     for query in ["=1", "%FF", "%00%0A", "limit[]=1"] {
-      expect cluster.ann.get("/objects?{query}").status() == 400
+      expect cast.ann.get("/objects?{query}").status() == 400
     }
   })
 }
 
 test "a refusal doesn't use up an idempotency key, and a used key doesn't hide one" {
-  with_cluster(cluster => {
-    keyed = cluster.ann.with_key("mark api")
-    path = "/objects/{cluster.api}/protection"
+  with_cluster((cast, ids) => {
+    keyed = cast.ann.with_key("mark api")
+    path = "/objects/{ids.api}/protection"
     for _ in 0..2 {
       expect refuses_parameter(keyed.put("{path}?dry_run", ""), "dry_run")
       expect keyed.put(path, "false").status() == 400
@@ -99,8 +99,8 @@ fn parameters_of(route: Str) -> List<Text> {
 
 // Runs `send` on a cluster in which each id 1 is found, and checks that nothing was saved.
 fn expect_no_change(send: fn()) {
-  with_cluster(cluster => {
-    expect scenes.delete(cluster.api).status() == 201
+  with_cluster((_, ids) => {
+    expect scenes.delete(ids.api).status() == 201
     before = test_db.read_rows()
     send()
     expect test_db.read_rows() == before
@@ -141,7 +141,7 @@ test "each change refuses a body that it doesn't take" {
 
 test "a change that takes no body treats an empty object as none" {
   with_cluster(
-    _ => for route in served() {
+    (_, _) => for route in served() {
       if route.method == "GET" or route.sample_body() != "" { continue }
 
       // Nothing has this id, so each request finds what the last one did.
@@ -155,9 +155,9 @@ test "a change that takes no body treats an empty object as none" {
 
 test "a caller who may not use a route is told that first" {
   with_cluster(
-    cluster => for route in served() {
+    (cast, _) => for route in served() {
       path = route.path.replace("1", "{unknown_id}")
-      for caller in [anonymous(), cluster.storage.client, cluster.ann.client] {
+      for caller in [anonymous(), cast.storage.client, cast.ann.client] {
         usual = caller.call(route.method, path, "").status()
         expected = if usual is 401 | 403 { usual } else { 400 }
         expect caller.call(route.method, "{path}?dry_run", "").status() == expected

@@ -160,7 +160,7 @@ pub fn due(agent: Account) -> Text { names_at(agent.get("/steps/due"), "items") 
 
 pub fn stuck() -> Text { names_at(admin().get("/steps/stuck"), "items") }
 
-// A step's history without its times, as in ["failure by storage: busy", "retry by ops"].
+// A step's history without its times, as in ["failure by storage: busy", "retry by ann"].
 pub fn history(step_id: Int) -> List<Text> {
   shown = json.parse(admin().get("/steps/{step_id}/history").body)
   shown.at("items").items().map(entry => {
@@ -185,67 +185,50 @@ pub fn each_page(path: Str) -> List<Text> {
 // A refusal's status and code, as in "409 not_due".
 pub fn refusal(reply: Reply) -> Text { "{reply.status()} {reply.text_at("code")}" }
 
-pub data Team { ops: Account, storage: Account, network: Account, spare: Account }
+// ## Starting points
 
-pub fn add_team() -> Team {
-  Team {
-    ops: add_account("ops", :operator),
+// An operator and three agents. A test that needs another account adds it.
+pub data Cast { ann: Account, storage: Account, dns: Account, spare: Account }
+
+pub fn with_cast(scene: fn(Cast)) {
+  with_server(() => scene(Cast {
+    ann: add_account("ann", :operator),
     storage: add_account("storage", :agent),
-    network: add_account("network", :agent),
+    dns: add_account("dns", :agent),
     spare: add_account("spare", :agent),
-  }
+  }))
 }
 
-// The ids of the steps in `with_web_deleted`.
-pub const dns = 1
-pub const snapshot = 2
+pub data DeletedWebIds { deletion: Int, web: Int, record: Int, snapshot: Int }
 
-// Starts with deletion 1, of `web` and its `disk`. `web` has the step `dns` for `network`, and
-// `disk` has `snapshot` for `storage`.
-pub fn with_web_deleted(scene: fn(Team)) {
-  with_server(() => {
-    (team, web) = (add_team(), add("web"))
-    _ = (add_step(web, "dns", "network"), add_step(add("disk", [web]), "snapshot", "storage"))
-    expect delete(web).status() == 201
-    scene(team)
+// Starts with a deletion of `web` and its `disk`. `web` has the step `record` for `dns`, and `disk`
+// has `snapshot` for `storage`.
+pub fn with_web_deleted(scene: fn(Cast, DeletedWebIds)) {
+  with_cast(cast => {
+    web = add("web")
+    record = add_step(web, "record", "dns").int_at("id")
+    snapshot = add_step(add("disk", [web]), "snapshot", "storage").int_at("id")
+    started = delete(web)
+    expect started.status() == 201
+    scene(cast, DeletedWebIds { deletion: started.int_at("id"), web, record, snapshot })
   })
 }
 
-// The clients, and the ids of the objects and steps, in `with_cluster`.
-pub data Cluster {
-  root: Account,
-  ann: Account,
-  storage: Account,
-  web: Int,
-  api: Int,
-  disk: Int,
-  tls: Int,
-  snapshot: Int,
-  revoke: Int,
-}
+pub data ClusterIds { web: Int, api: Int, disk: Int, tls: Int, snapshot: Int, revoke: Int }
 
-// Starts with the admin `root`, the operator `ann` and the agent `storage`, whose ids are 2 to 4.
-// `web` owns `disk`, which has the step `snapshot`, and shares `tls`, which has `revoke`, with
-// `api`.
-pub fn with_cluster(scene: fn(Cluster)) {
-  with_server(() => {
-    (root, ann) = (add_account("root", :admin), add_account("ann", :operator))
-    storage = add_account("storage", :agent)
+// Starts with four live objects. `web` owns `disk`, which has the step `snapshot`, and shares
+// `tls`, which has `revoke`, with `api`. Both steps are for `storage`.
+pub fn with_cluster(scene: fn(Cast, ClusterIds)) {
+  with_cast(cast => {
     (web, api) = (add("web"), add("api"))
     (disk, tls) = (add("disk", [web]), add("tls", [web, api]))
-    scene(Cluster {
-      root,
-      ann,
-      storage,
-      web,
-      api,
-      disk,
-      tls,
-      snapshot: add_step(disk, "snapshot", "storage").int_at("id"),
-      revoke: add_step(tls, "revoke", "storage").int_at("id"),
-    })
+    snapshot = add_step(disk, "snapshot", "storage").int_at("id")
+    revoke = add_step(tls, "revoke", "storage").int_at("id")
+    scene(cast, ClusterIds { web, api, disk, tls, snapshot, revoke })
   })
 }
+
+// ## Every route
 
 // `text` is as in "GET /objects/:id", and `path` has a 1 for each id.
 pub data Served { text: Text, method: Text, path: Text }

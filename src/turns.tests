@@ -29,11 +29,11 @@ fn held_up(time: Duration, calls: [Call]) -> List<Reply> {
 }
 
 test "a mark that's held up for 40 s still blocks the deletion behind it" {
-  with_cluster(cluster => {
-    confirmation = scenes.preview(cluster.web).json_at("confirmation")
+  with_cluster((cast, ids) => {
+    confirmation = scenes.preview(ids.web).json_at("confirmation")
     replies = held_up(40s, [
-      admin().client.new_request("PUT", "/objects/{cluster.disk}/protection", ""),
-      cluster.ann.client.new_request("POST", "/deletions", confirmation),
+      admin().client.new_request("PUT", "/objects/{ids.disk}/protection", ""),
+      cast.ann.client.new_request("POST", "/deletions", confirmation),
     ])
     expect replies[0].status() == 204 and scenes.refusal(replies[1]) == "409 blocked"
     expect scenes.inventory() == "web api disk tls" and scenes.deletion_count() == 0
@@ -41,11 +41,11 @@ test "a mark that's held up for 40 s still blocks the deletion behind it" {
 }
 
 test "an operator's removal that's held up for 40 s still stops their deletion behind it" {
-  with_cluster(cluster => {
-    confirmation = scenes.preview(cluster.web).json_at("confirmation")
+  with_cluster((cast, ids) => {
+    confirmation = scenes.preview(ids.web).json_at("confirmation")
     replies = held_up(40s, [
-      admin().client.new_request("DELETE", "/accounts/{cluster.ann.id}", ""),
-      cluster.ann.client.new_request("POST", "/deletions", confirmation),
+      admin().client.new_request("DELETE", "/accounts/{cast.ann.id}", ""),
+      cast.ann.client.new_request("POST", "/deletions", confirmation),
     ])
     expect replies[0].status() == 204 and replies[1].status() == 401
     expect scenes.inventory() == "web api disk tls" and scenes.deletion_count() == 0
@@ -55,7 +55,7 @@ test "an operator's removal that's held up for 40 s still stops their deletion b
 // This finds each route by itself, including any that are added later.
 test "every change waits two minutes for its turn, and then gives up having saved nothing" {
   with_cluster(
-    _ => for route in scenes.served().filter(route => route.method != "GET") {
+    (_, _) => for route in scenes.served().filter(route => route.method != "GET") {
       call =
         admin().client.with_timeout(3m).new_request(route.method, route.path, route.sample_body())
       before = test_db.read_rows()
@@ -66,9 +66,8 @@ test "every change waits two minutes for its turn, and then gives up having save
 }
 
 test "changes wait as long when there are more of them than connections" {
-  with_cluster(cluster => {
-    mark =
-      admin().client.with_timeout(3m).new_request("PUT", "/objects/{cluster.disk}/protection", "")
+  with_cluster((_, ids) => {
+    mark = admin().client.with_timeout(3m).new_request("PUT", "/objects/{ids.disk}/protection", "")
     expect held_up(119s, List.filled(40, mark)).all(reply => reply.status() == 204)
   })
 }
