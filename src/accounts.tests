@@ -54,9 +54,10 @@ test "no reply to anyone else depends on an account's token" {
       [ann.client, dns.client],
       () => admin().replace_token(storage.id),
     )
+    deletion = ann.post("/deletions", confirmation).int_at("id")
+    _ = dns.post("/deletions", confirmation)
     for outsider in [ann, dns] {
-      _ = outsider.post("/deletions", confirmation)
-      _ = scenes.hand_over_deletion(outsider, 1, "storage", "dns")
+      _ = scenes.hand_over_deletion(outsider, deletion, "storage", "dns")
     }
   })
 }
@@ -195,15 +196,16 @@ test "what a removed operator registered stays, and what they confirmed goes on"
     api = cast.ann.post("/objects", `{"kind":"App","name":"api"}`)
     body = `{"kind":"App","name":"web","steps":[{"name":"drain","agent":"storage"}]}`
     web = cast.ann.post("/objects", body)
-    _ = cast.ann.post("/deletions", scenes.preview(web.int_at("id")).json_at("confirmation"))
+    confirmation = scenes.preview(web.int_at("id")).json_at("confirmation")
+    deletion = cast.ann.post("/deletions", confirmation).int_at("id")
     remove_account(cast.ann)
 
     expect admin().get("/objects/{api.int_at("id")}").body == api.body
-    running = admin().get("/deletions/1")
+    running = admin().get("/deletions/{deletion}")
     expect running.text_at("status") == "running" and running.int_at("confirmed_by") == cast.ann.id
 
     expect scenes.finish(cast.storage, web.int_at("steps.0.id")).status() == 204
-    finished = admin().get("/deletions/1")
+    finished = admin().get("/deletions/{deletion}")
     expect finished.text_at("status") == "finished"
       and finished.int_at("confirmed_by") == cast.ann.id
   })

@@ -2,7 +2,8 @@ import json
 import keys
 import server/scenarios { wait }
 import ./scenes {
-  add, add_account, add_step, admin, inventory, names_at, refusal, unknown_id, with_server,
+  add, add_account, add_step, admin, confirmation, inventory, names_at, refusal, unknown_id,
+  with_server,
 }
 
 with scenarios, Keys, keys.KeyChecks = scenes.test_keys()
@@ -126,8 +127,9 @@ test "a confirmation is refused once a previewed step is removed, even if it's r
 
     new_step = add_step(ids.disk, "snapshot", "storage").int_at("id")
     expect refusal(scenes.confirm(shown)) == "409 preview_changed"
-    expect scenes.delete(ids.web).status() == 201
-    stall = cast.ann.get("/deletions/1/stall")
+    deletion = scenes.delete(ids.web)
+    expect deletion.status() == 201
+    stall = cast.ann.get("/deletions/{deletion.int_at("id")}/stall")
     expect stall.int_at("items.size") == 1 and stall.int_at("items.0.id") == new_step
   })
 }
@@ -158,16 +160,20 @@ test "a new step makes a confirmation stale, a mark comes first, and a spared st
 test "a confirmation has the ids of its doomed objects' steps, which may be sent in any order" {
   scenes.with_cluster((cast, ids) => {
     expect scenes.preview(ids.web).json_at("confirmation")
-      == `{"root_id":1,"object_ids":[1,3],"step_ids":[1]}`
+      == confirmation(ids.web, [ids.web, ids.disk], [ids.snapshot])
 
     bare = scenes.preview(add("bare"))
     expect bare.json_at("confirmation.step_ids") == "[]" and scenes.confirm(bare).status() == 201
 
-    expect add_step(ids.web, "drain", "storage").int_at("id") == 3
-    for (step_ids, status) in [("null", 400), ("[]", 409), ("[1,2,3]", 409), ("[3,1]", 201)] {
-      body = `{"root_id":1,"object_ids":[3,1],"step_ids":STEPS}`.replace("STEPS", step_ids)
-      expect cast.ann.post("/deletions", body).status() == status
+    (doomed, drain) = ([ids.disk, ids.web], add_step(ids.web, "drain", "storage").int_at("id"))
+    with_none = confirmation(ids.web, doomed, [])
+    expect cast.ann.post("/deletions", with_none.replace("[]", "null")).status() == 400
+    for stale in [with_none, confirmation(ids.web, doomed, [ids.snapshot, ids.revoke, drain])] {
+      expect refusal(cast.ann.post("/deletions", stale)) == "409 preview_changed"
     }
+
+    reversed = confirmation(ids.web, doomed, [drain, ids.snapshot])
+    expect cast.ann.post("/deletions", reversed).status() == 201
   })
 }
 

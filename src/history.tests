@@ -114,16 +114,18 @@ test "a step that an older build confirmed shows that, and one that it left due 
     update object set deletion_id = 1;
     update step set confirmed_at = '2027-01-02 03:04:05+00' where id = 1
     """
+  (storage_id, detach, snapshot) = (2, 1, 2)  // as those rows get them
   scenes.with_upgraded_server(:before_step_events, rows, () => {
-    expect admin().get("/steps/1/history").json_at("items")
+    expect admin().get("/steps/{detach}/history").json_at("items")
       == `[{"type":"confirmation","by":"storage","at":"2027-01-02T03:04:05.000Z"}]`
 
-    storage = scenes.sign_in(2, "storage")
+    storage = scenes.sign_in(storage_id, "storage")
     spare = scenes.add_account("spare", :agent)
-    expect due(storage) == "snapshot" and report(storage, 2, "broken").status() == 204
-    expect hand_over(admin(), 2, "spare").status() == 204 and finish(storage, 2).status() == 404
-    expect finish(spare, 2).status() == 204 and scenes.inventory() == ""
-    expect history(2) == [
+    expect due(storage) == "snapshot" and report(storage, snapshot, "broken").status() == 204
+    expect hand_over(admin(), snapshot, "spare").status() == 204
+      and finish(storage, snapshot).status() == 404
+    expect finish(spare, snapshot).status() == 204 and scenes.inventory() == ""
+    expect history(snapshot) == [
       "failure by storage: broken",
       "handover by admin from storage to spare: retired",
       "confirmation by spare",

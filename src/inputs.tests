@@ -12,18 +12,14 @@ fn expect_untouched_cluster() {
 
 test "an id can't be in a set twice" {
   with_cluster((cast, ids) => {
-    (web, disk, snapshot) = (ids.web, ids.disk, ids.snapshot)
-    repeats: List<(List<Int>, List<Int>)> = [
-      ([web, disk, disk], [snapshot]),
-      ([web, disk], [snapshot, snapshot]),
-    ]
-    for (object_ids, step_ids) in repeats {
-      body =
-        json.object().put("root_id", web).put("object_ids", object_ids).put("step_ids", step_ids)
-      expect cast.ann.post("/deletions", body.finish()).status() == 400
+    for body in [
+      scenes.confirmation(ids.web, [ids.web, ids.disk, ids.disk], [ids.snapshot]),
+      scenes.confirmation(ids.web, [ids.web, ids.disk], [ids.snapshot, ids.snapshot]),
+    ] {
+      expect cast.ann.post("/deletions", body).status() == 400
     }
 
-    expect scenes.register("pod", [web, web]).status() == 400
+    expect scenes.register("pod", [ids.web, ids.web]).status() == 400
     expect_untouched_cluster()
   })
 }

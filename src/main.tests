@@ -7,15 +7,17 @@ import ./scenes { add, add_account, add_step, admin, inventory, with_server }
 
 with scenarios, Keys, keys.KeyChecks = scenes.test_keys()
 
+data RaceIds { web: Int, disk: Int, api: Int }
+
 // Confirms the deletion of `web` and its `disk` while another operator does something else, in many
 // orders. `check` is told whether each of the two got its way.
-fn race(other: concurrent fn(Int, Int) -> Reply, check: fn(Bool, Bool)) {
+fn race(other: concurrent fn(RaceIds) -> Reply, check: fn(Bool, Bool)) {
   with_server(() => {
     web = add("web")
-    (disk, _) = (add("disk", [web]), add("api"))
+    ids = RaceIds { web, disk: add("disk", [web]), api: add("api") }
     shown = scenes.preview(web)
     statuses = simulate(only: [], () => {
-      tasks.all(() => scenes.confirm(shown).status(), () => other(web, disk).status())
+      tasks.all(() => scenes.confirm(shown).status(), () => other(ids).status())
     })
 
     expect statuses.0 is 201 | 409 and statuses.1 < 500
@@ -25,7 +27,7 @@ fn race(other: concurrent fn(Int, Int) -> Reply, check: fn(Bool, Bool)) {
 
 test "a mark that races a deletion either blocks it or is refused" {
   race(
-    (_, disk) => scenes.protect(disk),
+    ids => scenes.protect(ids.disk),
     (is_deleted, is_marked) => {
       expect is_deleted != is_marked
       expect inventory() == if is_marked { "web disk api" } else { "api" }
@@ -35,7 +37,7 @@ test "a mark that races a deletion either blocks it or is refused" {
 
 test "a new owner that races a deletion either stops it or is refused" {
   race(
-    (_, disk) => scenes.link(disk, 3),
+    ids => scenes.link(ids.disk, ids.api),
     (is_deleted, is_linked) => {
       expect is_deleted != is_linked
       expect inventory() == if is_linked { "web disk api" } else { "api" }
@@ -45,7 +47,7 @@ test "a new owner that races a deletion either stops it or is refused" {
 
 test "a new dependent that races a deletion is never removed unseen" {
   race(
-    (web, _) => scenes.register("pod", [web]),
+    ids => scenes.register("pod", [ids.web]),
     (is_deleted, is_added) => {
       expect is_deleted != is_added
       expect inventory() == if is_added { "web disk api pod" } else { "api" }
@@ -55,7 +57,7 @@ test "a new dependent that races a deletion is never removed unseen" {
 
 test "an unlinking that races a deletion either stops it or is refused" {
   race(
-    (web, disk) => scenes.unlink(disk, web),
+    ids => scenes.unlink(ids.disk, ids.web),
     (is_deleted, is_unlinked) => {
       expect is_deleted != is_unlinked
       expect inventory() == if is_unlinked { "web disk api" } else { "api" }
@@ -75,7 +77,8 @@ fn race_steps(other: concurrent fn(Int, Int) -> Reply, success: Int, steps_if_ch
 
     if deletion.status() == 201 {
       expect scenes.refusal(change) == "409 doomed"
-      expect scenes.names_at(admin().get("/deletions/1/stall"), "items") == "drain"
+      stall = admin().get("/deletions/{deletion.int_at("id")}/stall")
+      expect scenes.names_at(stall, "items") == "drain"
     } else {
       expect scenes.refusal(deletion) == "409 preview_changed" and change.status() == success
       expect scenes.names_at(scenes.preview(web), "doomed.0.steps") == steps_if_changed

@@ -21,7 +21,8 @@ test "an object gains and loses owners" {
 
 test "an owner has to be registered first" {
   with_server(() => {
-    owns_itself = admin().post("/objects", `{"kind":"App","name":"web","owner_ids":[1]}`)
+    first_id = 1
+    owns_itself = scenes.register("web", [first_id])
     expect refusal(owns_itself) == "422 unknown_owner"
     expect admin().get("/objects").int_at("items.size") == 0
 

@@ -23,10 +23,10 @@ test "a dry run is refused, and deletes nothing" {
 }
 
 test "a read refuses a parameter that it doesn't take, and a health check doesn't" {
-  with_cluster((cast, _) => {
+  with_cluster((cast, ids) => {
     expect refuses_parameter(cast.ann.get("/objects?state=doomed"), "state")
     expect refuses_parameter(cast.ann.get("/objects?namspace=a"), "namspace")
-    expect refuses_parameter(cast.ann.get("/objects/1/preview?limit=1"), "limit")
+    expect refuses_parameter(cast.ann.get("/objects/{ids.web}/preview?limit=1"), "limit")
 
     first = cast.ann.get("/objects?kind=App&limit=2")
     second = cast.ann.get("/objects?kind=App&limit=2&after={first.text_at("next")}")
@@ -37,7 +37,8 @@ test "a read refuses a parameter that it doesn't take, and a health check doesn'
 
 test "a body that says no is refused, and confirms or marks nothing" {
   with_cluster((cast, ids) => {
-    expect scenes.delete(ids.web).status() == 201
+    deletion = scenes.delete(ids.web)
+    expect deletion.status() == 201
     path = "/steps/{ids.snapshot}/confirmation"
     expect cast.storage.put(path, `{"ok": false}`).status() == 400
     expect scenes.due(cast.storage) == "snapshot"
@@ -47,7 +48,7 @@ test "a body that says no is refused, and confirms or marks nothing" {
     expect cast.ann.get(api).json_at("is_protected") == "false"
 
     expect cast.storage.put(path, `{}`).status() == 204
-    expect admin().get("/deletions/1").text_at("status") == "finished"
+    expect admin().get("/deletions/{deletion.int_at("id")}").text_at("status") == "finished"
     expect cast.storage.put(path, "").status() == 204
   })
 }

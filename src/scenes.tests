@@ -108,6 +108,15 @@ pub fn preview(id: Int) -> Reply { admin().get("/objects/{id}/preview") }
 
 pub fn confirm(shown: Reply) -> Reply { admin().post("/deletions", shown.json_at("confirmation")) }
 
+// A body for `POST /deletions` that needn't be any preview's.
+pub fn confirmation(root_id: Int, object_ids: [Int], step_ids: [Int]) -> Text {
+  json.object()
+    .put("root_id", root_id)
+    .put("object_ids", object_ids)
+    .put("step_ids", step_ids)
+    .finish()
+}
+
 pub fn delete(id: Int) -> Reply { confirm(preview(id)) }
 
 // The names of the objects that haven't been removed, oldest first.

@@ -58,16 +58,16 @@ test "a stall has the stuck steps first, due or not, and the stuck list has ever
     paused = add_step(web, "paused", "dns").int_at("id")
     _ = add_step(web, "waiting", "dns")
 
-    _ = (scenes.delete(web), scenes.delete(old))
+    (deletion, _) = (scenes.delete(web).int_at("id"), scenes.delete(old))
     _ = (scenes.report(dns, wipe, "broken"), scenes.report(dns, record, "broken"))
     _ = (scenes.report(dns, paused, "busy", 60), scenes.delete(api))
     _ = (scenes.report(dns, resting, "busy", 60), scenes.report(dns, revoke, "broken"))
-    for path in ["/deletions/1", "/objects/{web}"] {
+    for path in ["/deletions/{deletion}", "/objects/{web}"] {
       expect stall(path) == "revoke record resting offered waiting paused"
     }
 
     expect scenes.stuck() == "revoke record wipe" and scenes.due(dns) == "offered"
-    for path in ["/deletions/1/stall", "/steps/stuck"] {
+    for path in ["/deletions/{deletion}/stall", "/steps/stuck"] {
       expect "[{scenes.each_page(path).join(",")}]" == admin().get(path).json_at("items")
     }
   })
