@@ -39,23 +39,23 @@ table Rest | retry_in: Int? {
 }
 
 // `reports` are those since it was last retried or handed over, and `history` is as
-// `scenes.history` gives it. An orphan belongs to an account of that name that's been removed.
+// `scenes.history` gives it. `agent` is a name, which a removed agent shares with a new one.
 data Step {
   slot: Int,
   agent: Agent,
-  is_orphan: Bool = false,
+  is_agent_removed: Bool = false,
   reports: List<Rest> = [],
   has_rested: Bool = false,
   history: List<Text> = [],
 }
 
-fn Step.belongs_to(self, agent: Agent) -> Bool { @agent == agent and not @is_orphan }
+fn Step.belongs_to(self, agent: Agent) -> Bool { @agent == agent and not @is_agent_removed }
 
 fn Step.is_stuck(self) -> Bool {
-  @is_orphan or @reports.size >= 5 or @reports.last() == some(:stuck)
+  @is_agent_removed or @reports.size >= 5 or @reports.last() == some(:stuck)
 }
 
-fn Step.is_held_back(self) -> Bool { @is_stuck() or not (@reports.is_empty() or @has_rested) }
+fn Step.is_ready(self) -> Bool { not @is_stuck() and (@reports.is_empty() or @has_rested) }
 
 type Model {
   items: List<Item>,
@@ -103,11 +103,25 @@ fn Model.is_at_the_bottom(self, slot: Int) -> Bool {
     and not @items.any(item => item.phase == :doomed and item.owners.has(slot))
 }
 
-// The unfinished steps of the doomed objects that pass a test.
-fn Model.step_ids(self, is_wanted: fn(Int) -> Bool) -> List<Int> {
-  @slots(slot => @items[slot].phase == :doomed and is_wanted(slot))
-    .flat_map(slot => @items[slot].open_step_ids)
-    .sorted()
+// Each of these lists has the ids of some unfinished steps, in order.
+fn Model.open_steps_of(self, slots: [Int]) -> List<Int> {
+  slots.flat_map(slot => @items[slot].open_step_ids).sorted()
+}
+
+fn Model.awaited_steps(self) -> List<Int> {
+  @open_steps_of(@slots(slot => @items[slot].phase == :doomed))
+}
+
+fn Model.stall(self, top: Int) -> List<Int> {
+  @awaited_steps().filter(id => @is_at_or_below(@step(id).slot, top))
+}
+
+fn Model.stuck_steps(self) -> List<Int> { @awaited_steps().filter(id => @step(id).is_stuck()) }
+
+fn Model.due_steps(self) -> List<Int> { @open_steps_of(@slots(slot => @is_at_the_bottom(slot))) }
+
+fn Model.offered_steps(self, agent: Agent) -> List<Int> {
+  @due_steps().filter(id => @step(id).belongs_to(agent) and @step(id).is_ready())
 }
 
 fn Model.remove_finished(edit self) {
@@ -255,7 +269,7 @@ fn Model.note_handover(edit self, id: Int, agent: Agent) {
   entry = "handover by admin from {@step(id).agent.name} to {agent.name}: retired"
   @change_step(id, entry, step => {
     step.agent = agent
-    step.is_orphan = false
+    step.is_agent_removed = false
     step.reports.clear()
   })
 }
@@ -278,7 +292,7 @@ fn Model.hand_over(edit self, id: Int, agent: Agent) {
 fn Model.pick_stall(self, pick: u8) -> (Int, List<Int>)? {
   at = Int(pick) % max(@deletions.size, 1)
   deletion = try @deletions.get(at)
-  (at + 1, @step_ids(slot => @is_at_or_below(slot, deletion.root)))
+  (at + 1, @stall(deletion.root))
 }
 
 fn Model.retry_deletion(edit self, pick: u8) {
@@ -304,12 +318,12 @@ fn Model.replace_agent(edit self, agent: Agent) {
   @agents[Int(agent)] = scenes.add_account(agent.name, :agent)
   for id in @steps.keys() {
     edit step = @steps.get(id) else panic("it's one of the keys")
-    if step.agent == agent { step.is_orphan = true }
+    if step.agent == agent { step.is_agent_removed = true }
   }
 }
 
 // Hands a deletion's steps over from an agent's name to the same name.
-fn Model.adopt_orphans(edit self, pick: u8, agent: Agent) {
+fn Model.hand_to_namesake(edit self, pick: u8, agent: Agent) {
   (deletion_id, stall) = @pick_stall(pick) else return
   reply = scenes.hand_over_deletion(admin(), deletion_id, agent.name, agent.name)
   if not @removed_agents.any(removed => removed.0 == agent) {
@@ -317,7 +331,7 @@ fn Model.adopt_orphans(edit self, pick: u8, agent: Agent) {
     return
   }
 
-  ids = stall.filter(id => @step(id).agent == agent and @step(id).is_orphan)
+  ids = stall.filter(id => @step(id).agent == agent and @step(id).is_agent_removed)
   expect reply.int_at("count") == ids.size
   for id in ids { @note_handover(id, agent) }
 }
@@ -327,8 +341,8 @@ fn Model.compare_steps(self, listed: Reply) {
   for at, id in ids_in_order(listed, "items") {
     (step, shown) = (@step(id), listed.json_at("items.{at}"))
     expect listed.text_at("items.{at}.agent") == step.agent.name
-    expect shown.contains(`"failure"`) == (step.is_orphan or not step.reports.is_empty())
-    if step.reports.is_empty() and not step.is_orphan { continue }
+    expect shown.contains(`"failure"`) == (step.is_agent_removed or not step.reports.is_empty())
+    if step.reports.is_empty() and not step.is_agent_removed { continue }
     reason = if step.reports.last() is some(latest) {
       latest.name
     } else {
@@ -340,10 +354,6 @@ fn Model.compare_steps(self, listed: Reply) {
     expect listed.json_at("items.{at}.failure.is_stuck") == "{step.is_stuck()}"
     expect shown.contains(`"retry_at"`) == not step.is_stuck()
   }
-}
-
-fn Model.due_ids(self, agent: Agent) -> List<Int> {
-  @step_ids(slot => @is_at_the_bottom(slot)).filter(id => @steps.get(id)?.agent == some(agent))
 }
 
 fn Model.compare_preview(self, shown: Reply, root: Int) {
@@ -370,20 +380,16 @@ fn Model.compare_preview(self, shown: Reply, root: Int) {
   }
 }
 
-fn Model.steps_on(self, slots: [Int]) -> List<Int> {
-  slots.flat_map(slot => @items[slot].open_step_ids).sorted()
-}
-
 fn Model.preview(edit self, root: Int) {
   shown = scenes.preview(root + 1)
   expect shown.status() == @status_for(root, 200)
   if shown.status() != 200 { return }
   @compare_preview(shown, root)
   slots = @slots(slot => @would_vanish(slot, root))
-  expect shown.json_at("confirmation.step_ids") == json.encode(@steps_on(slots))
+  expect shown.json_at("confirmation.step_ids") == json.encode(@open_steps_of(slots))
   @previews[root] = Preview {
     slots,
-    step_ids: @steps_on(slots),
+    step_ids: @open_steps_of(slots),
     confirmation: shown.json_at("confirmation"),
   }
 }
@@ -400,7 +406,7 @@ fn Model.confirm(edit self, root: Int) {
   slots = @slots(slot => @would_vanish(slot, root))
   if slots.any(slot => @blocks(slot, root)) {
     expect refusal(reply) == "409 blocked"
-  } else if slots != previewed.slots or @steps_on(slots) != previewed.step_ids {
+  } else if slots != previewed.slots or @open_steps_of(slots) != previewed.step_ids {
     expect refusal(reply) == "409 preview_changed"
   } else {
     expect reply.status() == 201
@@ -418,9 +424,9 @@ fn Model.delete(edit self, root: Int) {
 // due ones.
 fn Model.compare_stall(self, stall: Reply, top: Int) {
   ids = ids_in_order(stall, "items")
-  expect ids.sorted() == @step_ids(slot => @is_at_or_below(slot, top))
+  expect ids.sorted() == @stall(top)
 
-  due_ids = @step_ids(slot => @is_at_or_below(slot, top) and @is_at_the_bottom(slot))
+  due_ids = @due_steps().filter(id => ids.has(id))
   expect ids.map(id => (not @step(id).is_stuck(), not due_ids.has(id))).is_sorted()
   @compare_steps(stall)
   for at, id in ids {
@@ -467,14 +473,14 @@ fn Model.settle(edit self) {
   @compare_deletions()
   for agent in Agent.all {
     offered = @agents[Int(agent)].get("/steps/due")
-    expect ids_at(offered, "items") == @due_ids(agent).filter(id => not @step(id).is_held_back())
+    expect ids_at(offered, "items") == @offered_steps(agent)
     @compare_steps(offered)
   }
 
   for (_, removed) in @removed_agents { expect removed.get("/steps/due").status() == 401 }
 
   stuck = admin().get("/steps/stuck")
-  expect ids_in_order(stuck, "items") == @step_ids(_ => true).filter(id => @step(id).is_stuck())
+  expect ids_in_order(stuck, "items") == @stuck_steps()
   @compare_steps(stuck)
 }
 
@@ -517,16 +523,16 @@ fn Model.delete_first_root(edit self) {
   if @items[root].phase == :live { @delete(root) }
 }
 
-// Every deletion ends if its agents do what's due, even two that share their dependents. An orphan
-// has to be handed over first.
+// Every deletion ends if its agents do what's due, even two that share their dependents. A removed
+// agent's step has to be handed over first.
 fn Model.run_to_the_end(edit self) {
   for _ in 0..2 {
     @delete_first_root()
     @settle()
   }
 
-  while @step_ids(slot => @is_at_the_bottom(slot)).first() is some(id) {
-    if @step(id).is_orphan { @hand_over(id, :dns) }
+  while @due_steps().first() is some(id) {
+    if @step(id).is_agent_removed { @hand_over(id, :dns) }
 
     // Each agent tries it twice, and only one of the four calls does anything.
     for _ in 0..2 {
@@ -554,7 +560,9 @@ test "the server agrees with a plain inventory" (seed: u64, actions: Actions) {
         :finish_any_step(agent, pick) => if model.pick_step(pick) is some((id, _)) {
           model.finish_step(agent, id)
         }
-        :finish_due_step(agent) => if model.due_ids(agent).last() is some(id) {
+        :finish_due_step(agent) => if model.due_steps()
+              .last_where(due => model.step(due).agent == agent)
+            is some(id) {
           model.finish_step(agent, id)
         }
         :preview(slot) => model.preview(slot)
@@ -606,14 +614,14 @@ type Trouble =
   | retry_deletion(u8)
   | hand_over_deletion(u8, Agent)
   | replace_agent(Agent)
-  | adopt_orphans(u8, Agent)
+  | hand_to_namesake(u8, Agent)
   | delete_first_root
 
 // Ten moves of the clock come to less than a day.
 type Troubles = List<Trouble> where it.size <= 10
 
 fn Model.report_due_step(edit self, pick: u8, rest: Rest) {
-  ids = @step_ids(slot => @is_at_the_bottom(slot))
+  ids = @due_steps()
   id = ids.get(Int(pick) % max(ids.size, 1)) else return
   @report(@step(id).agent, id, rest)
 }
@@ -630,9 +638,7 @@ test "the server agrees with a plain inventory when steps fail" (
     var model = Model.drawn(seed)
     model.delete_first_root()
     model.settle()
-    for id in model.step_ids(slot => model.is_at_the_bottom(slot)) {
-      model.report(model.step(id).agent, id, first)
-    }
+    for id in model.due_steps() { model.report(model.step(id).agent, id, first) }
 
     for trouble in troubles {
       match trouble {
@@ -653,7 +659,7 @@ test "the server agrees with a plain inventory when steps fail" (
         :retry_deletion(pick) => model.retry_deletion(pick)
         :hand_over_deletion(pick, from) => model.hand_over_deletion(pick, from)
         :replace_agent(agent) => model.replace_agent(agent)
-        :adopt_orphans(pick, agent) => model.adopt_orphans(pick, agent)
+        :hand_to_namesake(pick, agent) => model.hand_to_namesake(pick, agent)
         :delete_first_root => model.delete_first_root()
       }
 
