@@ -3,6 +3,7 @@
 import json
 import keys
 import random
+import sim
 import server/scenarios { Reply }
 import ./scenes { Account, admin, refusal, with_server }
 
@@ -484,21 +485,6 @@ fn Model.settle(edit self) {
   @compare_steps(stuck)
 }
 
-type Action =
-  | link(Slot, Slot)
-  | unlink(Slot, Slot)
-  | toggle_mark(Slot)
-  | add_step(Slot, Agent)
-  | remove_step(u8)
-  | finish_any_step(Agent, u8)
-  | finish_due_step(Agent)
-  | preview(Slot)
-  | confirm(Slot)
-  | delete(Slot)
-  | delete_first_root
-
-type Actions = List<Action> where it.size <= 12
-
 // Two roots, and objects that are each owned by one or two earlier ones. Most have a step, so even
 // a short run has deletions that overlap. Each has a preview, which the run can make stale.
 fn Model.drawn(seed: u64) -> Model {
@@ -546,31 +532,94 @@ fn Model.run_to_the_end(edit self) {
   for id, step in @steps { expect scenes.history(id) == step.history }
 }
 
-test "the server agrees with a plain inventory" (seed: u64, actions: Actions) {
+type Times = Int where 1 <= it <= 5
+
+type Action =
+  | link
+  | unlink
+  | toggle_mark
+  | add_step
+  | remove_step
+  | preview
+  | confirm
+  | delete
+  | delete_first_root
+  | finish_any_step
+  | finish_due_step
+  | report_due_step
+  | report_any_step
+  | pass_time
+  | retry
+  | hand_over
+  | retry_deletion
+  | hand_over_deletion
+  | replace_agent
+  | hand_to_namesake
+
+// An action uses those of these that it needs. `pick` chooses among the steps or the deletions that
+// there are by then.
+data Arguments { slot: Slot, owner: Slot, agent: Agent, pick: u8, rest: Rest, times: Times }
+
+fn picked(ids: [Int], pick: u8) -> Int? { ids.get(Int(pick) % max(ids.size, 1)) }
+
+// `count` is how many actions came before, which keeps the names of new steps apart.
+fn Model.act(edit self, action: Action, arguments: Arguments, count: Int) {
+  Arguments { slot, owner, agent, pick, rest, times } = arguments
+  step_ids = @steps.keys()
+  match action {
+    :link => @link(slot, owner)
+    :unlink => @unlink(slot, owner)
+    :toggle_mark => @toggle_mark(slot)
+    :add_step => @add_step(slot, "step {count}", agent)
+    :remove_step => @remove_step(pick)
+    :preview => @preview(slot)
+    :confirm => @confirm(slot)
+    :delete => @delete(slot)
+    :delete_first_root => @delete_first_root()
+    :finish_any_step => @finish_step(agent, picked(step_ids, pick) else return)
+    :finish_due_step => {
+      id = @due_steps().last_where(due => @step(due).agent == agent) else return
+      @finish_step(agent, id)
+    }
+    :report_due_step => {
+      id = picked(@due_steps(), pick) else return
+      for _ in 0..times { @report(@step(id).agent, id, rest) }
+    }
+    :report_any_step => @report(agent, picked(step_ids, pick) else return, rest)
+    :pass_time => @pass_time()
+    :retry => @retry(picked(step_ids, pick) else return)
+    :hand_over => @hand_over(picked(step_ids, pick) else return, agent)
+    :retry_deletion => @retry_deletion(pick)
+    :hand_over_deletion => @hand_over_deletion(pick, agent)
+    :replace_agent => @replace_agent(agent)
+    :hand_to_namesake => @hand_to_namesake(pick, agent)
+  }
+}
+
+// Each test draws from just some of the actions, so that a short run has enough of those. They're
+// lists, since a `where` on the type would make the runs about half as long.
+const inventory_actions: List<Action> = [
+  :link,
+  :unlink,
+  :toggle_mark,
+  :add_step,
+  :remove_step,
+  :preview,
+  :confirm,
+  :delete,
+  :delete_first_root,
+  :finish_any_step,
+  :finish_due_step,
+]
+
+type InventoryRun = List<Arguments> where it.size <= 12
+
+test "the server agrees with a plain inventory" (seed: u64, run: InventoryRun) {
   set_time_limit(5m)
   with_server(() => {
     var model = Model.drawn(seed)
-    for count, action in actions {
-      match action {
-        :link(slot, owner) => model.link(slot, owner)
-        :unlink(slot, owner) => model.unlink(slot, owner)
-        :toggle_mark(slot) => model.toggle_mark(slot)
-        :add_step(slot, agent) => model.add_step(slot, "step {count}", agent)
-        :remove_step(pick) => model.remove_step(pick)
-        :finish_any_step(agent, pick) => if model.pick_step(pick) is some((id, _)) {
-          model.finish_step(agent, id)
-        }
-        :finish_due_step(agent) => if model.due_steps()
-              .last_where(due => model.step(due).agent == agent)
-            is some(id) {
-          model.finish_step(agent, id)
-        }
-        :preview(slot) => model.preview(slot)
-        :confirm(slot) => model.confirm(slot)
-        :delete(slot) => model.delete(slot)
-        :delete_first_root => model.delete_first_root()
-      }
-
+    for count, arguments in run {
+      model.act(sim.one_of(inventory_actions), arguments, count)
       model.settle()
     }
 
@@ -578,21 +627,17 @@ test "the server agrees with a plain inventory" (seed: u64, actions: Actions) {
   })
 }
 
-type StepEdit = add(Slot, Agent) | remove(u8)
+const step_edits: List<Action> = [:add_step, :remove_step]
 
 // A longer run seldom confirms a preview whose steps are all that has changed.
 test "the server agrees with a plain inventory when steps change after a preview" (
   seed: u64,
-  change: StepEdit,
+  arguments: Arguments,
 ) {
   set_time_limit(5m)
   with_server(() => {
     var model = Model.drawn(seed)
-    match change {
-      :add(slot, agent) => model.add_step(slot, "late", agent)
-      :remove(pick) => model.remove_step(pick)
-    }
-
+    model.act(sim.one_of(step_edits), arguments, 0)
     for root in 0..slot_count {
       model.confirm(root)
       model.remove_finished()
@@ -602,36 +647,29 @@ test "the server agrees with a plain inventory when steps change after a preview
   })
 }
 
-type Times = Int where 1 <= it <= 5
-
-type Trouble =
-  | report_due_step(u8, Rest, Times)
-  | report_any_step(Agent, u8, Rest)
-  | finish_any_step(Agent, u8)
-  | pass_time
-  | retry(u8)
-  | hand_over(u8, Agent)
-  | retry_deletion(u8)
-  | hand_over_deletion(u8, Agent)
-  | replace_agent(Agent)
-  | hand_to_namesake(u8, Agent)
-  | delete_first_root
+const failure_actions: List<Action> = [
+  :delete_first_root,
+  :finish_any_step,
+  :report_due_step,
+  :report_any_step,
+  :pass_time,
+  :retry,
+  :hand_over,
+  :retry_deletion,
+  :hand_over_deletion,
+  :replace_agent,
+  :hand_to_namesake,
+]
 
 // Ten moves of the clock come to less than a day.
-type Troubles = List<Trouble> where it.size <= 10
-
-fn Model.report_due_step(edit self, pick: u8, rest: Rest) {
-  ids = @due_steps()
-  id = ids.get(Int(pick) % max(ids.size, 1)) else return
-  @report(@step(id).agent, id, rest)
-}
+type FailureRun = List<Arguments> where it.size <= 10
 
 // It starts with a deletion whose due steps have all failed, so even a short run has some to
 // rescue.
 test "the server agrees with a plain inventory when steps fail" (
   seed: u64,
   first: Rest,
-  troubles: Troubles,
+  run: FailureRun,
 ) {
   set_time_limit(5m)
   with_server(() => {
@@ -639,30 +677,8 @@ test "the server agrees with a plain inventory when steps fail" (
     model.delete_first_root()
     model.settle()
     for id in model.due_steps() { model.report(model.step(id).agent, id, first) }
-
-    for trouble in troubles {
-      match trouble {
-        :report_due_step(pick, rest, times) => for _ in 0..times {
-          model.report_due_step(pick, rest)
-        }
-        :report_any_step(agent, pick, rest) => if model.pick_step(pick) is some((id, _)) {
-          model.report(agent, id, rest)
-        }
-        :finish_any_step(agent, pick) => if model.pick_step(pick) is some((id, _)) {
-          model.finish_step(agent, id)
-        }
-        :pass_time => model.pass_time()
-        :retry(pick) => if model.pick_step(pick) is some((id, _)) { model.retry(id) }
-        :hand_over(pick, agent) => if model.pick_step(pick) is some((id, _)) {
-          model.hand_over(id, agent)
-        }
-        :retry_deletion(pick) => model.retry_deletion(pick)
-        :hand_over_deletion(pick, from) => model.hand_over_deletion(pick, from)
-        :replace_agent(agent) => model.replace_agent(agent)
-        :hand_to_namesake(pick, agent) => model.hand_to_namesake(pick, agent)
-        :delete_first_root => model.delete_first_root()
-      }
-
+    for count, arguments in run {
+      model.act(sim.one_of(failure_actions), arguments, count)
       model.settle()
     }
 
