@@ -6,6 +6,7 @@ import server/db { Page, Tx }
 import server/http { Created }
 import server/row
 import ./access { Caller, Operator }
+import ./cascade_loader
 import ./inputs { Paging }
 import ./lifecycle
 import ./objects { Object }
@@ -60,7 +61,7 @@ fn confirm(operator: Operator, edit tx: Tx, previewed: Confirmation) -> Created<
   // Those are what the cascade dooms, as it was loaded during this call. They have just the steps
   // that the caller named, and nothing blocks them.
   claim before lifecycle.doom(_, _, approved) {
-    any previews.load_cascade(_, _) returned loaded {
+    any cascade_loader.load(_, _) returned loaded {
       approved.root_id == loaded.root_id
         and approved.ids == loaded.doomed_ids()
         and previewed.step_ids == loaded.step_ids(loaded.doomed_ids())
@@ -71,7 +72,7 @@ fn confirm(operator: Operator, edit tx: Tx, previewed: Confirmation) -> Created<
   }
 
   turns.wait(edit tx, operator.caller.id)
-  found = previews.load_cascade(edit tx, previewed.root_id)
+  found = cascade_loader.load(edit tx, previewed.root_id)
   approved = found.approve(previewed.object_ids, previewed.step_ids) catch refusal {
     fail match refusal {
       :blocked => error.conflict("a new preview shows what blocks this deletion", code: "blocked")
