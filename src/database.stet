@@ -1,4 +1,41 @@
 // The tables, and the rules that the database keeps.
+//
+// These rules are in force once all of the migrations have run. No request should be able to break
+// one, and Postgres refuses a write that does, by the rule's name. Keep this list up to date.
+//
+// Objects:
+// - `protected_is_never_doomed`: only a live object has a mark.
+// - `doomed_has_no_surviving_owner`, `removed_had_no_surviving_owner`: a deletion never takes an
+//   object that has a live owner.
+// - `only_deletions_remove`, `object_keeps_its_row`: an object goes only by a deletion.
+// - `removed_is_cleaned_up`, `removed_owns_nothing`: it goes with no unfinished step or dependent.
+// - `doom_is_final`, `removal_is_final`: it stays in its deletion, and never changes once removed.
+//
+// Links:
+// - `link_never_moves`: a link is added or deleted, but never updated.
+// - `doomed_keeps_its_owners`, `doomed_gains_no_dependents`: a doomed object loses no owner, and
+//   gains no dependent.
+//
+// Steps:
+// - `doomed_keeps_its_steps`, `doomed_gains_no_steps`: only a live object gains or loses a step.
+// - `step_starts_unfinished`, `step_starts_with_no_failure`: nothing has happened to a new one.
+// - `only_due_steps_are_confirmed`: its object has to be doomed, with no doomed dependent.
+// - `step_never_moves_or_reopens`: it keeps its id, object and name, and never changes once it's
+//   confirmed.
+// - `only_events_change_a_step`: its agent and its failure change only by adding to its history.
+// - `event_fits_its_step`: an event is for a doomed object's unfinished step. A failure is by its
+//   agent while it's due, a retry follows a failure, and a handover is from its agent to another.
+// - `event_never_changes`, `event_keeps_its_row`: a history is only added to.
+//
+// Deletions:
+// - `deletion_covers_what_was_confirmed`, `deletion_never_changes`: a deletion covers just the
+//   objects that it recorded, for good.
+//
+// Accounts:
+// - `first_admin_stays`: the first admin is never removed.
+// - `removed_has_no_token`, `account_removal_is_final`: a removed account can't sign in or change.
+// - `account_keeps_its_id`, `account_keeps_its_row`: an account's id is never free.
+
 import server/db { Tx }
 import server/db_rules
 import server/idempotency_sql
@@ -6,7 +43,7 @@ import server/idempotency_sql
 pub type Migrations {}
 
 // At startup the server runs any of these that it hasn't run before. To change a table, add a step
-// at the end, and never edit one that has run.
+// at the end, and never edit one that has run. So a later one may have undone what one does.
 pub Migrations is db.Schema {
   steps = [
     db.app_id("fcf1a7eb3d3c956a"),
@@ -97,7 +134,6 @@ pub Migrations is db.Schema {
         """,
     ),
 
-    // No request should be able to break these. They refuse the commit of one that has a bug.
     db_rules.always(
       "doomed_has_no_surviving_owner",
       "link",
@@ -153,7 +189,8 @@ pub Migrations is db.Schema {
     ),
     db_rules.on_update("link_never_moves", "link", "false"),
 
-    // A step starts unfinished, and its only change is to be confirmed, once, when it's due.
+    // A step starts unfinished, and is confirmed only once, when it's due. `step_is_only_confirmed`
+    // is dropped further down, since a step can now fail and be handed over too.
     db_rules.on_insert("step_starts_unfinished", "step", "new.confirmed_at is null"),
     db_rules.on_update(
       "step_is_only_confirmed",
@@ -294,7 +331,7 @@ pub Migrations is db.Schema {
         """,
     ),
 
-    // This is `step_is_only_confirmed`, but it lets a handover change the agent.
+    // This replaces `step_is_only_confirmed`, and lets a handover change the agent.
     db_rules.on_update(
       "step_never_moves_or_reopens",
       "step",

@@ -97,12 +97,17 @@ fn list(_: Operator, filter: Filter, paging: Paging) -> Page<Deletion> {
 
 fn show(_: Operator, id: Int) -> Deletion { error.found(db.find<Deletion>(all(), id)) }
 
+fn check_exists(edit tx: Tx, id: Int) {
+  _ = error.found(tx.one<Int>("select id from {access.deletions()} where id = {id}"))
+}
+
+// Fails with 404 if there's no such deletion.
 pub fn root_id(edit tx: Tx, id: Int) -> Int {
   error.found(tx.one<Int>("select root_id from {access.deletions()} where id = {id}"))
 }
 
 // All that a deletion covers, whether or not it has been removed yet.
 fn list_objects(_: Operator, edit tx: Tx, id: Int, paging: Paging) -> Page<Object> {
-  _ = root_id(edit tx, id)
+  check_exists(edit tx, id)
   tx.page<Object>(access.objects_with_removed().where("deletion_id = {id}"), "id", paging.page())
 }

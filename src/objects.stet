@@ -99,6 +99,11 @@ fn show(_: Operator, edit tx: Tx, id: Int) -> Detail {
   detail(edit tx, object)
 }
 
+// Fails with 404 if there's no such object, or it has been removed.
+pub fn check_exists(edit tx: Tx, id: Int) {
+  _ = error.found(tx.one<Int>("select id from {access.objects()} where id = {id}"))
+}
+
 fn protect(operator: Operator, edit tx: Tx, id: Int) { set_protection(operator, edit tx, id, true) }
 
 fn unprotect(operator: Operator, edit tx: Tx, id: Int) {

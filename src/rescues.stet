@@ -35,7 +35,9 @@ fn retry(operator: Operator, edit tx: Tx, id: Int) {
   history.add_retries(edit tx, operator, [id])
 }
 
-// Returns the id of the agent with this name, unless there's no other in `from_ids`.
+// Returns the id of the agent that's to take steps from those in `from_ids`. It refuses if no agent
+// has the name now, or if that agent is the only one in `from_ids`. It may be one of several, since
+// it can take over from removed agents that had its name.
 fn successor_id(edit tx: Tx, from_ids: [Int], name: Name) -> Int {
   id = accounts.agent_named(edit tx, name)
   if from_ids.all(from_id => from_id == id) {

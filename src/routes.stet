@@ -55,6 +55,8 @@ pub fn change<W: verbs.Caller<Caller>, A: record of Input + Part, R: Searchable 
   use = router.use_of_keys<R>(key)
   options = http.Options { time_limit: turns.time_limit }
   router.with(options, group => group.writes(route.planned, call => {
+    // This is only for its refusals, which come before the idempotency key is looked at. The
+    // handler gets its caller from `change_once`, which admits them again in the transaction.
     _ = let_in<W, A>(call)
     if not takes_body<A> { check_is_blank(call.sent().body()) }
     verbs.change_once<Router<Caller>, W, A, R, error.Error>(

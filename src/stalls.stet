@@ -1,12 +1,11 @@
 // Explains why a doomed object is still there, by naming the unfinished steps at and below it.
-import error
 import server/db { Page, Tx }
 import server/http
 import ./access { Caller, Operator }
 import ./awaited { AwaitedStep, ListedStep }
 import ./deletions
 import ./inputs { Paging }
-import ./ownership { Relative }
+import ./objects
 import ./routes
 
 pub fn add_routes(edit router: http.Router<Caller>) {
@@ -16,7 +15,7 @@ pub fn add_routes(edit router: http.Router<Caller>) {
 }
 
 fn explain_object(_: Operator, edit tx: Tx, id: Int, paging: Paging) -> Page<ListedStep> {
-  _ = error.found(tx.find<Relative>(access.objects(), id))
+  objects.check_exists(edit tx, id)
   explain(edit tx, id, paging)
 }
 
