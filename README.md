@@ -1,22 +1,35 @@
 # Cascading Cleanup Planner
 
-A cluster inventory on Postgres that previews and carries out deletions through shared ownership links. Operators register objects with their owners, protection marks and cleanup steps. A deletion takes an object and all that would lose its last owner, and removes them from the bottom up as agents confirm their steps. An agent can report that a step failed, and an operator can retry it or hand it to another agent. NOTES.md has the rules, and the choices made where SPEC.md is silent.
+Deleting one application from a container cluster can take hundreds of other objects with it. This HTTP service keeps an inventory of those objects in Postgres, shows what a deletion would do, and then carries it out from the bottom up.
+
+Operators register objects with their owners, protection marks and cleanup steps, and they preview and confirm deletions. Agents are the programs that do the cleanup, such as taking a disk's last snapshot. Each step names the agent that has to confirm it. Admins manage the accounts of both.
+
+## Terms
+- A **cascade** is the object that an operator wants to delete, called its root, and everything below it.
+- A deletion **dooms** its root, and each object that would lose its last live owner. A **doomed** object is removed once its own steps are finished and its doomed dependents have gone. Until it's doomed, an object is **live**.
+- An object is **spared** if it would lose an owner, but another live owner keeps it.
+- A **blocker** is an object that stops a deletion from starting. It would be doomed but has a protection mark, or it's the root and still has a live owner.
+- An unfinished step is **due** when its object is doomed and has no doomed dependents left. It's then offered to its agent, unless it's resting or stuck.
+- A step is **resting** if its agent has reported a failure and given a time to try again, which hasn't come yet.
+- A step is **stuck** if it won't be offered until an operator retries it or hands it to another agent. That happens after a failure with no time to try again, and from the fifth failure. A doomed object's step is also stuck if its agent has been removed, and then only a handover helps.
+- The **stall** of a deletion or of a doomed object is the list of unfinished steps that it's waiting for, at and below it.
+
+NOTES.md has the rules that must always hold, and the finer points that this page leaves out.
 
 ## Running it
 Postgres 14 or later has to be installed.
 
     export ADMIN_TOKEN=$(openssl rand -hex 16)
     stet run        # serves http://127.0.0.1:8080, on a development database
-    stet release    # builds out/, which runs on the database that DATABASE_URL names
 
-HOST and PORT say where it listens, and HOSTS lists the names that it answers to. Any number of copies can share a database. A build from before accounts could be removed won't start on a database that this one has migrated. One that's still running can't add accounts, and takes removed agents for current ones, so stop it before removing any. One from before confirmations had `step_ids` still starts, but it refuses those, takes one without them, ignores unknown parameters and lets any admin take the first admin's token. So replace all of the copies together.
+ADMIN_TOKEN signs in the first admin. To deploy the service, run `stet release`, which builds out/ to run on the database that DATABASE_URL names. HOST and PORT say where it listens, and HOSTS lists the names that it answers to. Any number of copies can share a database.
 
-In another shell with the same ADMIN_TOKEN, and with an empty database:
+## A first deletion
+Run these in another shell that has the same ADMIN_TOKEN, while the database is still empty. They add an agent and two applications. `web` has a disk that needs a snapshot, and shares a config with `api`.
 
 ```sh
-call() { curl -s "127.0.0.1:8080$3" -X "$2" -H "Authorization: Bearer $1" ${4:+--json "$4"}; echo; }
+call() { curl -s "127.0.0.1:8080$3" -X "$2" -H "Authorization: Bearer $1" ${4:+--json} ${4:+"$4"}; echo; }
 
-# An agent, and two applications. One has a disk, and they share a config.
 call $ADMIN_TOKEN POST /accounts '{"name": "storage", "role": "agent"}'
 AGENT=$(call $ADMIN_TOKEN POST /accounts/2/token | cut -d '"' -f 4)
 call $ADMIN_TOKEN POST /objects '{"kind": "App", "name": "web"}'
@@ -25,17 +38,56 @@ call $ADMIN_TOKEN POST /objects '{"kind": "Config", "name": "tls", "owner_ids": 
 call $ADMIN_TOKEN POST /objects '{"kind": "Volume", "name": "disk", "owner_ids": [1],
   "steps": [{"name": "snapshot", "agent": "storage"}]}'
 
-call $ADMIN_TOKEN GET /objects/1/preview     # disk and web are doomed, and api keeps tls
-call $ADMIN_TOKEN POST /deletions '{"root_id": 1, "object_ids": [1, 4], "step_ids": [1]}'
-call $ADMIN_TOKEN GET /deletions/1/stall     # it's waiting for the snapshot
+call $ADMIN_TOKEN GET /objects/1/preview
+```
 
+The preview says that deleting `web` would doom `disk` too, that `api` would keep `tls`, and that nothing blocks it:
+
+```json
+{
+  "doomed": [
+    {"id": 4, "kind": "Volume", "namespace": "", "name": "disk", "is_protected": false,
+     "state": "live", "steps": [{"id": 1, "name": "snapshot", "agent": "storage"}]},
+    {"id": 1, "kind": "App", "namespace": "", "name": "web", "is_protected": false,
+     "state": "live", "steps": []}
+  ],
+  "spared": [
+    {"id": 3, "kind": "Config", "namespace": "", "name": "tls", "is_protected": false,
+     "state": "live", "kept_by": [2]}
+  ],
+  "blockers": [],
+  "confirmation": {"root_id": 1, "object_ids": [1, 4], "step_ids": [1]}
+}
+```
+
+Send its `confirmation` back to start the deletion, which can't be stopped after that. Then ask what it's waiting for.
+
+```sh
+call $ADMIN_TOKEN POST /deletions '{"root_id": 1, "object_ids": [1, 4], "step_ids": [1]}'
+call $ADMIN_TOKEN GET /deletions/1/stall
+```
+
+The stall names the snapshot:
+
+```json
+{
+  "items": [
+    {"id": 1, "name": "snapshot", "agent": "storage", "is_due": true, "deletion_id": 1,
+     "object_id": 4, "object_kind": "Volume", "object_namespace": "", "object_name": "disk"}
+  ]
+}
+```
+
+The agent finds its step and confirms it. That removes `disk` and then `web`, so the deletion's `status` is `finished`.
+
+```sh
 call $AGENT GET /steps/due
 call $AGENT PUT /steps/1/confirmation
-call $ADMIN_TOKEN GET /deletions/1           # it has finished
+call $ADMIN_TOKEN GET /deletions/1
 ```
 
 ## Routes
-Each takes a bearer token, apart from `GET /healthz`. An admin may also do all that an operator may.
+Each route takes a bearer token, apart from `GET /healthz`. An admin may also do all that an operator may.
 
 | Who | Route | What it does |
 |-|-|-|
@@ -67,13 +119,66 @@ Each takes a bearer token, apart from `GET /healthz`. An admin may also do all t
 
 In a stall, a due list or the stuck list, a step that has failed since it was last retried or handed over has a `failure`, with the latest `reason`, the `count`, `is_stuck`, and `retry_at` unless it's stuck. A removed agent's step always has one, and is stuck until it's handed over.
 
-A list has `items`, and a `next` to pass as `after` if there's more. Its `limit` is 500 at most. A change that's sent again with the same `Idempotency-Key` header isn't made twice, apart from a new token.
-
-Changes take turns. Every change has two minutes, for its wait and its work together, and then gets 503. So give a client a longer timeout than that, and send a mark or a removal again if it gets 503, since a later change may still get its turn.
+A list has `items`, and a `next` to pass as `after` if there's more. A change that's sent again with the same `Idempotency-Key` header isn't made twice, apart from a new token.
 
 Every route but `/healthz` refuses a query parameter that it doesn't take with 400, and names it in the `error`. So there's no dry run but a preview. A change that takes no body accepts only none or `{}`. A 401 or a 403 comes before either refusal.
 
-A refusal is JSON, with an `error` and often a `code`. With 409 that's `blocked`, `preview_changed`, `doomed`, `owner_doomed`, `not_due`, `confirmed`, `not_failed`, `not_doomed`, `same_agent`, `cycle`, `name_taken` or `first_admin`. With 422 it's `unknown_owner`, `unknown_agent`, `too_many_steps` or `cascade_too_large`.
+## Refusals
+A refusal is JSON, with an `error` and often a `code`.
+
+| Status | Code | Why |
+|-|-|-|
+| 400 | `unknown_name` | The body has a field that the route doesn't take, which `field` names. |
+| 409 | `blocked` | The deletion has a blocker. |
+| | `preview_changed` | The deletion would cover other objects or steps than the confirmation names. |
+| | `doomed` | The object is already being deleted. |
+| | `owner_doomed` | The new owner is being deleted. |
+| | `cycle` | The object would own itself, however indirectly. |
+| | `name_taken` | Another account has that name, or another object of that kind and namespace, or another step of that object. |
+| | `not_due` | The step isn't due, so it can't be confirmed or reported. |
+| | `confirmed` | The step is already finished. |
+| | `not_failed` | The step has no reported failure to retry. |
+| | `not_doomed` | The step's object is live, so it can't be handed over. |
+| | `same_agent` | The handover is from an agent to itself. |
+| | `first_admin` | The first admin can't be removed. |
+| | `key_reused` | The `Idempotency-Key` was used for a different request. |
+| | `already_done` | The change was made under that key, but its reply can't be given again, as when the step that it added has been removed. |
+| 422 | `unknown_owner` | An owner isn't in the inventory. |
+| | `unknown_agent` | No agent has that name. |
+| | `too_many_steps`, `cascade_too_large` | The request is over a limit below. |
+
+## Limits
+Sizes:
+- A kind or a name has 1 to 253 bytes, and a namespace up to 63, with no byte below a space.
+- A reason has 1 to 1,000 bytes of any text but a NUL. A `retry_in` is 1 to 86,400 whole seconds.
+- An object has up to 100 steps. A request's body has up to 1 MiB, and a list's `limit` is 1 to 500.
+- A cascade has up to 50,000 objects, links and steps in all, counting what it spares. A larger one has to be split by unlinking.
+- The objects of running deletions that would come to wait for a new one have that limit too, between them, with their links and steps. Over it, the new one can't be previewed or confirmed until enough of them have gone, or been unlinked from it.
+- An object's owners aren't limited, but one with about 50,000 makes each of them too large to delete.
+
+Changes take turns. Every change has two minutes, for its wait and its work together, and then gets 503. So give a client a longer timeout than that, and send a mark or a removal again if it gets 503, since a later change may still get its turn. These are the slow changes, which hold up all the others:
+- The largest cascade takes about ten seconds to confirm, and as long to retry or hand over. If enough changes queue to take all of a copy's connections, its previews and other reads of several statements wait too.
+- A deletion's retry or handover has no size limit, and its stall can grow with later deletions' steps. One of 196,000 steps took 40 s. At that rate, one of over half a million would run out of time and change nothing, so the later deletions would have to be rescued first.
+- Confirming a step usually takes about 4 ms, but costs more under an owner that spares many objects, or below a long chain. It took 25 ms under an owner that spared 10,000, and 0.2 s at the bottom of a chain of 16,000.
+- Registering an object with 130,000 owners takes about 15 s.
+
+The service gives no warning of these:
+- `/healthz` gets 200 while the database is away, though other routes get 503. So it won't tell a load balancer to drop a copy that has lost its database.
+- An object and a preview show a removed agent's step like any other. It only shows as stuck once its object is doomed, and by then the deletion can't be stopped.
+
+## Upgrading
+The server migrates its database as it starts. Replace all of the copies together, because older builds behave differently:
+- A build from before accounts could be removed won't start on a database that this one has migrated. One that's still running can't add accounts, and takes removed agents for current ones, so stop it before removing any.
+- A build from before confirmations had `step_ids` still starts. But it refuses those, takes a confirmation without them, ignores unknown parameters and lets any admin take the first admin's token.
+
+## Restoring a backup
+A restore brings back the accounts that were removed after the backup, with the tokens that they had. It also gives ids out again, so an old `confirmation` can delete another object that now has the same id. Before you let callers back in:
+1. Move the ids on, past any that may have been given out since the backup. This skips a million of each kind:
+
+       select setval(ids, nextval(ids) + 1000000)
+       from unnest('{account_id_seq, object_id_seq, step_id_seq, deletion_id_seq}'::regclass[]) ids;
+
+2. Repeat each removal of an account since the backup, and replace again each token that was replaced since.
 
 ## Removing an admin who isn't trusted
 Removal ends that admin's own token. But it could have taken a token for any other account but the first admin's, or added accounts, and those go on working. So afterward, as the first admin:
