@@ -16,7 +16,8 @@ def sql(statements):
 def saved_rows(account_id, *columns):
     """Returns all that's saved, apart from these columns of one account."""
     accounts = f"""(
-        select to_jsonb(account) - case id when {account_id} then array{list(columns)} else '{{}}' end
+        select to_jsonb(account)
+          - case id when {account_id} then array{list(columns)} else '{{}}' end
         from account)"""
     tables = [accounts, "object", "link", "step", "step_event", "deletion"]
     return [sql(f"select saved::text from {table} saved order by 1") for table in tables]
@@ -39,6 +40,6 @@ def rows_read():
 
 
 def stop_autovacuum():
-    """Keeps the inventory's statistics as they are, until the server or the script takes them again."""
+    """Keeps the inventory's statistics as they are, until the server or the script takes more."""
     for table in ["object", "link", "step"]:
         sql(f"alter table {table} set (autovacuum_enabled = false)")

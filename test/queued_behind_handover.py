@@ -37,7 +37,8 @@ with server(0) as first, server(1) as second:
         step = disk["steps"][0]["id"]
         ids = {"step": step, "deletion": deletion["id"]}
 
-        _, (status, refusal) = queue_behind(sent_by(admin, handover, ids), sent_by(storage, change, ids))
+        _, (status, refusal) = queue_behind(
+            sent_by(admin, handover, ids), sent_by(storage, change, ids))
         assert status == 404, (handover, change, status, refusal)
         [offered] = spare.ok("GET", "/steps/due")["items"]
         assert offered["id"] == step and "failure" not in offered, offered

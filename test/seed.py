@@ -49,7 +49,8 @@ def chain(ids):
 
 def step_on_each(ids, name, agent):
     unchecked(f"""
-        insert into step (object_id, name, agent_id) select n, '{name}', {agent.id} from {series(ids)} n
+        insert into step (object_id, name, agent_id)
+        select n, '{name}', {agent.id} from {series(ids)} n
         """)
 
 
